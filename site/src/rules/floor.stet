@@ -1,0 +1,57 @@
+// The tiled walkway from the flood, at 0, to the drain, and the puddles that lie on it.
+import ./pace { Wetness }
+
+pub const walk_length = 8000
+pub const tile_length = 500
+pub const tile_count = walk_length / tile_length
+
+// A tile is as slippery as it can be with this many milliliters on it.
+const soaking = 1000
+const deepest_puddle = 1400
+const drying_per_tick = 2
+
+pub type Position = Int where 0 <= it <= walk_length
+
+pub type Floor { puddles: List<Int> }
+  claim @puddles.size == tile_count
+  claim every puddle in @puddles { 0 <= puddle <= deepest_puddle }
+
+pub fn Floor.new() -> Floor {
+  claim result.water() == 0
+
+  Floor { puddles: List.filled(tile_count, 0) }
+}
+
+pub fn Floor.water(self) -> Int { @puddles.sum() }
+
+pub fn Floor.wetness(self, at: Position) -> Wetness {
+  min(@puddles[tile_under(at)], soaking) * 100 / soaking
+}
+
+// Returns the water that the tile has no room for, which runs off.
+pub fn Floor.splash(edit self, at: Position, water: Int) -> Int {
+  require water >= 0
+  claim result >= 0 and @water() + result == old @water() + water
+  claim @wetness(at) >= old @wetness(at)
+
+  tile = tile_under(at)
+  kept = min(water, deepest_puddle - @puddles[tile])
+  @puddles[tile] += kept
+  water - kept
+}
+
+// Lets every puddle trickle away for a tick, and returns the water that ran off.
+pub fn Floor.dry(edit self) -> Int {
+  claim result >= 0 and @water() + result == old @water()
+
+  var runoff = 0
+  for tile in 0..tile_count {
+    trickle = min(@puddles[tile], drying_per_tick)
+    @puddles[tile] -= trickle
+    runoff += trickle
+  }
+
+  runoff
+}
+
+fn tile_under(at: Position) -> Int { min(at / tile_length, tile_count - 1) }
