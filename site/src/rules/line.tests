@@ -1,0 +1,81 @@
+import ./bathers { Bather }
+import ./pace { ticks_per_second }
+import ./walker { Bucket }
+
+// A line of these bathers, with plenty to bail. Their buckets are numbered from 0.
+pub fn line_of(bathers: [Bather]) -> Line {
+  var line = Line()
+  line.leak(5_000_000)
+  for place, bather in bathers {
+    line.join(Walker { bather, bucket: Bucket { number: place } }, place)
+  }
+
+  line
+}
+
+pub fn run(edit line: Line, seconds: Int) -> List<Event> {
+  var events = List<Event>()
+  for _ in 0..seconds * ticks_per_second { events.append(line.tick()) }
+  events
+}
+
+fn handover_points(events: [Event], wanted: Int) -> List<Int> {
+  events.filter_map(event => match event {
+    :handover(pair, at) if pair == wanted => some(at)
+    else => none
+  })
+}
+
+test "a line with nobody in it bails nothing" {
+  var line = line_of([])
+  expect run(edit line, 1).is_empty() and line.bailed == 0
+}
+
+test "someone alone carries each bucket the whole way" {
+  var line = line_of([:bruno])
+
+  // He joins halfway along for 30 ticks, and goes back 4000 mm in 59 strides of 68. Then he dips
+  // for 20 ticks, and carries 8000 mm in 191 strides of 42.
+  for _ in 0..30 + 59 + 20 + 190 { _ = line.tick() }
+  expect line.bailed == 0
+  expect line.tick() == [:tip]
+  expect line.bailed == 10_000 and line.flood == 4_990_000
+}
+
+test "the first in line waits until there's a bucketful" {
+  var line = Line()
+  line.join(Walker { bather: :bruno, bucket: Bucket { number: 0 } }, 0)
+  line.leak(9999)
+  expect run(edit line, 5).is_empty()
+  line.leak(1)
+  expect line.tick() == [:dip] and line.flood == 0
+}
+
+test "a handover gives the full bucket to the one ahead, and the empty one back" {
+  var line = line_of([:otto, :bruno])
+  while handover_points(line.tick(), 0).is_empty() {}
+  expect line.walkers.map(w => w.bucket)
+    == [Bucket { number: 1 }, Bucket { number: 0, water: 10_000 }]
+  expect line.walkers[1].at - line.walkers[0].at == reach
+}
+
+test "slowest first, two people find the point where their round trips take equally long" {
+  var line = line_of([:otto, :bruno])
+  points = handover_points(run(edit line, 90), 0)
+
+  // Otto's strides are 19 mm out and 59 back, and Bruno's are 42 and 68. They share 7400 mm, and
+  // x/19 + x/59 = (7400 - x)/42 + (7400 - x)/68 at x = 2637. Their hands meet 300 mm beyond that.
+  for point in points[points.size - 3..] { expect (point - 2937).abs() < 60 }
+}
+
+test "the same people bail much less with the slowest at the drain" {
+  var sorted = line_of([:nana, :yusuf, :bruno]), backward = line_of([:bruno, :yusuf, :nana])
+  _ = run(edit sorted, 120)
+  _ = run(edit backward, 120)
+  expect backward.bailed * 100 < sorted.bailed * 80
+}
+
+test "people shuffle along to let a newcomer in" {
+  var line = line_of([:pip, :nana, :otto, :mabel, :yusuf])
+  expect line.walkers.map(w => w.at) == [4000, 6000, 6800, 7400, 8000]
+}
