@@ -1,13 +1,19 @@
 // One room's bucket line, and the water that it's bailing.
-import ./floor { Floor, Position, walk_length }
+import ./floor { Floor, Position, tile_length, walk_length }
 import ./pace { bucket_size }
-import ./walker { Walker, can_hand_over, reach }
+import ./walker { Bucket, Walker, can_hand_over, reach }
 
 // This many people fit between the flood and the drain.
 pub const longest_line = walk_length / reach + 1
 
+// These are milliliters. A spill always leaves the dregs, so that a carrier goes on forward.
+const spilled_by_bump = 700
+const spilled_by_jostling = 14
+const spilled_by_slip = 3000
+const dregs = 2000
+
 // A handover's `pair` is the giver's place in the line, and `at` is halfway between the two.
-pub type Event = dip | tip | handover(pair: Int, at: Int)
+pub type Event = dip | tip | handover(pair: Int, at: Int) | bump(at: Int) | slip(at: Int)
 
 // The walkers are listed from the flood to the drain. Water is in milliliters.
 pub type Line {
@@ -67,6 +73,15 @@ pub fn Line.leak(edit self, water: Int) {
   @flood += water
 }
 
+// Lets water in over the walkway, where it lies for a while before it reaches the flood.
+pub fn Line.drip(edit self, at: Position, water: Int) {
+  require water >= 0
+  claim @walkers == old @walkers
+
+  @leaked += water
+  @flood += @floor.splash(at, water)
+}
+
 pub fn Line.tick(edit self) -> List<Event> {
   // The same people are listed in the same order, so nobody has passed anybody.
   claim are_same_people(old @walkers, @walkers)
@@ -80,9 +95,11 @@ pub fn Line.tick(edit self) -> List<Event> {
 
   var events = List<Event>()
   walk(edit @walkers, @floor)
+  @stumble(edit events)
   hand_over(edit @walkers, edit events)
   if @dip() { events.push(:dip) }
   if @tip() { events.push(:tip) }
+  @flood += @floor.dry()
   events
 }
 
@@ -101,6 +118,45 @@ fn walk(edit walkers: List<Walker>, floor: Floor) {
   }
 }
 
+// Whether this carrier is stuck behind a slower one.
+pub fn Line.is_jostling(self, place: Int) -> Bool {
+  0 <= place < @walkers.size - 1
+    and @walkers[place].held_up_ticks > 0
+    and @walkers[place].is_carrying()
+    and @walkers[place + 1].is_carrying()
+}
+
+fn Line.stumble(edit self, edit events: List<Event>) {
+  claim are_same_people(old @walkers, @walkers)
+  claim every i, was in old @walkers {
+    @walkers[i].at == was.at and @walkers[i].bucket.number == was.bucket.number
+  }
+
+  for place in 0..@walkers.size {
+    at = @walkers[place].at
+    if @walkers[place].has_lost_footing() {
+      @spill(place, spilled_by_slip)
+      @walkers[place].begin(:sprawling)
+      events.push(:slip(at))
+    } else if @is_jostling(place) {
+      is_bump = @walkers[place].held_up_ticks == 1
+      @spill(place, if is_bump { spilled_by_bump } else { spilled_by_jostling })
+      if is_bump { events.push(:bump(at)) }
+    }
+  }
+}
+
+// Half of a spill lands underfoot, and half lands a tile ahead.
+fn Line.spill(edit self, place: Size, most: Size) {
+  require place < @walkers.size
+
+  edit spiller = @walkers[place]
+  water = (spiller.bucket.water - dregs).clamp(0, most)
+  spiller.bucket.water -= water
+  @flood += @floor.splash(spiller.at, water / 2)
+  @flood += @floor.splash(min(spiller.at + tile_length, walk_length), water - water / 2)
+}
+
 fn hand_over(edit walkers: List<Walker>, edit events: List<Event>) {
   claim are_same_people(old walkers, walkers) and traded_only_on_meeting(old walkers, walkers)
   claim every i, was in old walkers { walkers[i].at == was.at }
@@ -111,6 +167,7 @@ fn hand_over(edit walkers: List<Walker>, edit events: List<Event>) {
     // Whoever has traded is busy, so no bucket goes two places in one tick.
     invariant every i, was in old walkers { walkers[i] == was or not walkers[i].is_free() }
     invariant traded_only_on_meeting(old walkers, walkers)
+
     giver = taker - 1
     if not can_hand_over(walkers[giver], walkers[taker]) { continue }
     (walkers[giver].bucket, walkers[taker].bucket) = (walkers[taker].bucket, walkers[giver].bucket)
@@ -162,6 +219,19 @@ pub fn Line.join(edit self, newcomer: Walker, place: Size) {
   @walkers.insert(place, Walker { bather: newcomer.bather, bucket: newcomer.bucket, at })
   @walkers[place].begin(:joining)
   make_room(edit @walkers)
+}
+
+// Someone who's pulled out of the line drops their water where they stand, and keeps the bucket.
+pub fn Line.leave(edit self, place: Size) -> Walker {
+  require place < @walkers.size
+  claim @walkers == old @walkers[..place] + old @walkers[place + 1..]
+  claim result.bather == old @walkers[place].bather
+  claim result.bucket == Bucket { number: old @walkers[place].bucket.number }
+  claim @bailed == old @bailed
+
+  leaver = @walkers.remove(place)
+  @flood += @floor.splash(leaver.at, leaver.bucket.water)
+  Walker { bather: leaver.bather, bucket: Bucket { number: leaver.bucket.number } }
 }
 
 // Shuffles people along until nobody overlaps.

@@ -1,6 +1,5 @@
 import ./bathers { Bather }
 import ./pace { ticks_per_second }
-import ./walker { Bucket }
 
 // A line of these bathers, with plenty to bail. Their buckets are numbered from 0.
 pub fn line_of(bathers: [Bather]) -> Line {
@@ -78,4 +77,66 @@ test "the same people bail much less with the slowest at the drain" {
 test "people shuffle along to let a newcomer in" {
   var line = line_of([:pip, :nana, :otto, :mabel, :yusuf])
   expect line.walkers.map(w => w.at) == [4000, 6000, 6800, 7400, 8000]
+}
+
+fn is_mishap(event: Event) -> Bool { event is :bump(_) | :slip(_) }
+
+test "a line that's in order stops spilling, and a backward one never does" {
+  var sorted = line_of([:nana, :yusuf, :bruno]), backward = line_of([:bruno, :yusuf, :nana])
+  _ = run(edit sorted, 30)
+  _ = run(edit backward, 30)
+  expect not run(edit sorted, 30).any(is_mishap) and sorted.floor.water() == 0
+  expect run(edit backward, 30).any(is_mishap)
+}
+
+test "a bump spills 700 ml, and treading on someone's heels keeps on spilling" {
+  var line = line_of([:bruno, :pip])
+  loop {
+    before = line.walkers[0].bucket.water
+    if line.tick().any(is_mishap) {
+      expect line.walkers[0].bucket.water == before - 700
+      _ = line.tick()
+      expect line.walkers[0].bucket.water == before - 714
+      return
+    }
+  }
+}
+
+test "a carrier falls on a long wet stretch, and delivers what's left" {
+  var line = line_of([:bruno]), events = List<Event>()
+  while line.bailed == 0 {
+    for at in [2000, 2500, 3000] { line.drip(at, 100) }
+    events.append(line.tick())
+  }
+
+  [:dip, :slip(at), :tip] = events else panic("he should fall just once")
+  expect 3300 <= at < 3400 and line.bailed == 7000
+}
+
+test "a short puddle slows a carrier without bringing them down" {
+  var line = line_of([:bruno]), ticks = 0
+  while line.bailed == 0 {
+    line.drip(2000, 100)
+    _ = line.tick()
+    ticks += 1
+  }
+
+  // On a dry floor it takes him 300 ticks, of which 19 are on that tile.
+  expect line.bailed == 10_000 and 315 <= ticks <= 321
+}
+
+test "someone who leaves with a full bucket wets the floor, and nothing is bailed" {
+  var line = line_of([:bruno])
+  _ = run(edit line, 3)
+  at = line.walkers[0].at
+  expect line.leave(0).bucket == Bucket { number: 0, water: 0 }
+  expect line.floor.wetness(at) == 100 and line.bailed == 0
+  expect line.flood + line.floor.water() == 5_000_000
+}
+
+test "no order of any people jams a line for good" (bathers: List<Bather>) {
+  if bathers.is_empty() { return }
+  var line = line_of(bathers[..min(bathers.size, longest_line - 1)])
+  _ = run(edit line, 10)
+  expect run(edit line, 60).has(:tip)
 }

@@ -5,6 +5,10 @@ import ./pace { Load, stride }
 // Two people have met when they're this many millimeters apart, and they never get closer.
 pub const reach = 600
 
+// A carrier falls after going this many millimeters on tiles that are at least this wet.
+const longest_skid = 1300
+const slippery = 60
+
 // The number is painted on, so that a bucket can be followed from hand to hand.
 pub data Bucket { number: Int, water: Load = 0 }
 
@@ -15,6 +19,7 @@ pub table Activity | ticks: Int {
   dipping          | 20
   passing          | 12
   tipping          | 20
+  sprawling        | 60
 }
 
 // Everyone holds exactly one bucket, so a handover trades a full one for an empty one.
@@ -24,13 +29,17 @@ pub data Walker {
   at: Position = 0,
   activity: Activity = :walking,
   busy_ticks: Int = 0,
-  // Whether someone was in the way of their last step.
-  is_held_up: Bool = false,
+  // For how many steps in a row something has been in their way.
+  held_up_ticks: Int = 0,
+  // This builds up as they carry water over wet tiles, and it's gone once they're on dry ones.
+  wobble: Int = 0,
 }
 
 pub fn Walker.is_carrying(self) -> Bool { @bucket.water > 0 }
 
 pub fn Walker.is_free(self) -> Bool { @busy_ticks <= 0 }
+
+pub fn Walker.has_lost_footing(self) -> Bool { @wobble >= longest_skid }
 
 pub fn Walker.stride_on(self, floor: Floor) -> Int {
   stride(@bather.strength, @bucket.water, floor.wetness(@at))
@@ -39,7 +48,8 @@ pub fn Walker.stride_on(self, floor: Floor) -> Int {
 pub fn Walker.begin(edit self, activity: Activity) {
   @activity = activity
   @busy_ticks = activity.ticks
-  @is_held_up = false
+  @held_up_ticks = 0
+  @wobble = 0
 }
 
 // Spends a tick on whatever they're doing. They may go anywhere from `low` to `high`.
@@ -63,10 +73,16 @@ pub fn Walker.step(edit self, floor: Floor, low: Position, high: Position) {
     return
   }
 
-  wanted = if @is_carrying() { @at + @stride_on(floor) } else { @at - @stride_on(floor) }
+  from = @at
+  wanted = if @is_carrying() { from + @stride_on(floor) } else { from - @stride_on(floor) }
   @activity = :walking
   @at = wanted.clamp(low, high)
-  @is_held_up = @at != wanted
+  @held_up_ticks = if @at == wanted { 0 } else { @held_up_ticks + 1 }
+  @wobble = if @is_carrying() and floor.wetness(from) >= slippery {
+    @wobble + @at - from
+  } else {
+    0
+  }
 }
 
 pub fn can_hand_over(giver: Walker, taker: Walker) -> Bool {
