@@ -246,3 +246,17 @@ fn make_room(edit walkers: List<Walker>) {
     walkers[i].at = walkers[i].at.clamp(low, high)
   }
 }
+
+// Stands everyone at ease, evenly along the walk, to wait for the start.
+pub fn Line.spread_out(edit self) {
+  claim are_same_people(old @walkers, @walkers)
+  claim every number: Int { holders(@walkers, number) == holders(old @walkers, number) }
+
+  if @walkers.size > longest_line { return }
+  for i in 0..@walkers.size {
+    @walkers[i].at = walk_length * (2 * i + 1) / (2 * @walkers.size)
+    @walkers[i].begin(:walking)
+  }
+
+  make_room(edit @walkers)
+}

@@ -1,0 +1,82 @@
+// The whole bathhouse: a line in each room, and a bench for whoever isn't in one.
+import ./bathers { Bather }
+import ./floor { Position }
+import ./line { Event, Line, holders, longest_line }
+import ./walker { Bucket, Walker }
+
+pub type Spot = bench | room(Int)
+
+pub type House {
+  pub readonly crew: List<Bather>,
+  pub readonly lines: List<Line>,
+  pub readonly bench: List<Walker>,
+}
+  // There's a bucket for each of the crew, numbered from 0. Each is in exactly one pair of hands,
+  // and there are no others.
+  claim every number: Int {
+    holders(@bench, number) + @lines.sum(line => holders(line.walkers, number))
+      == (if 0 <= number < @crew.size { 1 } else { 0 })
+  }
+  claim every sitter in @bench { sitter.bucket.water == 0 }
+
+pub fn House.new(crew: [Bather], room_count: Size) -> House {
+  var bench = List<Walker>()
+  for number, bather in crew { bench.push(Walker { bather, bucket: Bucket { number } }) }
+  House { crew, lines: List.filled(room_count, Line()), bench }
+}
+
+pub fn House.people_at(self, spot: Spot) -> List<Bather> {
+  match spot {
+    :bench => @bench.map(w => w.bather)
+    :room(room) => @lines[room].walkers.map(w => w.bather)
+  }
+}
+
+// Returns where someone is, and their place there.
+pub fn House.find(self, bather: Bather) -> (Spot, Size)? {
+  for room, line in @lines {
+    if line.walkers.find_where(w => w.bather == bather) is some(place) {
+      return (:room(room), place)
+    }
+  }
+
+  (:bench, try @bench.find_where(w => w.bather == bather))
+}
+
+// Moves someone so that they end up at this place, or last if there's no such place. Returns false
+// if that changes nothing, and then they don't spill or lose any time.
+pub fn House.move(edit self, bather: Bather, to: Spot, place: Size) -> Bool {
+  claim if not result { identical(self, old self) }
+  claim @crew == old @crew and @lines.size == old @lines.size
+
+  (from, old_place) = @find(bather) else return false
+  if to is :room(room)
+      and not (0 <= room < @lines.size and @lines[room].walkers.size < longest_line) {
+    return false
+  }
+
+  others = @people_at(to).size - (if from == to { 1 } else { 0 })
+  if from == to and min(place, others) == old_place { return false }
+
+  mover = match from {
+    :bench => @bench.remove(old_place)
+    :room(room) => @lines[room].leave(old_place)
+  }
+
+  match to {
+    :bench => @bench.insert(min(place, others), mover)
+    :room(room) => @lines[room].join(mover, min(place, others))
+  }
+
+  true
+}
+
+pub fn House.spread_out(edit self) {
+  for edit line in @lines { line.spread_out() }
+}
+
+pub fn House.leak(edit self, room: Size, water: Size) { @lines[room].leak(water) }
+
+pub fn House.drip(edit self, room: Size, at: Position, water: Size) { @lines[room].drip(at, water) }
+
+pub fn House.tick(edit self, room: Size) -> List<Event> { @lines[room].tick() }
