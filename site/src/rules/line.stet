@@ -177,13 +177,17 @@ fn hand_over(edit walkers: List<Walker>, edit events: List<Event>) {
   }
 }
 
+fn Line.is_ready_to_dip(self) -> Bool {
+  @walkers.first() is some(first) and first.at == 0 and first.is_free() and not first.is_carrying()
+}
+
+pub fn Line.is_waiting_for_water(self) -> Bool { @is_ready_to_dip() and @flood < bucket_size }
+
 // The first in line fills up at the flood, as soon as there's a bucketful to be had.
 fn Line.dip(edit self) -> Bool {
-  if @walkers.is_empty() or @flood < bucket_size { return false }
-  edit first = @walkers[0]
-  if first.at > 0 or first.is_carrying() or not first.is_free() { return false }
-  first.bucket.water = bucket_size
-  first.begin(:dipping)
+  if not @is_ready_to_dip() or @flood < bucket_size { return false }
+  @walkers[0].bucket.water = bucket_size
+  @walkers[0].begin(:dipping)
   @flood -= bucket_size
   true
 }

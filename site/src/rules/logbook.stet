@@ -1,0 +1,117 @@
+// What has happened in one room, and what that says about its line's rhythm.
+import ./bathers { Bather }
+import ./line { Event, Line }
+import ./pace { ticks_per_second }
+
+pub const ticks_per_sample = 5
+
+// A pair's swing is how far apart some of its handover points lie, in millimeters.
+const widest_steady_swing = 1000
+const narrowest_wild_swing = 1500
+
+const bump_memory = 15 * ticks_per_second
+const wait_memory = 5 * ticks_per_second
+
+pub table Mood | label: Str {
+  empty        | "Nobody here"
+  solo         | "Going it alone"
+  dry          | "Bailed dry"
+  settling     | "Settling"
+  rhythm       | "In rhythm"
+  chaos        | "Chaos"
+}
+
+pub data Handover { tick: Int, pair: Int, at: Int }
+pub data Mishap { tick: Int, at: Int }
+pub data Footprint { bather: Bather, at: Int, is_jostling: Bool }
+pub data Sample { tick: Int, flood: Int, mood: Mood, footprints: List<Footprint> }
+
+pub type Logbook {
+  pub readonly samples: List<Sample> = [],
+  pub readonly handovers: List<Handover> = [],
+  pub readonly bumps: List<Mishap> = [],
+  pub readonly slips: List<Mishap> = [],
+  pub readonly peak: Int = 0,
+  // The ticks at which someone joined or left.
+  pub readonly changes: List<Int> = [],
+  // When the line last stood waiting for water.
+  last_wait: Int? = none,
+}
+
+pub fn Logbook.new() -> Logbook { Logbook {} }
+
+pub fn Logbook.note_change(edit self, tick: Int) { @changes.push(tick) }
+
+pub fn Logbook.record(edit self, tick: Int, line: Line, events: [Event]) {
+  for event in events {
+    match event {
+      :handover(pair, at) => @handovers.push(Handover { tick, pair, at })
+      :bump(at) => @bumps.push(Mishap { tick, at })
+      :slip(at) => @slips.push(Mishap { tick, at })
+      :dip | :tip => {}
+    }
+  }
+
+  @peak = max(@peak, line.flood)
+  if line.is_waiting_for_water() { @last_wait = tick }
+  if tick % ticks_per_sample == 0 {
+    mood = @judge(tick, line.walkers.size)
+    @samples.push(Sample { tick, flood: line.flood, mood, footprints: footprints_of(line) })
+  }
+}
+
+fn footprints_of(line: Line) -> List<Footprint> {
+  List.filled_by(line.walkers.size, place => Footprint {
+    bather: line.walkers[place].bather,
+    at: line.walkers[place].at,
+    is_jostling: line.is_jostling(place),
+  })
+}
+
+// A line is judged only by what it has done since it last changed or had to wait.
+pub fn Logbook.judge(self, tick: Int, people: Size) -> Mood {
+  if people == 0 { return :empty }
+  if @last_wait is some(waited) and tick - waited < wait_memory { return :dry }
+  if people == 1 { return :solo }
+
+  since = max(@changes.last() else 0, @last_wait else 0)
+  recent_bumps = @bumps.count(bump => bump.tick > max(since, tick - bump_memory))
+  pairs = List.filled_by(people - 1, pair => @points(pair, since))
+
+  if recent_bumps >= 2 or pairs.any(is_wild) { return :chaos }
+  if recent_bumps == 0 and pairs.all(is_steady) { :rhythm } else { :settling }
+}
+
+fn Logbook.points(self, pair: Int, since: Int) -> List<Int> {
+  @handovers
+    .filter(handover => handover.pair == pair and handover.tick > since)
+    .map(handover => handover.at)
+}
+
+fn is_steady(points: [Int]) -> Bool {
+  points.size >= 3 and swing(points[points.size - 3..]) <= widest_steady_swing
+}
+
+// Every line swings widely at first. It's wild if four more handovers haven't cut that by a third.
+fn is_wild(points: [Int]) -> Bool {
+  if points.size < 8 { return false }
+  earlier = swing(points[points.size - 8..points.size - 4])
+  latest = swing(points[points.size - 4..])
+  latest >= narrowest_wild_swing and latest * 3 > earlier * 2
+}
+
+fn swing(points: [Int]) -> Int { (points.max() else 0) - (points.min() else 0) }
+
+// How the line ended up. People often leave a room once it's dry, so this looks back to the last
+// time that the line had work to be judged by.
+pub fn Logbook.verdict(self) -> Mood {
+  moods = @samples.map(sample => sample.mood)
+  if moods.last() == some(:settling) { return :settling }
+  moods.last_where(mood => mood is :rhythm | :chaos)
+    else moods.last_where(mood => mood != :empty)
+    else :empty
+}
+
+pub fn Logbook.seconds_in(self, mood: Mood) -> Int {
+  @samples.count(sample => sample.mood == mood) * ticks_per_sample / ticks_per_second
+}

@@ -1,0 +1,66 @@
+import ./line { line_of }
+
+fn log_of(bathers: [Bather], seconds: Int) -> Logbook {
+  var line = line_of(bathers), log = Logbook()
+  for tick in 1..=seconds * ticks_per_second {
+    events = line.tick()
+    log.record(tick, line, events)
+  }
+
+  log
+}
+
+// A log in which the first two people have met at these points, a second apart.
+fn meetings(points: [Int]) -> Logbook {
+  Logbook {
+    handovers: List.filled_by(points.size, i => Handover {
+      tick: 50 * (i + 1),
+      pair: 0,
+      at: points[i],
+    }),
+  }
+}
+
+test "slowest first settles into rhythm, and fastest first falls into chaos" {
+  expect log_of([:nana, :yusuf, :bruno], 40).verdict() == :rhythm
+  expect log_of([:bruno, :yusuf, :nana], 40).verdict() == :chaos
+  expect log_of([:bruno, :nana, :yusuf], 40).verdict() == :chaos
+}
+
+test "it takes two to make a line" {
+  expect log_of([], 5).verdict() == :empty and log_of([:bruno], 5).verdict() == :solo
+  expect Logbook().verdict() == :empty
+}
+
+test "rhythm takes three handovers within a meter, from every pair" {
+  expect meetings([3000, 3000]).judge(500, 2) == :settling
+  expect meetings([100, 3000, 4000, 3300]).judge(500, 2) == :rhythm
+  expect meetings([100, 3000, 4001, 3300]).judge(500, 2) == :settling
+  expect meetings([3000, 3000, 3000]).judge(500, 3) == :settling
+}
+
+test "a wide swing is chaos only if it isn't dying down" {
+  expect meetings([1000, 4000, 1000, 4000, 1000, 4000, 1000]).judge(500, 2) == :settling
+  expect meetings([1000, 4000, 1000, 4000, 1000, 3001, 1000, 3000]).judge(500, 2) == :chaos
+  expect meetings([1000, 4000, 1000, 4000, 1000, 3000, 1000, 3000]).judge(500, 2) == :settling
+}
+
+test "one bump spoils a rhythm and two make chaos, until they're forgotten" {
+  var log = meetings([3000, 3000, 3000])
+  log.bumps.push(Mishap { tick: 100, at: 0 })
+  expect log.judge(500, 2) == :settling
+  log.bumps.push(Mishap { tick: 200, at: 0 })
+  expect log.judge(500, 2) == :chaos and log.judge(950, 2) == :rhythm
+}
+
+test "a line that has just changed is judged afresh" {
+  var log = log_of([:bruno, :yusuf, :nana], 40)
+  log.note_change(2000)
+  expect log.judge(2001, 3) == :settling
+}
+
+test "a line that's disbanded keeps the verdict that it earned" {
+  var log = log_of([:nana, :yusuf, :bruno], 40)
+  log.record(2005, Line(), [])
+  expect log.samples.last()?.mood == some(:empty) and log.verdict() == :rhythm
+}
