@@ -1,0 +1,80 @@
+// The five nights: which pipes burst when, and who's there to help. Times are in seconds.
+import ./bathers { Bather }
+
+pub table Room | title: Str {
+  plunge       | "Plunge Pool"
+  steam        | "Steam Room"
+  sauna        | "Cedar Sauna"
+  moon         | "Moon Bath"
+}
+
+// The flow is in milliliters a second. The plumber stops it at `until`.
+pub data Burst { from: Int, until: Int, flow: Int }
+
+pub data RoomPlan {
+  room: Room,
+  bursts: List<Burst>,
+  // Where the pipe also drips on the walkway, for as long as it's burst.
+  drips: List<Int> = [],
+  // Who has lined up here before the player arrives.
+  first_line: List<Bather> = [],
+}
+
+pub data Volunteer { bather: Bather, arrives: Int = 0 }
+
+pub table Night   | title: Str        | seconds: Int {
+  first_drip      | "The First Drip"  | 60
+  room_after_room | "Room after Room" | 80
+  wet_floor       | "Mind the Floor"  | 90
+  three_pipes     | "Three Bad Pipes" | 100
+  great_thaw      | "The Great Thaw"  | 120
+}
+
+pub fn Night.number(self) -> Int { Int(self) + 1 }
+
+pub fn Night.next(self) -> Night? { Night.all.get(Int(self) + 1) }
+
+pub fn Night.volunteers(self) -> List<Volunteer> {
+  match self {
+    :first_drip => on_time([:nana, :yusuf, :bruno])
+    :room_after_room => on_time([:pip, :otto, :yusuf, :greta, :bruno])
+    :wet_floor => on_time([:nana, :mabel, :ines, :dara]) + [late(:otto, 20), late(:bruno, 35)]
+    :three_pipes =>
+      on_time([:pip, :nana, :mabel, :yusuf, :kenji, :greta, :bruno]) + [late(:ines, 40)]
+    :great_thaw => on_time([:pip, :nana, :otto, :mabel, :ines, :kenji, :greta, :dara])
+      + [late(:yusuf, 30), late(:bruno, 60)]
+  }
+}
+
+pub fn Night.rooms(self) -> List<RoomPlan> {
+  match self {
+    :first_drip => [
+      RoomPlan { room: :plunge, bursts: [burst(0, 60, 3500)], first_line: [:bruno, :yusuf, :nana] },
+    ]
+    :room_after_room => [
+      RoomPlan { room: :plunge, bursts: [burst(0, 40, 3600)], first_line: [:greta, :pip] },
+      RoomPlan { room: :steam, bursts: [burst(20, 80, 3600)] },
+    ]
+    :wet_floor => [
+      RoomPlan { room: :sauna, bursts: [burst(0, 90, 2900)], drips: [4750, 5250] },
+      RoomPlan { room: :moon, bursts: [burst(15, 90, 2750)], drips: [1250, 1750] },
+    ]
+    :three_pipes => [
+      RoomPlan { room: :steam, bursts: [burst(0, 40, 4500), burst(75, 100, 3200)] },
+      RoomPlan { room: :plunge, bursts: [burst(10, 70, 3300)], drips: [3750] },
+      RoomPlan { room: :sauna, bursts: [burst(45, 100, 5400)] },
+    ]
+    :great_thaw => [
+      RoomPlan { room: :plunge, bursts: [burst(0, 45, 4500), burst(95, 120, 3600)] },
+      RoomPlan { room: :steam, bursts: [burst(10, 85, 2900)], drips: [2250, 2750] },
+      RoomPlan { room: :sauna, bursts: [burst(30, 120, 2800)] },
+      RoomPlan { room: :moon, bursts: [burst(55, 120, 4300)], drips: [5750] },
+    ]
+  }
+}
+
+fn on_time(bathers: [Bather]) -> List<Volunteer> { bathers.map(bather => Volunteer { bather }) }
+
+fn late(bather: Bather, arrives: Int) -> Volunteer { Volunteer { bather, arrives } }
+
+fn burst(from: Int, until: Int, flow: Int) -> Burst { Burst { from, until, flow } }

@@ -1,0 +1,140 @@
+// One attempt at a night, from lining up to closing time.
+import ./bathers { Bather }
+import ./house { House, Spot }
+import ./line { Event }
+import ./logbook { Logbook }
+import ./nights { Burst, Night, RoomPlan, Volunteer }
+import ./pace { ticks_per_second }
+
+// These are milliliters of flood in any one room.
+pub const brim = 100_000
+pub const two_star_mark = 75_000
+pub const three_star_mark = 50_000
+
+// A pipe lets go of an extra 20 liters in the two seconds after it bursts.
+const surge_ticks = 2 * ticks_per_second
+const surge_per_tick = 200
+const drip_per_tick = 4
+
+pub type Ending = saved | overflowed(room: Size)
+pub type Pipe = sound(bursts_in: Int) | burst(flow: Int, mended_in: Int?) | mended
+pub data Happening { room: Size, event: Event }
+
+pub type Shift {
+  pub readonly night: Night,
+  pub readonly plans: List<RoomPlan>,
+  pub readonly house: House,
+  pub readonly logs: List<Logbook>,
+  pub readonly tick: Int = 0,
+  pub readonly ending: Ending? = none,
+}
+
+pub fn Shift.new(night: Night) -> Shift {
+  plans = night.rooms()
+  house = House(night.volunteers().map(volunteer => volunteer.bather), plans.size)
+  var shift = Shift { night, plans, house, logs: List.filled(plans.size, Logbook()) }
+  shift.line_up(night.rooms().map(plan => plan.first_line))
+  shift
+}
+
+// Puts just these people in each room, before the start.
+pub fn Shift.line_up(edit self, lines: [List<Bather>]) {
+  for volunteer in @night.volunteers() { _ = @move(volunteer.bather, :bench, @house.crew.size) }
+  for room, bathers in lines {
+    for place, bather in bathers { _ = @move(bather, :room(room), place) }
+  }
+}
+
+pub fn Shift.lines(self) -> List<List<Bather>> {
+  List.filled_by(@plans.size, room => @house.people_at(:room(room)))
+}
+
+pub fn Shift.seconds(self) -> Int { @tick / ticks_per_second }
+
+pub fn Shift.latecomers(self) -> List<Volunteer> {
+  @night.volunteers().filter(volunteer => volunteer.arrives > @seconds())
+}
+
+pub fn Shift.has_arrived(self, bather: Bather) -> Bool {
+  not @latecomers().any(volunteer => volunteer.bather == bather)
+}
+
+// Who's on the bench and ready to help, from the slowest to the fastest.
+pub fn Shift.resting(self) -> List<Bather> {
+  @house.people_at(:bench)
+    .filter(bather => @has_arrived(bather))
+    .sorted_by(bather => bather.strength)
+}
+
+pub fn Shift.move(edit self, bather: Bather, to: Spot, place: Size) -> Bool {
+  claim if old @ending is not none { identical(self, old self) }
+
+  if @ending is not none or not @has_arrived(bather) { return false }
+  (from, _) = @house.find(bather) else return false
+  if not @house.move(bather, to, place) { return false }
+
+  if @tick == 0 {
+    @house.spread_out()
+  } else {
+    for spot in [from, to] {
+      if spot is :room(room) { @logs[room].note_change(@tick) }
+    }
+  }
+
+  true
+}
+
+pub fn Shift.advance(edit self) -> List<Happening> {
+  claim if old @ending is not none { identical(self, old self) }
+
+  var happenings = List<Happening>()
+  if @ending is not none { return happenings }
+  for room in 0..@plans.size {
+    @let_water_in(room)
+    events = @house.tick(room)
+    @logs[room].record(@tick + 1, @house.lines[room], events)
+    for event in events { happenings.push(Happening { room, event }) }
+  }
+
+  @tick += 1
+  if @house.lines.find_where(line => line.flood >= brim) is some(room) {
+    @ending = :overflowed(room)
+  } else if @seconds() >= @night.seconds {
+    @ending = :saved
+  }
+
+  happenings
+}
+
+fn Shift.burst_in(self, room: Size) -> Burst? {
+  @plans[room].bursts.first_where(burst => burst.from <= @seconds() < burst.until)
+}
+
+fn Shift.let_water_in(edit self, room: Size) {
+  burst = @burst_in(room) else return
+  surge = if @tick < burst.from * ticks_per_second + surge_ticks { surge_per_tick } else { 0 }
+  @house.leak(room, burst.flow / ticks_per_second + surge)
+  for at in @plans[room].drips { @house.drip(room, at, drip_per_tick) }
+}
+
+// A pipe's flow counts its drips too, and is in milliliters a second.
+pub fn Shift.pipe(self, room: Size) -> Pipe {
+  plan = @plans[room]
+  if @burst_in(room) is some(burst) {
+    return :burst(
+      flow: burst.flow + plan.drips.size * drip_per_tick * ticks_per_second,
+      mended_in: if burst.until < @night.seconds { burst.until - @seconds() } else { none },
+    )
+  }
+
+  next = plan.bursts.first_where(burst => burst.from > @seconds()) else return :mended
+  :sound(bursts_in: next.from - @seconds())
+}
+
+// The highest that any room's water has been.
+pub fn Shift.peak(self) -> Int { @logs.map(log => log.peak).max() else 0 }
+
+pub fn Shift.stars(self) -> Int {
+  if @ending != some(:saved) { return 0 }
+  if @peak() <= three_star_mark { 3 } else if @peak() <= two_star_mark { 2 } else { 1 }
+}

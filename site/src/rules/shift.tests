@@ -1,0 +1,109 @@
+// At this second, these people join this room's line, each behind anyone who's stronger.
+data Order { second: Int, room: Size, bathers: List<Bather> }
+
+fn order(second: Int, room: Size, bathers: [Bather]) -> Order { Order { second, room, bathers } }
+
+fn play(night: Night, orders: [Order]) -> Shift {
+  var shift = Shift(night)
+  while shift.ending is none {
+    for due in orders.filter(given => given.second * ticks_per_second == shift.tick) {
+      for bather in due.bathers {
+        line = shift.lines()[due.room]
+        place = line.count(other => other.strength < bather.strength)
+        _ = shift.move(bather, :room(due.room), place)
+      }
+    }
+
+    _ = shift.advance()
+  }
+
+  shift
+}
+
+fn winning_orders(night: Night) -> List<Order> {
+  match night {
+    :first_drip => [order(0, 0, [:nana, :yusuf, :bruno])]
+    :room_after_room => [
+      order(0, 0, [:pip, :otto, :greta, :bruno]),
+      order(0, 1, [:yusuf]),
+      order(20, 1, [:bruno]),
+      order(42, 1, [:otto, :pip]),
+    ]
+    :wet_floor => [
+      order(0, 0, [:nana, :mabel, :dara]),
+      order(0, 1, [:ines]),
+      order(20, 1, [:otto]),
+      order(35, 1, [:bruno]),
+    ]
+    :three_pipes => [
+      order(0, 0, [:pip, :mabel, :kenji, :bruno]),
+      order(0, 1, [:nana, :yusuf, :greta]),
+      order(40, 2, [:ines]),
+      order(45, 2, [:pip, :mabel, :kenji, :bruno]),
+      order(75, 0, [:nana, :yusuf, :greta]),
+    ]
+    :great_thaw => [
+      order(0, 0, [:pip, :mabel, :kenji, :dara]),
+      order(0, 1, [:nana, :ines, :greta]),
+      order(0, 2, [:otto]),
+      order(30, 2, [:yusuf]),
+      order(49, 3, [:pip, :mabel, :dara]),
+      order(49, 2, [:kenji]),
+      order(60, 3, [:bruno]),
+      order(95, 0, [:nana, :ines, :greta]),
+    ]
+  }
+}
+
+test "every night can be won with three stars" {
+  night = each(Night.first_drip, :room_after_room, :wet_floor, :three_pipes, :great_thaw)
+  shift = play(night, winning_orders(night))
+  expect shift.ending == some(:saved) and shift.stars() == 3 and shift.seconds() == night.seconds
+}
+
+test "every night is lost if the player does nothing" {
+  night = each(Night.first_drip, :room_after_room, :wet_floor, :three_pipes, :great_thaw)
+  shift = play(night, [])
+  expect shift.ending == some(:overflowed(0)) and shift.stars() == 0
+  expect brim <= shift.peak() < brim + 5000
+}
+
+test "the later the first night's line is put in order, the fewer stars it earns" {
+  stars = [0, 15, 24].map(
+    second => play(:first_drip, [order(second, 0, [:nana, :yusuf, :bruno])]).stars()
+  )
+  expect stars == [3, 2, 1]
+}
+
+test "a pipe lets in its surge, its flow and its drips, and only while it's burst" {
+  // The Moon Bath's pipe runs for 75 seconds at 2.75 liters a second, and has two drips of 0.2.
+  expect play(:wet_floor, winning_orders(:wet_floor)).house.lines[1].leaked == 20_000 + 75 * 3150
+
+  // The Plunge Pool's is mended after 40 seconds at 3.6.
+  shift = play(:room_after_room, winning_orders(:room_after_room))
+  expect shift.house.lines[0].leaked == 20_000 + 40 * 3600 and shift.pipe(0) == :mended
+}
+
+test "a pipe says when it'll burst and when it'll be mended" {
+  var shift = Shift(:room_after_room)
+  for _ in 0..5 * ticks_per_second { _ = shift.advance() }
+  expect shift.pipe(0) == :burst(flow: 3600, mended_in: 35)
+    and shift.pipe(1) == :sound(bursts_in: 15)
+}
+
+test "a latecomer can't help until they've arrived" {
+  var shift = Shift(:wet_floor)
+  shift.line_up([[:nana, :mabel, :dara], []])
+  for _ in 0..20 * ticks_per_second - 1 { _ = shift.advance() }
+  expect shift.resting() == [:ines] and not shift.move(:otto, :room(1), 0)
+  _ = shift.advance()
+  expect shift.resting() == [:otto, :ines] and shift.move(:otto, :room(1), 0)
+}
+
+test "moving someone during the night is noted in the room that they left and the one they joined" {
+  var shift = Shift(:three_pipes)
+  _ = shift.move(:pip, :room(0), 0)
+  _ = shift.advance()
+  _ = shift.move(:pip, :room(2), 0)
+  expect shift.logs.map(log => log.changes) == [[1], [], [1]]
+}
