@@ -1,13 +1,7 @@
-import test_tabs { BrowserTab, css, open_tab, role, wait }
+import test_tabs { css, role, wait }
+import ./helpers { open_game }
 
 with test_tabs
-
-// Few frames make a long night quick to test, and the rules play out the same at any rate.
-pub fn open_game() -> BrowserTab {
-  tab = open_tab("/")
-  tab.set_frame_rate(5)
-  tab
-}
 
 test "the clock runs only between Start and Pause" {
   tab = open_game()

@@ -31,6 +31,7 @@ fn animate(canvas: HTMLCanvasElement, room: Size) {
   is_still = Window.matches_media("(prefers-reduced-motion: reduce)")
   loop {
     now = await Window.next_frame()
-    scene.paint_room(pen, game.shift, room, if is_still { 0.0 } else { now / 1000.0 })
+    time = if is_still { 0.0 } else { now / 1000.0 }
+    scene.paint_room(pen, game.shift, room, game.tick_fraction, time)
   }
 }

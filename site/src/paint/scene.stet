@@ -1,13 +1,15 @@
 // Paints a whole room, from the back to the front. It only reads the shift.
 import browser
 import ../rules/shift { Shift }
+import ./acting
 import ./backdrop
 import ./shapes { Pen, clear_to_fit }
 import ./stage { Stage }
+import ./traces
 import ./water
 
 // `time` is in seconds, and only moves things that the rules don't know about, such as steam.
-pub fn paint_room(pen: Pen, shift: Shift, room: Size, time: F64) {
+pub fn paint_room(pen: Pen, shift: Shift, room: Size, tick_fraction: F64, time: F64) {
   (width, height) = clear_to_fit(pen)
   stage = Stage.fit(width, height)
   pen.scale(stage.scale, stage.scale)
@@ -24,4 +26,9 @@ pub fn paint_room(pen: Pen, shift: Shift, room: Size, time: F64) {
     water.paint_jet(pen, stage, flow, line.flood, time)
     for at in plan.drips { water.paint_drip(pen, stage, at, time) }
   }
+
+  now = F64(shift.tick) + tick_fraction
+  traces.paint_handover_marks(pen, stage, shift.logs[room], now)
+  acting.paint_walkers(pen, stage, line, tick_fraction, time)
+  traces.paint_mishaps(pen, stage, shift.logs[room], now)
 }

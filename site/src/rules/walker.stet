@@ -29,6 +29,8 @@ pub data Walker {
   at: Position = 0,
   activity: Activity = :walking,
   busy_ticks: Int = 0,
+  // How far they moved in the latest tick, which is negative on the way back.
+  last_step: Int = 0,
   // For how many steps in a row something has been in their way.
   held_up_ticks: Int = 0,
   // This builds up as they carry water over wet tiles, and it's gone once they're on dry ones.
@@ -70,6 +72,7 @@ pub fn Walker.step(edit self, floor: Floor, low: Position, high: Position) {
 
   if not @is_free() {
     @busy_ticks -= 1
+    @last_step = 0
     return
   }
 
@@ -77,9 +80,10 @@ pub fn Walker.step(edit self, floor: Floor, low: Position, high: Position) {
   wanted = if @is_carrying() { from + @stride_on(floor) } else { from - @stride_on(floor) }
   @activity = :walking
   @at = wanted.clamp(low, high)
+  @last_step = @at - from
   @held_up_ticks = if @at == wanted { 0 } else { @held_up_ticks + 1 }
   @wobble = if @is_carrying() and floor.wetness(from) >= slippery {
-    @wobble + @at - from
+    @wobble + @last_step
   } else {
     0
   }
