@@ -37,6 +37,7 @@ body { background: var(--night) }
 .masthead h1 em { color: var(--brass) }
 .controls { display: flex; align-items: center; gap: 6px; margin-left: auto }
 .clock { margin-right: 8px; font-size: 1.5rem; font-weight: 700; font-variant-numeric: tabular-nums }
+.clock.stopped { color: var(--faint) }
 .start { min-width: 7rem }
 .floor-plan { display: flex; flex: 1; gap: 12px; min-height: 0 }
 
@@ -69,3 +70,34 @@ body { background: var(--night) }
 .mood-rhythm { color: var(--night); background: var(--steady) }
 .mood-chaos { color: var(--night); background: var(--alarm) }
 .mood-settling { color: var(--night); background: var(--brass) }
+
+/* Name tags, and the bench */
+
+.tags { display: flex; flex: 1; flex-wrap: wrap; align-items: center; justify-content: center; gap: 4px; min-height: 40px; border-radius: 20px }
+.tags:not(:has(.sortable-row)) { outline: 1px dashed #4b7680; outline-offset: -2px }
+.tags:not(:has(.sortable-row))::before { content: "Drop a bather here"; flex: 1; color: var(--faint); font-size: 0.8rem; text-align: center }
+.tags .sortable-row { gap: 0; padding: 3px 10px 3px 2px; border: 0; border-radius: 20px; color: var(--cream); background: var(--raised); cursor: grab }
+.tags .sortable-handle { width: 18px; min-width: 0; padding: 0; color: var(--faint) }
+.tag { position: relative; display: inline-flex; align-items: center; gap: 11px; font-size: 0.85rem; font-weight: 600; white-space: nowrap }
+.portrait { width: 32px; height: 32px }
+
+.strength {
+  position: absolute;
+  bottom: -2px;
+  left: 22px;
+  width: 19px;
+  border-radius: 50%;
+  color: var(--night);
+  background: var(--cream);
+  font-size: 12px;
+  font-weight: 700;
+  line-height: 19px;
+  text-align: center;
+}
+
+.sidebar { display: flex; flex: none; flex-direction: column; gap: 10px; width: 17rem }
+.sidebar > section { padding: 12px 14px; border-radius: var(--radius); background: var(--panel) }
+.sidebar h2 { margin: 0 0 6px; font-size: 1.1rem }
+.bench .tags { justify-content: start }
+.latecomer { display: flex; align-items: center; gap: 8px; margin: 6px 0 0; color: var(--faint) }
+.latecomer .portrait { opacity: 0.5 }

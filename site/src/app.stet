@@ -1,4 +1,6 @@
 import icons { Icon }
+import ./bench { Bench }
+import ./clock
 import ./game
 import ./room_card { RoomCard }
 import ./wording
@@ -13,13 +15,14 @@ view Page() {
       <div class="rooms">
         for room in 0..game.shift.plans.size { <RoomCard room={room}/> }
       </div>
+      <aside class="sidebar"><Bench/></aside>
     </main>
   </div>
 }
 
 view Controls() {
   <div class="controls">
-    <span class="clock" role="timer" aria-label="Time left">
+    <span class="clock" class.stopped={not clock.is_ticking} role="timer" aria-label="Time left">
       {wording.clock(game.shift.night.seconds - game.shift.seconds())}
     </span>
     <button class="primary start" disabled={game.phase == :closed} on.click={game.start_or_pause()}>

@@ -1,11 +1,10 @@
-// The night that's being played, and the clock that runs it.
+// The night that's being played.
+import ./rules/bathers { Bather }
+import ./rules/house { Spot }
 import ./rules/pace { ticks_per_second }
 import ./rules/shift { Shift }
 
 const tick_ms = 1000.0 / F64(ticks_per_second)
-
-// A hidden tab gets no frames, so a long gap counts as a short one.
-const longest_frame_ms = 250.0
 
 pub type Phase = lining_up | running | paused | closed
 
@@ -23,23 +22,14 @@ pub fn start_or_pause() {
   }
 }
 
-task keep_time {
-  run while @phase == :running
+pub fn move(bather: Bather, to: Spot, place: Size) { _ = @shift.move(bather, to, place) }
 
-  var last_frame = await Window.next_frame()
-  while @shift.ending is none {
-    now = await Window.next_frame()
-    let_pass(min(now - last_frame, longest_frame_ms))
-    last_frame = now
-  }
-
-  @phase = :closed
-}
-
-fn let_pass(ms: F64) {
+pub fn let_pass(ms: F64) {
   @tick_fraction += ms / tick_ms
   while @tick_fraction >= 1.0 {
     @tick_fraction -= 1.0
     _ = @shift.advance()
   }
+
+  if @shift.ending is not none { @phase = :closed }
 }

@@ -29,3 +29,30 @@ pub fn color_in(tab: BrowserTab, room: Str, millimeters: F64, up: F64) -> Text {
 pub const nana = "#c79bf2"
 pub const yusuf = "#3ec98a"
 pub const bruno = "#f0524f"
+
+pub fn tag(name: Str) -> Text { css(".sortable-row .name", text: name) }
+
+pub fn tags_in(place: Str) -> Text { css("section[aria-label='{place}'] .tags") }
+
+// The names on the tags in a room or on "The bench", in order.
+pub fn names_in(tab: BrowserTab, place: Str) -> List<Text> {
+  tab.texts(css("section[aria-label='{place}'] .tags .name"))
+}
+
+// Drags a tag to one end of a room's line, or of the bench.
+pub fn drag_tag(tab: BrowserTab, name: Str, place: Str, to_front: Bool = false) {
+  tab.hover(tag(name))
+  tab.pointer_down()
+  box = tab.bounding_box(tags_in(place))
+  for nudge in [8.0, 4.0] {
+    tab.point_at(
+      tags_in(place),
+      if to_front { nudge } else { box.width - nudge },
+      box.height - 15.0,
+    )
+    wait(200ms)
+  }
+
+  tab.pointer_up()
+  wait(400ms)
+}

@@ -1,6 +1,7 @@
 // One room: its picture, and a strip that says how it's doing.
 import browser
 import ./game
+import ./lineup
 import ./paint/scene
 import ./rules/logbook { Mood }
 import ./rules/shift { three_star_mark, two_star_mark }
@@ -18,6 +19,7 @@ pub view RoomCard(room: Size) {
         <h2>{@title}</h2>
         <p class="pipe">{wording.pipe_news(game.shift.pipe(room))}</p>
       </hgroup>
+      <lineup.Tags spot={:room(room)} label="{@title} line, from the flood to the drain"/>
       <div class="readout">
         if @mood is some(mood) { <span class="mood mood-{mood.name}">{mood.label}</span> }
         <span class="flood" class.high={@flood > three_star_mark}>{wording.liters(@flood)}</span>

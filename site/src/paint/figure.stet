@@ -159,7 +159,7 @@ pub fn paint_bucket(pen: Pen, bucket: Bucket, grip: Point, tilt: F64 = 0.0) {
   oval(pen, 0.0, 6.0, 8.8, 1.6, if bucket.water == bucket_size { "#7fd6ff" } else { "#333d46" })
   words(
     pen,
-    "{bucket.number + 1}",
+    letter_of(bucket),
     0.0,
     16.5,
     9.0,
@@ -172,3 +172,6 @@ fn paint_filling(pen: Pen, share: F64, color: Str) {
   (top, half) = (22.8 - 15.8 * share, 6.4 + 2.2 * share)
   polygon(pen, [point(-half, top), point(half, top), point(6.4, 22.8), point(-6.4, 22.8)], color)
 }
+
+// A number could be taken for the bather's strength.
+fn letter_of(bucket: Bucket) -> Text { "{Char('A' + u8(bucket.number))}" }

@@ -9,7 +9,7 @@ pub const reach = 600
 const longest_skid = 1300
 const slippery = 60
 
-// The number is painted on, so that a bucket can be followed from hand to hand.
+// Each bucket has its own number, so that it can be followed from hand to hand.
 pub data Bucket { number: Int, water: Load = 0 }
 
 // Anything but walking keeps someone on the spot for this many ticks.

@@ -1,0 +1,16 @@
+// The panel beside the rooms, with whoever isn't in a line.
+import ./game
+import ./lineup
+
+pub view Bench() {
+  <section class="bench" aria-label="The bench">
+    <h2>"The bench"</h2>
+    <lineup.Tags spot={:bench} label="On the bench"/>
+    for latecomer in game.shift.latecomers() key latecomer.bather.name {
+      <p class="latecomer">
+        <lineup.Tag bather={latecomer.bather}/>
+        <small>"here in {latecomer.arrives - game.shift.seconds()} s"</small>
+      </p>
+    }
+  </section>
+}

@@ -1,0 +1,21 @@
+// Runs the night in step with the screen's frames.
+import ./game
+import ./lineup
+
+// A hidden tab gets no frames, so a long gap counts as a short one.
+const longest_frame_ms = 250.0
+
+// Time stands still while the player is holding someone, so that nobody has to aim at a moving
+// line.
+pub live is_ticking = game.phase == :running and not lineup.is_holding
+
+task keep_time {
+  run while @is_ticking
+
+  var last_frame = await Window.next_frame()
+  loop {
+    now = await Window.next_frame()
+    game.let_pass(min(now - last_frame, longest_frame_ms))
+    last_frame = now
+  }
+}

@@ -1,0 +1,55 @@
+import test_tabs { css, role, wait }
+import ./helpers { color_in, drag_tag, names_in, nana, open_game, tag, tags_in }
+
+with test_tabs
+
+test "the tags give each bather's name and strength, from the flood to the drain" {
+  tab = open_game()
+  expect names_in(tab, "Plunge Pool") == ["Bruno", "Yusuf", "Nana"]
+  expect tab.texts(css(".room .strength")) == ["10", "5", "2"]
+  expect names_in(tab, "The bench").is_empty()
+}
+
+test "dragging tags reorders the line, and the bathers in the picture" {
+  tab = open_game()
+  drag_tag(tab, "Nana", "Plunge Pool", to_front: true)
+  expect names_in(tab, "Plunge Pool") == ["Nana", "Bruno", "Yusuf"]
+  expect color_in(tab, "Plunge Pool", 1386.0, 26.0) == nana
+  drag_tag(tab, "Bruno", "Plunge Pool")
+  expect names_in(tab, "Plunge Pool") == ["Nana", "Yusuf", "Bruno"]
+}
+
+test "the bench lists people from the slowest, and sends them back to work" {
+  tab = open_game()
+  drag_tag(tab, "Bruno", "The bench")
+  drag_tag(tab, "Nana", "The bench")
+  expect names_in(tab, "The bench") == ["Nana", "Bruno"]
+    and names_in(tab, "Plunge Pool") == ["Yusuf"]
+  drag_tag(tab, "Bruno", "Plunge Pool")
+  expect names_in(tab, "The bench") == ["Nana"]
+    and names_in(tab, "Plunge Pool") == ["Yusuf", "Bruno"]
+}
+
+test "the keys can move a tag too" {
+  tab = open_game()
+  tab.press_in("Move Bruno", "space")
+  tab.press("right")
+  tab.press("space")
+  expect names_in(tab, "Plunge Pool") == ["Yusuf", "Bruno", "Nana"]
+}
+
+test "time stands still while a tag is held, and Escape puts it back" {
+  tab = open_game()
+  tab.click("Start")
+  wait(2500ms)
+  tab.hover(tag("Bruno"))
+  tab.pointer_down()
+  tab.point_at(tags_in("The bench"), 30.0, 20.0)
+  wait(5s)
+  expect tab.texts(role(:timer)) == ["0:58"]
+  tab.press("escape")
+  tab.pointer_up()
+  wait(2s)
+  expect names_in(tab, "Plunge Pool") == ["Bruno", "Yusuf", "Nana"]
+  expect tab.texts(role(:timer)) == ["0:56"]
+}

@@ -1,0 +1,16 @@
+import browser
+import ../rules/bathers { Bather }
+import ./figure
+import ./looks { look_of }
+import ./shapes { Pen, disc }
+
+// A bather's face on the color of their towel, in a square of this size.
+pub fn paint(pen: Pen, bather: Bather, size: F64) {
+  look = look_of(bather)
+  pen.scale(size / 40.0, size / 40.0)
+  pen.line_cap = :round
+  disc(pen, 20.0, 20.0, 20.0, look.towel)
+  disc(pen, 20.0, 20.0, 17.0, "rgb(0 20 30 / 0.3)")
+  pen.translate(20, 23)
+  figure.paint_head(pen, look, :smiling)
+}
