@@ -39,7 +39,10 @@ body { background: var(--night) }
 .clock { margin-right: 8px; font-size: 1.5rem; font-weight: 700; font-variant-numeric: tabular-nums }
 .clock.stopped { color: var(--faint) }
 .start { min-width: 7rem }
-.floor-plan { display: flex; flex: 1; gap: 12px; min-height: 0 }
+.bathhouse > main { flex: 1; min-height: 0 }
+.night, .floor-plan { height: 100%; padding: 0 }
+.floor-plan { display: flex; gap: 12px }
+.masthead [role="tablist"] { border: 0; box-shadow: none }
 
 /* The rooms */
 
@@ -77,7 +80,7 @@ body { background: var(--night) }
 .tags:not(:has(.sortable-row)) { outline: 1px dashed #4b7680; outline-offset: -2px }
 .tags:not(:has(.sortable-row))::before { content: "Drop a bather here"; flex: 1; color: var(--faint); font-size: 0.8rem; text-align: center }
 .tags .sortable-row { gap: 0; padding: 3px 10px 3px 2px; border: 0; border-radius: 20px; color: var(--cream); background: var(--raised); cursor: grab }
-.tags .sortable-handle { width: 18px; min-width: 0; padding: 0; color: var(--faint) }
+.tags .sortable-handle { width: 24px; min-width: 0; margin-right: -3px; color: var(--faint) }
 .tag { position: relative; display: inline-flex; align-items: center; gap: 11px; font-size: 0.85rem; font-weight: 600; white-space: nowrap }
 .portrait { width: 32px; height: 32px }
 
@@ -101,3 +104,5 @@ body { background: var(--night) }
 .bench .tags { justify-content: start }
 .latecomer { display: flex; align-items: center; gap: 8px; margin: 6px 0 0; color: var(--faint) }
 .latecomer .portrait { opacity: 0.5 }
+.briefing p { margin: 0; font-size: 0.9rem; line-height: 1.45 }
+.briefing .hint { margin-top: 8px; color: var(--faint); font-size: 0.82rem }

@@ -1,6 +1,7 @@
 // The night that's being played.
 import ./rules/bathers { Bather }
 import ./rules/house { Spot }
+import ./rules/nights { Night }
 import ./rules/pace { ticks_per_second }
 import ./rules/shift { Shift }
 
@@ -10,11 +11,34 @@ pub type Phase = lining_up | running | paused | closed
 
 pub var shift = Shift(:first_drip)
 pub var phase = Phase.lining_up
+pub var is_fast = false
 
 // How much of the next tick has gone by, from 0 to 1.
 pub var tick_fraction = 0.0
 
+// How the player lined people up for this attempt, which is where the next one begins.
+var opening: List<List<Bather>> = []
+
+pub fn choose(night: Night) {
+  if night != @shift.night { begin(night) }
+}
+
+pub fn start_over() {
+  if @phase == :lining_up { return }
+  begin(@shift.night)
+  @shift.line_up(@opening)
+}
+
+fn begin(night: Night) {
+  @shift = Shift(night)
+  @phase = :lining_up
+  @tick_fraction = 0.0
+}
+
+pub fn toggle_speed() { @is_fast = not @is_fast }
+
 pub fn start_or_pause() {
+  if @phase == :lining_up { @opening = @shift.lines() }
   @phase = match @phase {
     :lining_up | :paused => :running
     :running => :paused
@@ -25,7 +49,7 @@ pub fn start_or_pause() {
 pub fn move(bather: Bather, to: Spot, place: Size) { _ = @shift.move(bather, to, place) }
 
 pub fn let_pass(ms: F64) {
-  @tick_fraction += ms / tick_ms
+  @tick_fraction += ms / tick_ms * (if @is_fast { 2.0 } else { 1.0 })
   while @tick_fraction >= 1.0 {
     @tick_fraction -= 1.0
     _ = @shift.advance()

@@ -56,3 +56,8 @@ pub fn drag_tag(tab: BrowserTab, name: Str, place: Str, to_front: Bool = false) 
   tab.pointer_up()
   wait(400ms)
 }
+
+pub fn choose_night(tab: BrowserTab, number: Int) {
+  tab.click(css(".night-name", text: "Night {number}"))
+  wait(200ms)
+}

@@ -1,0 +1,32 @@
+// The choice of night, and what the player is told about it.
+import widgets/tabs
+import ./game
+import ./rules/nights { Night }
+
+table story(night: Night) -> Str {
+  :first_drip      => "A pipe has burst, and three regulars have grabbed buckets. They'll find their own handover points, but only in the right order. Who should be at the flood, and who at the drain?"
+  :room_after_room => "The plumber is on the way to the first pipe, but a second is groaning. Be ready to send people across. Anyone you pull out drops their water where they stand."
+  :wet_floor       => "These pipes drip on the walkway too. Wet tiles slow everyone, and one more spill beside them will send a carrier flying. Two more helpers are still getting out of the tub."
+  :three_pipes     => "Three rooms, and never enough hands. Watch when each pipe will burst and be mended. People of very different strengths settle down together soonest."
+  :great_thaw      => "Every pipe in the building has thawed on the same night, and all ten regulars are here. Pause whenever you need to think."
+}
+
+pub view NightTabs() {
+  <tabs.Tabs
+    id="nights"
+    aria-label="Nights"
+    items={Night.all}
+    selected={game.shift.night}
+    on.select={game.choose(value)}
+  >
+    view label(night) { <span class="night-name">"Night {night.number()}"</span> }
+  </tabs.Tabs>
+}
+
+pub view Briefing() {
+  <section class="briefing">
+    <h2>{game.shift.night.title}</h2>
+    <p>{story(game.shift.night)}</p>
+    <p class="hint">"Drag the bathers or their tags. The number on a tag is their strength."</p>
+  </section>
+}

@@ -1,0 +1,38 @@
+// The clock, and the buttons that run it.
+import icons { Icon }
+import ./clock
+import ./game
+import ./wording
+
+pub view Controls() {
+  <div class="controls">
+    <span class="clock" class.stopped={not clock.is_ticking} role="timer" aria-label="Time left">
+      {wording.clock(game.shift.night.seconds - game.shift.seconds())}
+    </span>
+    <button
+      class="ghost icon"
+      aria-label="Double speed"
+      data-tip="Double speed"
+      aria-pressed={game.is_fast}
+      on.click={game.toggle_speed()}
+    >
+      <Icon name={icons.fast_forward}/>
+    </button>
+    <button
+      class="ghost icon"
+      aria-label="Start over"
+      data-tip="Start over"
+      disabled={game.phase == :lining_up}
+      on.click={game.start_over()}
+    >
+      <Icon name={icons.rotate_ccw}/>
+    </button>
+    <button class="primary start" disabled={game.phase == :closed} on.click={game.start_or_pause()}>
+      match game.phase {
+        :lining_up => { <Icon name={icons.play}/> "Start" }
+        :paused => { <Icon name={icons.play}/> "Resume" }
+        :running | :closed => { <Icon name={icons.pause}/> "Pause" }
+      }
+    </button>
+  </div>
+}
