@@ -49,6 +49,7 @@ body { background: var(--night) }
 .rooms { display: flex; flex: 1; flex-direction: column; gap: 8px; min-width: 0 }
 
 .room {
+  position: relative;
   display: flex;
   flex: 1;
   flex-direction: column;
@@ -60,7 +61,7 @@ body { background: var(--night) }
 
 .room.in-danger { box-shadow: 0 0 0 2px var(--alarm), 0 0 22px var(--alarm) }
 .room > canvas { flex: 1 1 0; width: 100%; min-height: 0; border-radius: var(--radius) var(--radius) 0 0 }
-.strip { display: flex; align-items: center; gap: 10px; padding: 4px 12px }
+.strip { display: flex; align-items: center; gap: 10px; height: 48px; padding: 0 12px }
 .strip hgroup { flex: none; width: 10.5rem; gap: 0 }
 .strip h2 { margin: 0; font-size: 1.1rem; line-height: 1.15 }
 .pipe { margin: 0; color: var(--faint); font-size: 0.8rem; font-variant-numeric: tabular-nums }
@@ -77,12 +78,15 @@ body { background: var(--night) }
 /* Name tags, and the bench */
 
 .tags { display: flex; flex: 1; flex-wrap: wrap; align-items: center; justify-content: center; gap: 4px; min-height: 40px; border-radius: 20px }
-.tags:not(:has(.sortable-row)) { outline: 1px dashed #4b7680; outline-offset: -2px }
-.tags:not(:has(.sortable-row))::before { content: "Drop a bather here"; flex: 1; color: var(--faint); font-size: 0.8rem; text-align: center }
+.tags:not(:has(.sortable-row))::before { content: "Drop a bather here"; flex: 1; border: 1px dashed #4b7680; border-radius: 20px; color: var(--faint); font-size: 0.8rem; line-height: 36px; text-align: center }
 .tags .sortable-row { gap: 0; padding: 3px 10px 3px 2px; border: 0; border-radius: 20px; color: var(--cream); background: var(--raised); cursor: grab }
 .tags .sortable-handle { width: 24px; min-width: 0; margin-right: -3px; color: var(--faint) }
 .tag { position: relative; display: inline-flex; align-items: center; gap: 11px; font-size: 0.85rem; font-weight: 600; white-space: nowrap }
 .portrait { width: 32px; height: 32px }
+
+/* A room's list lies over its whole picture, so that a tag can be dropped anywhere in the room. */
+.room .tags { position: absolute; inset: 0; align-content: end; justify-content: space-evenly; padding: 0 11.5rem 5px; pointer-events: none }
+.room .sortable-row { pointer-events: auto }
 
 .strength {
   position: absolute;
@@ -106,3 +110,11 @@ body { background: var(--night) }
 .latecomer .portrait { opacity: 0.5 }
 .briefing p { margin: 0; font-size: 0.9rem; line-height: 1.45 }
 .briefing .hint { margin-top: 8px; color: var(--faint); font-size: 0.82rem }
+.bench.aimed-at { box-shadow: 0 0 0 2px var(--brass) }
+
+/* Dragging a bather out of the picture */
+
+.room > canvas { user-select: none; -webkit-touch-callout: none }
+.can-grab { cursor: grab }
+.bathhouse:has(.dangling), .bathhouse:has(.dangling) * { cursor: grabbing }
+.dangling { position: fixed; z-index: 10; width: 100px; translate: -50% -38px; rotate: 8deg; filter: drop-shadow(0 6px 5px #0006); pointer-events: none }

@@ -4,10 +4,11 @@ import ./bench { Bench }
 import ./briefing { Briefing, NightTabs }
 import ./controls { Controls }
 import ./game
+import ./grabbing
 import ./room_card { RoomCard }
 
 view Page() {
-  <div class="bathhouse dark">
+  <div class="bathhouse dark" on.keydown.escape={grabbing.let_go()}>
     <header class="masthead">
       <h1>"The Bathhouse " <em>"Bucket Line"</em></h1>
       <NightTabs/>
@@ -16,6 +17,7 @@ view Page() {
     <main>
       <tabs.Panel id="nights" class="night"><FloorPlan key={game.shift.night.name}/></tabs.Panel>
     </main>
+    <grabbing.Dangling/>
     <tooltips.Tooltips/>
   </div>
 }

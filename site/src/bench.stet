@@ -1,9 +1,14 @@
 // The panel beside the rooms, with whoever isn't in a line.
 import ./game
+import ./grabbing
 import ./lineup
 
 pub view Bench() {
-  <section class="bench" aria-label="The bench">
+  <section
+    class="bench"
+    class.aimed-at={grabbing.planned?.to == some(:bench)}
+    aria-label="The bench"
+  >
     <h2>"The bench"</h2>
     <lineup.Tags spot={:bench} label="On the bench"/>
     for latecomer in game.shift.latecomers() key latecomer.bather.name {

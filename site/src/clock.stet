@@ -1,5 +1,6 @@
 // Runs the night in step with the screen's frames.
 import ./game
+import ./grabbing
 import ./lineup
 
 // A hidden tab gets no frames, so a long gap counts as a short one.
@@ -7,7 +8,7 @@ const longest_frame_ms = 250.0
 
 // Time stands still while the player is holding someone, so that nobody has to aim at a moving
 // line.
-pub live is_ticking = game.phase == :running and not lineup.is_holding
+pub live is_ticking = game.phase == :running and not lineup.is_holding and not grabbing.is_pressed
 
 task keep_time {
   run while @is_ticking

@@ -1,6 +1,6 @@
 // The night that's being played.
 import ./rules/bathers { Bather }
-import ./rules/house { Spot }
+import ./rules/house { Move }
 import ./rules/nights { Night }
 import ./rules/pace { ticks_per_second }
 import ./rules/shift { Shift }
@@ -46,7 +46,7 @@ pub fn start_or_pause() {
   }
 }
 
-pub fn move(bather: Bather, to: Spot, place: Size) { _ = @shift.move(bather, to, place) }
+pub fn move(wanted: Move) { _ = @shift.move(wanted.bather, wanted.to, wanted.place) }
 
 pub fn let_pass(ms: F64) {
   @tick_fraction += ms / tick_ms * (if @is_fast { 2.0 } else { 1.0 })

@@ -4,7 +4,7 @@ import extra/sortable
 import ./game
 import ./paint/portrait
 import ./rules/bathers { Bather }
-import ./rules/house { Spot }
+import ./rules/house { Move, Spot }
 
 // There's a list for each room, and then one for the bench.
 live lists = game.shift.lines() + [game.shift.resting()]
@@ -14,16 +14,19 @@ live board = sortable.board(
   bather => bather,
   bather => bather.title,
   flow: :across,
-  on.move: drop(value),
+  on.move: game.move(move_of(value)),
 )
 
 pub live is_holding = @board.holding is not none
+pub live planned = @board.planned.map(drag => move_of(drag))
 
 fn spot_of(list: Size) -> Spot {
   if list < game.shift.plans.size { :room(list) } else { :bench }
 }
 
-fn drop(move: sortable.Move<Bather>) { game.move(move.id, spot_of(move.to.list), move.to.index) }
+fn move_of(drag: sortable.Move<Bather>) -> Move {
+  Move { bather: drag.id, to: spot_of(drag.to.list), place: drag.to.index }
+}
 
 pub view Tags(spot: Spot, label: Str) {
   live index = match spot {

@@ -1,6 +1,7 @@
 // One room: its picture, and a strip that says how it's doing.
 import browser
 import ./game
+import ./grabbing
 import ./lineup
 import ./paint/scene
 import ./rules/logbook { Mood }
@@ -8,12 +9,26 @@ import ./rules/shift { three_star_mark, two_star_mark }
 import ./wording
 
 pub view RoomCard(room: Size) {
+  var can_grab = false
   live title = game.shift.plans[room].room.title
   live flood = game.shift.house.lines[room].flood
   live mood: Mood? = game.shift.logs[room].samples.last()?.mood
 
-  <section class="room" aria-label={@title} class.in-danger={@flood > two_star_mark}>
-    <canvas role="img" aria-label="The {@title}" on.mount={await animate(element, room)}></canvas>
+  <section
+    id="room-{room}"
+    class="room"
+    aria-label={@title}
+    class.in-danger={@flood > two_star_mark}
+  >
+    <canvas
+      class.can-grab={@can_grab}
+      on.pointerdown={grabbing.press(event, room)}
+      on.pointermove={@can_grab = grabbing.bather_under(event, room) is not none}
+      on.touchmove={if grabbing.held is not none { event.prevent_default() }}
+      role="img"
+      aria-label="The {@title}"
+      on.mount={await animate(element, room)}
+    ></canvas>
     <div class="strip">
       <hgroup>
         <h2>{@title}</h2>
@@ -34,6 +49,8 @@ fn animate(canvas: HTMLCanvasElement, room: Size) {
   loop {
     now = await Window.next_frame()
     time = if is_still { 0.0 } else { now / 1000.0 }
-    scene.paint_room(pen, game.shift, room, game.tick_fraction, time)
+    planned = if grabbing.held is none { lineup.planned } else { grabbing.planned }
+    frame = scene.Frame { tick_fraction: game.tick_fraction, time, lifted: grabbing.held, planned }
+    scene.paint_room(pen, game.shift, room, frame)
   }
 }

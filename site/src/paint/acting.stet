@@ -1,6 +1,7 @@
 // Turns what a walker is doing into a pose, and paints them in it.
 import browser
 import math { pi }
+import ../rules/bathers { Bather }
 import ../rules/line { Line }
 import ../rules/walker { Walker, reach }
 import ./figure { Face }
@@ -26,16 +27,34 @@ data Pose {
 data Actor { walker: Walker, look: Look, feet: Point, pose: Pose, progress: F64 }
 
 // All the bodies go first, so that nobody hides a neighbor's bucket.
-pub fn paint_walkers(pen: Pen, stage: Stage, line: Line, tick_fraction: F64, time: F64) {
+pub fn paint_walkers(
+  pen: Pen,
+  stage: Stage,
+  line: Line,
+  lifted: Bather?,
+  tick_fraction: F64,
+  time: F64,
+) {
   actors = List.filled_by(line.walkers.size, place => cast(stage, line, place, tick_fraction, time))
-  for actor in actors { paint_body(pen, actor) }
+  for actor in actors {
+    pen.global_alpha = opacity_of(actor, lifted)
+    paint_body(pen, actor)
+  }
+
   for place, actor in actors {
+    pen.global_alpha = opacity_of(actor, lifted)
     paint_burden(pen, actor)
     if actor.walker.activity == :tipping { paint_pour(pen, actor.feet, actor.progress) }
     if line.is_jostling(place) {
       paint_protest(pen, actor.feet.x, actor.feet.y - actor.look.height - 14.0)
     }
   }
+
+  pen.global_alpha = 1
+}
+
+fn opacity_of(actor: Actor, lifted: Bather?) -> F64 {
+  if lifted == actor.walker.bather { 0.25 } else { 1.0 }
 }
 
 // The rules move in ticks and the screen in frames, so people are drawn partway through their step.
@@ -99,7 +118,7 @@ fn pass(edit pose: Pose, apart: F64, progress: F64) {
   pose.lean = 0.08 * arc_of(progress)
   pose.face = :smiling
   pose.hand =
-    point(blend(apart * 0.6, pose.hand.x * 0.5, progress), pose.hand.y + lift * arc_of(progress))
+    point(blend(apart * 0.5, pose.hand.x * 0.5, progress), pose.hand.y + lift * arc_of(progress))
 }
 
 fn tip(edit pose: Pose, progress: F64) {

@@ -1,18 +1,42 @@
 // Paints a whole room, from the back to the front. It only reads the shift.
 import browser
+import ../rules/bathers { Bather }
+import ../rules/house { Move }
 import ../rules/shift { Shift }
 import ./acting
 import ./backdrop
+import ./gap { paint_gap }
 import ./shapes { Pen, clear_to_fit }
 import ./stage { Stage }
 import ./traces
 import ./water
 
-// `time` is in seconds, and only moves things that the rules don't know about, such as steam.
-pub fn paint_room(pen: Pen, shift: Shift, room: Size, tick_fraction: F64, time: F64) {
+// What a picture shows that the rules know nothing about.
+pub data Frame {
+  tick_fraction: F64,
+  // These seconds move the steam and the waves.
+  time: F64,
+  // Who the player has picked up, and where they'd land.
+  lifted: Bather?,
+  planned: Move?,
+}
+
+pub fn paint_room(pen: Pen, shift: Shift, room: Size, frame: Frame) {
   (width, height) = clear_to_fit(pen)
   stage = Stage.fit(width, height)
   pen.scale(stage.scale, stage.scale)
+  line = shift.house.lines[room]
+  now = F64(shift.tick) + frame.tick_fraction
+
+  // Each room is at its own moment, or all the ducks would swim in formation.
+  paint_setting(pen, stage, shift, room, frame.time + F64(room) * 17.0)
+  traces.paint_handover_marks(pen, stage, shift.logs[room], now)
+  if frame.planned is some(move) and move.to == :room(room) { paint_gap(pen, stage, line, move) }
+  acting.paint_walkers(pen, stage, line, frame.lifted, frame.tick_fraction, frame.time)
+  traces.paint_mishaps(pen, stage, shift.logs[room], now)
+}
+
+fn paint_setting(pen: Pen, stage: Stage, shift: Shift, room: Size, time: F64) {
   plan = shift.plans[room]
   line = shift.house.lines[room]
 
@@ -26,9 +50,4 @@ pub fn paint_room(pen: Pen, shift: Shift, room: Size, tick_fraction: F64, time: 
     water.paint_jet(pen, stage, flow, line.flood, time)
     for at in plan.drips { water.paint_drip(pen, stage, at, time) }
   }
-
-  now = F64(shift.tick) + tick_fraction
-  traces.paint_handover_marks(pen, stage, shift.logs[room], now)
-  acting.paint_walkers(pen, stage, line, tick_fraction, time)
-  traces.paint_mishaps(pen, stage, shift.logs[room], now)
 }

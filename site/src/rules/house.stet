@@ -6,6 +6,8 @@ import ./walker { Bucket, Walker }
 
 pub type Spot = bench | room(Int)
 
+pub data Move { bather: Bather, to: Spot, place: Size }
+
 pub type House {
   pub readonly crew: List<Bather>,
   pub readonly lines: List<Line>,
