@@ -118,3 +118,19 @@ body { background: var(--night) }
 .can-grab { cursor: grab }
 .bathhouse:has(.dangling), .bathhouse:has(.dangling) * { cursor: grabbing }
 .dangling { position: fixed; z-index: 10; width: 100px; translate: -50% -38px; rotate: 8deg; filter: drop-shadow(0 6px 5px #0006); pointer-events: none }
+
+/* Charts */
+
+.chart { display: block; width: 100%; height: 180px; border-radius: 6px }
+.live-chart { display: grid; flex: none; gap: 6px; padding: 8px 12px; border-radius: var(--radius); background: var(--panel) }
+.live-chart h2 { margin: 0; font-size: 1rem }
+.live-chart small { margin-left: 8px; color: var(--faint); font: 400 0.82rem var(--font-sans) }
+.live-chart .chart { height: clamp(120px, 23vh, 240px) }
+.chart-key { display: flex; flex-wrap: wrap; gap: 2px 14px; margin: 0; padding: 0; color: var(--faint); font-size: 0.78rem; list-style: none }
+.chart-key li { display: flex; align-items: center; gap: 5px; margin: 0 }
+.chart-key b { color: #ffe18c }
+.chart-key .trail { width: 14px; height: 3px }
+.chart-key .handover { width: 7px; height: 7px; border-radius: 50%; background: white }
+.chart-key .bunching { width: 14px; height: 10px; border-radius: 5px; background: #9c3a3b }
+.chart-key .change { height: 12px; border-left: 1px dashed var(--faint) }
+.chart-key .band { width: 14px; height: 7px }

@@ -5,6 +5,7 @@ import ./briefing { Briefing, NightTabs }
 import ./controls { Controls }
 import ./game
 import ./grabbing
+import ./rhythm_chart { ChartKey, RhythmChart }
 import ./room_card { RoomCard }
 
 view Page() {
@@ -26,6 +27,16 @@ view FloorPlan() {
   <div class="floor-plan">
     <div class="rooms">
       for room in 0..game.shift.plans.size { <RoomCard room={room}/> }
+      // A night with one room has space to show its chart as it's drawn.
+      if game.shift.plans.size == 1 {
+        <section class="live-chart" aria-label="The line so far">
+          <h2>
+            "The line so far " <small>"In rhythm, the handovers fall into level rows."</small>
+          </h2>
+          <RhythmChart room={0}/>
+          <ChartKey/>
+        </section>
+      }
     </div>
     <aside class="sidebar">
       <Briefing/>

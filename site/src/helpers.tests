@@ -61,3 +61,9 @@ pub fn choose_night(tab: BrowserTab, number: Int) {
   tab.click(css(".night-name", text: "Night {number}"))
   wait(200ms)
 }
+
+// Puts the first night's line in order, slowest first.
+pub fn sort_first_night(tab: BrowserTab) {
+  drag_tag(tab, "Nana", "Plunge Pool", to_front: true)
+  drag_tag(tab, "Bruno", "Plunge Pool")
+}
