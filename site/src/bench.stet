@@ -6,7 +6,7 @@ import ./lineup
 pub view Bench() {
   <section
     class="bench"
-    class.aimed-at={grabbing.planned?.to == some(:bench)}
+    class.aimed-at={grabbing.planned is some(move) and move.to == :bench}
     aria-label="The bench"
   >
     <h2>"The bench"</h2>

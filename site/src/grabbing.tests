@@ -37,8 +37,11 @@ test "a bather can be carried to another room, and to the bench" {
   expect names_in(tab, "Plunge Pool") == ["Pip"] and names_in(tab, "Steam Room") == ["Greta"]
 
   pick_up(tab, "Plunge Pool", 4000.0)
+  expect tab.count(css(".aimed-at")) == 0
   tab.point_at(tags_in("The bench"), 10.0, 10.0)
+  expect tab.count(css(".aimed-at")) == 1
   tab.pointer_up()
+  expect tab.count(css(".aimed-at")) == 0
   expect names_in(tab, "The bench") == ["Pip", "Otto", "Yusuf", "Bruno"]
 }
 

@@ -135,6 +135,6 @@ pub fn Shift.pipe(self, room: Size) -> Pipe {
 pub fn Shift.peak(self) -> Int { @logs.map(log => log.peak).max() else 0 }
 
 pub fn Shift.stars(self) -> Int {
-  if @ending != some(:saved) { return 0 }
+  if @ending is not some(:saved) { return 0 }
   if @peak() <= three_star_mark { 3 } else if @peak() <= two_star_mark { 2 } else { 1 }
 }
