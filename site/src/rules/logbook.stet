@@ -1,7 +1,7 @@
 // What has happened in one room, and what that says about its line's rhythm.
 import ./bathers { Bather }
 import ./line { Event, Line }
-import ./pace { ticks_per_second }
+import ./pace { bucket_size, ticks_per_second }
 
 pub const ticks_per_sample = 5
 
@@ -36,6 +36,7 @@ pub type Logbook {
   pub readonly changes: List<Int> = [],
   // When the line last stood waiting for water.
   last_wait: Int? = none,
+  is_shallow: Bool = true,
 }
 
 pub fn Logbook.new() -> Logbook { Logbook {} }
@@ -53,6 +54,7 @@ pub fn Logbook.record(edit self, tick: Int, line: Line, events: [Event]) {
   }
 
   @peak = max(@peak, line.flood)
+  @is_shallow = line.flood < 2 * bucket_size
   if line.is_waiting_for_water() { @last_wait = tick }
   if tick % ticks_per_sample == 0 {
     mood = @judge(tick, line.walkers.size)
@@ -71,7 +73,7 @@ fn footprints_of(line: Line) -> List<Footprint> {
 // A line is judged only by what it has done since it last changed or had to wait.
 pub fn Logbook.judge(self, tick: Int, people: Size) -> Mood {
   if people == 0 { return :empty }
-  if @last_wait is some(waited) and tick - waited < wait_memory { return :dry }
+  if @is_shallow and @last_wait is some(waited) and tick - waited < wait_memory { return :dry }
   if people == 1 { return :solo }
 
   since = max(@changes.last() else 0, @last_wait else 0)

@@ -64,3 +64,17 @@ test "a line that's disbanded keeps the verdict that it earned" {
   log.record(2005, Line(), [])
   expect log.samples.last()?.mood == some(:empty) and log.verdict() == :rhythm
 }
+
+test "a line that had to wait is bailed dry, but only until the water comes back" {
+  var line = Line(), log = Logbook()
+  line.join(line_of([:bruno]).walkers[0], 0)
+  for tick in 1..=150 {
+    events = line.tick()
+    log.record(tick, line, events)
+  }
+
+  expect log.judge(151, 1) == :dry and log.judge(400, 1) == :solo
+  line.leak(20_000)
+  log.record(151, line, [])
+  expect log.judge(151, 1) == :solo
+}
