@@ -134,3 +134,25 @@ body { background: var(--night) }
 .chart-key .bunching { width: 14px; height: 10px; border-radius: 5px; background: #9c3a3b }
 .chart-key .change { height: 12px; border-left: 1px dashed var(--faint) }
 .chart-key .band { width: 14px; height: 7px }
+.chart-key .idle { background: #35606b }
+
+/* The closing report */
+
+dialog.report, dialog.help { color: var(--cream); background: var(--panel) }
+dialog.report { width: min(1100px, 100vw - 24px); max-width: none; max-height: calc(100dvh - 24px); padding: 0 22px 20px }
+dialog.report[open] { display: block }
+.report > header { position: sticky; top: 0; z-index: 1; display: flex; flex-wrap: wrap; align-items: center; gap: 8px 18px; margin: 0; padding: 16px 0 10px; background: var(--panel) }
+.report h2 { margin: 0; outline: none; font: 700 1.8rem/1.15 var(--font-heading) }
+.report hgroup { flex: 1 1 18rem; gap: 2px }
+.report p { margin: 0; color: var(--faint); font-size: 0.9rem }
+.report .stars { color: var(--brass); font-size: 2.5rem; line-height: 1 }
+.report .choices { display: flex; gap: 6px }
+.line-report { display: grid; gap: 6px; margin-top: 16px }
+.line-report h3 { margin: 0; font-size: 1.1rem }
+.line-report > header { display: flex; flex-wrap: wrap; align-items: center; gap: 4px 10px }
+.line-report .remark { color: var(--cream) }
+.line-report:only-of-type .chart { height: 300px }
+.figures { display: flex; flex-wrap: wrap; gap: 0 16px; margin: 0 0 0 auto; font-size: 0.85rem }
+.figures div { display: flex; gap: 5px }
+.figures dt { color: var(--faint); font-weight: 400 }
+.figures dd { margin: 0; font-weight: 700 }

@@ -5,6 +5,7 @@ import ./briefing { Briefing, NightTabs }
 import ./controls { Controls }
 import ./game
 import ./grabbing
+import ./report { Report }
 import ./rhythm_chart { ChartKey, RhythmChart }
 import ./room_card { RoomCard }
 
@@ -18,6 +19,7 @@ view Page() {
     <main>
       <tabs.Panel id="nights" class="night"><FloorPlan key={game.shift.night.name}/></tabs.Panel>
     </main>
+    if game.shows_report { <Report/> }
     <grabbing.Dangling/>
     <tooltips.Tooltips/>
   </div>

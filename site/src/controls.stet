@@ -27,11 +27,15 @@ pub view Controls() {
     >
       <Icon name={icons.rotate_ccw}/>
     </button>
-    <button class="primary start" disabled={game.phase == :closed} on.click={game.start_or_pause()}>
+    <button
+      class="primary start"
+      on.click={if game.phase == :closed { game.show_report(true) } else { game.start_or_pause() }}
+    >
       match game.phase {
         :lining_up => { <Icon name={icons.play}/> "Start" }
+        :running => { <Icon name={icons.pause}/> "Pause" }
         :paused => { <Icon name={icons.play}/> "Resume" }
-        :running | :closed => { <Icon name={icons.pause}/> "Pause" }
+        :closed => { <Icon name={icons.chart_line}/> "Report" }
       }
     </button>
   </div>

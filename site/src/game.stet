@@ -12,6 +12,7 @@ pub type Phase = lining_up | running | paused | closed
 pub var shift = Shift(:first_drip)
 pub var phase = Phase.lining_up
 pub var is_fast = false
+pub var shows_report = false
 
 // How much of the next tick has gone by, from 0 to 1.
 pub var tick_fraction = 0.0
@@ -33,6 +34,7 @@ fn begin(night: Night) {
   @shift = Shift(night)
   @phase = :lining_up
   @tick_fraction = 0.0
+  @shows_report = false
 }
 
 pub fn toggle_speed() { @is_fast = not @is_fast }
@@ -55,5 +57,12 @@ pub fn let_pass(ms: F64) {
     _ = @shift.advance()
   }
 
-  if @shift.ending is not none { @phase = :closed }
+  if @shift.ending is not none { close() }
 }
+
+fn close() {
+  @phase = :closed
+  @shows_report = true
+}
+
+pub fn show_report(is_shown: Bool) { @shows_report = is_shown }

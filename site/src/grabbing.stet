@@ -25,6 +25,7 @@ live drag = dragging.drag<Bather>(
 pub live is_pressed = @drag.is_pressed
 
 pub fn bather_under(event: PointerEvent, room: Size) -> Bather? {
+  if game.phase == :closed { return none }
   stage = Stage.fit(event.width, event.height)
   walkers = game.shift.house.lines[room].walkers
   aiming.bather_at(stage, walkers, point(event.x / stage.scale, event.y / stage.scale))

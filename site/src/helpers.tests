@@ -1,4 +1,4 @@
-import test_tabs { BrowserTab, TestColor, css, open_tab, wait }
+import test_tabs { BrowserTab, TestColor, becomes_true, css, open_tab, wait }
 
 // Few frames make a long night quick to test, and the rules play out the same at any rate.
 pub fn open_game() -> BrowserTab {
@@ -66,4 +66,11 @@ pub fn choose_night(tab: BrowserTab, number: Int) {
 pub fn sort_first_night(tab: BrowserTab) {
   drag_tag(tab, "Nana", "Plunge Pool", to_front: true)
   drag_tag(tab, "Bruno", "Plunge Pool")
+}
+
+pub fn play_to_the_end(tab: BrowserTab) {
+  tab.click("Double speed")
+  tab.click("Start")
+  expect becomes_true(70s, () => tab.count(css(".report")) == 1)
+  wait(200ms)
 }

@@ -34,7 +34,13 @@ pub view Tags(spot: Spot, label: Str) {
     :bench => game.shift.plans.size
   }
 
-  <sortable.Column board={@board} index={@index} label={label} class="tags">
+  <sortable.Column
+    board={@board}
+    index={@index}
+    label={label}
+    class="tags"
+    inert={game.phase == :closed}
+  >
     view row(bather) { <Tag bather={bather}/> }
   </sortable.Column>
 }

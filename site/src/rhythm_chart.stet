@@ -41,5 +41,6 @@ pub view ChartKey() {
     <li><i class="band mood-settling"></i>"settling"</li>
     <li><i class="band mood-rhythm"></i>"rhythm"</li>
     <li><i class="band mood-chaos"></i>"chaos"</li>
+    <li><i class="band idle"></i>"idle or alone"</li>
   </ul>
 }

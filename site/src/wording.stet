@@ -6,6 +6,15 @@ pub fn liters(milliliters: Int) -> Text { "{milliliters.ceil_div(1000).with_comm
 
 pub fn flow(milliliters: Int) -> Text { "{(F64(milliliters) / 1000.0).to_fixed(1)} L/s" }
 
+pub fn meters(millimeters: Int) -> Text { "{(F64(millimeters) / 1000.0).to_fixed(1)} m" }
+
+pub fn stars(count: Int) -> Text { "★".repeat(count) + "☆".repeat(3 - count) }
+
+pub fn list(items: [Text]) -> Text {
+  if items.size < 2 { return items.join("") }
+  "{items[..items.size - 1].join(", ")} and {items[items.size - 1]}"
+}
+
 pub fn clock(seconds: Int) -> Text { "{seconds / 60}:{(seconds % 60).zero_pad(2)}" }
 
 pub fn pipe_news(pipe: Pipe) -> Text {

@@ -62,7 +62,7 @@ fn cast(stage: Stage, line: Line, place: Size, tick_fraction: F64, time: F64) ->
   walker = line.walkers[place]
   look = look_of(walker.bather)
   at = F64(walker.at) - F64(walker.last_step) * (1.0 - tick_fraction)
-  feet = point(stage.x_of(at), stage.ground())
+  var feet = point(stage.x_of(at), stage.ground())
   progress = progress_of(walker, tick_fraction)
 
   var pose = walking_pose(walker, look, at, time)
@@ -75,6 +75,8 @@ fn cast(stage: Stage, line: Line, place: Size, tick_fraction: F64, time: F64) ->
     :sprawling => sprawl(edit pose, progress)
   }
 
+  // Someone who falls stays where they were, and it's their feet that shoot out.
+  if walker.activity == :sprawling { feet.x -= pose.lean.sin() * look.height * 0.45 }
   Actor { walker, look, feet, pose, progress }
 }
 

@@ -104,14 +104,30 @@ fn is_wild(points: [Int]) -> Bool {
 
 fn swing(points: [Int]) -> Int { (points.max() else 0) - (points.min() else 0) }
 
-// How the line ended up. People often leave a room once it's dry, so this looks back to the last
-// time that the line had work to be judged by.
-pub fn Logbook.verdict(self) -> Mood {
-  moods = @samples.map(sample => sample.mood)
-  if moods.last() == some(:settling) { return :settling }
-  moods.last_where(mood => mood is :rhythm | :chaos)
-    else moods.last_where(mood => mood != :empty)
-    else :empty
+// The moment that says how the line ended up. People often leave a room once it's dry, so this
+// looks back to the last time that the line had work to be judged by.
+pub fn Logbook.last_word(self) -> read Sample? {
+  final = try @samples.last()
+  if final.mood == :settling { return final }
+  if @samples.last_where(sample => sample.mood is :rhythm | :chaos) is some(judged) {
+    return judged
+  }
+
+  @samples.last_where(sample => sample.mood != :empty)
+}
+
+pub fn Logbook.verdict(self) -> Mood { @last_word()?.mood else :empty }
+
+// Where each pair in the line had last met at that moment, from the flood to the drain.
+pub fn Logbook.meeting_points(self, sample: Sample) -> List<Int> {
+  var points = List<Int>()
+  for pair in 0..sample.footprints.size - 1 {
+    latest =
+      @handovers.last_where(handover => handover.pair == pair and handover.tick <= sample.tick)
+    if latest is some(handover) { points.push(handover.at) }
+  }
+
+  points
 }
 
 pub fn Logbook.seconds_in(self, mood: Mood) -> Int {

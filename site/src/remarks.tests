@@ -1,0 +1,22 @@
+import ./rules/shift { Shift }
+
+fn remark_on(line: List<Bather>, seconds: Int) -> Text {
+  var shift = Shift(:first_drip)
+  shift.line_up([line])
+  while shift.seconds() < seconds and shift.ending is none { _ = shift.advance() }
+  on_line(shift.logs[0])
+}
+
+test "the slow walker who holds everyone up is the one who's named" {
+  expect on_order([:pip, :bruno, :ines, :otto, :dara]) is some(text)
+    and text.starts_with("Bruno can't get past Otto,")
+  expect on_order([:pip, :otto, :bruno]) is none
+    and on_order([:pip]) is none
+    and on_order([]) is none
+}
+
+test "a line that's in order is never told to change it" {
+  expect remark_on([:nana, :yusuf, :bruno], 12).starts_with("They were in order")
+  expect remark_on([:bruno], 12) == "It takes two to make a line."
+  expect remark_on([], 12) == "Nobody came."
+}

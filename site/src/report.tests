@@ -1,0 +1,65 @@
+import test_tabs { css, role, wait }
+import ./helpers { choose_night, drag_tag, open_game, play_to_the_end, sort_first_night }
+
+with test_tabs
+
+test "a line that's in order saves the first night, and the report says where it settled" {
+  tab = open_game()
+  sort_first_night(tab)
+  play_to_the_end(tab)
+  expect tab.texts(css(".report h2")) == ["The bathhouse is saved"]
+  expect tab.texts(css(".report .stars")) == ["★★★"]
+  expect tab.texts(css(".report .mood")) == ["Settled into rhythm"]
+
+  // Their strides out and back are 14 and 58, 28 and 62, and 42 and 68 mm, and they pause for 32,
+  // 24 and 32 ticks. So their round trips all take 150 ticks when Nana walks 1326 mm and Yusuf
+  // 2423. That's a bucket every three seconds, once the first has come through.
+  expect tab.has_text(css(".remark"), "about 1.6 m and 4.6 m from the flood")
+  expect tab.texts(css(".figures div"))
+    == ["Bailed 190 L", "Peak 24 L", "In rhythm 39 s", "Bumps 0", "Falls 0"]
+
+  tab.click("Next night")
+  expect tab.texts(css(".briefing h2")) == ["Room after Room"] and tab.count(css(".report")) == 0
+}
+
+test "left backward, the line overflows, and the report says who was in the way" {
+  tab = open_game()
+  play_to_the_end(tab)
+  expect tab.texts(css(".report h2")) == ["The Plunge Pool overflowed"]
+  expect tab.texts(css(".summary")) == ["You held out for 38 of 60 seconds."]
+  expect tab.texts(css(".report .mood")) == ["Fell into chaos"]
+  expect tab.has_text(css(".remark"), "Bruno can't get past Nana")
+  expect tab.texts(css(".figures dd"))[3..] == ["10", "6"]
+  expect tab.texts(css(".choices button")).has("Try again") and not tab.is_visible("Next night")
+
+  tab.press("space")
+  expect tab.count(css(".report")) == 1
+  tab.click("Try again")
+  expect tab.texts(role(:timer)) == ["1:00"] and tab.is_visible("Start")
+}
+
+test "each room gets its own chart and verdict, and the one that overflowed is named" {
+  tab = open_game()
+  choose_night(tab, 2)
+  drag_tag(tab, "Greta", "Plunge Pool")
+  drag_tag(tab, "Bruno", "Plunge Pool")
+  play_to_the_end(tab)
+
+  // The second pipe bursts at 20 s with 20 L, and then takes 22 s to let in the other 80.
+  expect tab.texts(css(".report h2")) == ["The Steam Room overflowed"]
+  expect tab.texts(css(".summary")) == ["You held out for 42 of 80 seconds."]
+  expect tab.texts(css(".report h3")) == ["Plunge Pool", "Steam Room"]
+  expect tab.texts(css(".remark"))[1] == "Nobody came. The room needed more hands."
+  expect tab.count(css(".report .chart")) == 2
+}
+
+test "the report can be closed and opened again, and a night that's over stays as it ended" {
+  tab = open_game()
+  play_to_the_end(tab)
+  tab.press("escape")
+  wait(2s)
+  expect tab.count(css(".report")) == 0 and tab.texts(role(:timer)) == ["0:22"]
+  expect tab.attribute(css(".room .tags"), "inert") is not none
+  tab.click("Report")
+  expect tab.count(css(".report")) == 1
+}
