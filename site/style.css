@@ -43,6 +43,8 @@ body { background: var(--night) }
 .night, .floor-plan { height: 100%; padding: 0 }
 .floor-plan { display: flex; gap: 12px }
 .masthead [role="tablist"] { border: 0; box-shadow: none }
+.masthead [role="tab"] { flex-direction: column; gap: 0; line-height: 1.2 }
+.night-stars { color: var(--brass); font-size: 0.72rem }
 
 /* The rooms */
 
@@ -110,6 +112,11 @@ body { background: var(--night) }
 .latecomer .portrait { opacity: 0.5 }
 .briefing p { margin: 0; font-size: 0.9rem; line-height: 1.45 }
 .briefing .hint { margin-top: 8px; color: var(--faint); font-size: 0.82rem }
+.goal { margin-top: auto }
+.goal ul { margin: 0; padding: 0; color: var(--faint); font-size: 0.85rem; list-style: none }
+.goal li { margin: 0 }
+.goal b { margin-right: 8px; color: var(--brass); font-weight: 400 }
+.best { margin: 6px 0 0; font-size: 0.85rem; font-weight: 600 }
 .bench.aimed-at { box-shadow: 0 0 0 2px var(--brass) }
 
 /* Dragging a bather out of the picture */

@@ -1,7 +1,7 @@
 import widgets/tabs
 import widgets/tooltips
 import ./bench { Bench }
-import ./briefing { Briefing, NightTabs }
+import ./briefing { Briefing, Goal, NightTabs }
 import ./controls { Controls }
 import ./game
 import ./grabbing
@@ -43,6 +43,7 @@ view FloorPlan() {
     <aside class="sidebar">
       <Briefing/>
       <Bench/>
+      <Goal/>
     </aside>
   </div>
 }

@@ -1,7 +1,10 @@
 // The choice of night, and what the player is told about it.
 import widgets/tabs
 import ./game
+import ./records
 import ./rules/nights { Night }
+import ./rules/shift { brim, three_star_mark, two_star_mark }
+import ./wording
 
 table story(night: Night) -> Str {
   :first_drip      => "A pipe has burst, and three regulars have grabbed buckets. They'll find their own handover points, but only in the right order. Who should be at the flood, and who at the drain?"
@@ -19,7 +22,12 @@ pub view NightTabs() {
     selected={game.shift.night}
     on.select={game.choose(value)}
   >
-    view label(night) { <span class="night-name">"Night {night.number()}"</span> }
+    view label(night) {
+      <span class="night-name">"Night {night.number()}"</span>
+      <span class="night-stars" role="img" aria-label="{records.stars(night)} of 3 stars">
+        {wording.stars(records.stars(night))}
+      </span>
+    }
   </tabs.Tabs>
 }
 
@@ -28,5 +36,19 @@ pub view Briefing() {
     <h2>{game.shift.night.title}</h2>
     <p>{story(game.shift.night)}</p>
     <p class="hint">"Drag the bathers or their tags. The number on a tag is their strength."</p>
+  </section>
+}
+
+pub view Goal() {
+  <section class="goal">
+    <h2>"Keep the water down"</h2>
+    <ul>
+      <li><b>{wording.stars(3)}</b>"no room over {wording.liters(three_star_mark)}"</li>
+      <li><b>{wording.stars(2)}</b>"no room over {wording.liters(two_star_mark)}"</li>
+      <li><b>{wording.stars(1)}</b>"no overflow, at {wording.liters(brim)}"</li>
+    </ul>
+    if records.lowest_peak(game.shift.night) is some(peak) {
+      <p class="best">"Your best: {wording.liters(peak)}"</p>
+    }
   </section>
 }

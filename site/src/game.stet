@@ -1,9 +1,10 @@
 // The night that's being played.
-import ./rules/bathers { Bather }
+import ./records
 import ./rules/house { Move }
 import ./rules/nights { Night }
 import ./rules/pace { ticks_per_second }
 import ./rules/shift { Shift }
+import ./rules/bathers { Bather }
 
 const tick_ms = 1000.0 / F64(ticks_per_second)
 
@@ -63,6 +64,7 @@ pub fn let_pass(ms: F64) {
 fn close() {
   @phase = :closed
   @shows_report = true
+  records.enter(@shift)
 }
 
 pub fn show_report(is_shown: Bool) { @shows_report = is_shown }

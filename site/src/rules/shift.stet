@@ -135,6 +135,12 @@ pub fn Shift.pipe(self, room: Size) -> Pipe {
 pub fn Shift.peak(self) -> Int { @logs.map(log => log.peak).max() else 0 }
 
 pub fn Shift.stars(self) -> Int {
-  if @ending is not some(:saved) { return 0 }
-  if @peak() <= three_star_mark { 3 } else if @peak() <= two_star_mark { 2 } else { 1 }
+  if @ending is some(:saved) { stars_for(@peak()) } else { 0 }
 }
+
+// The stars for a night that was saved.
+pub fn stars_for(peak: Int) -> Int {
+  if peak <= three_star_mark { 3 } else if peak <= two_star_mark { 2 } else { 1 }
+}
+
+expect [50_000, 50_001, 75_000, 75_001].map(stars_for) == [3, 2, 2, 1]

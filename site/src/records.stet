@@ -1,0 +1,21 @@
+// The player's best result for each night, which is kept in the browser.
+import json { Json }
+import storage
+import ./rules/nights { Night }
+import ./rules/shift { Shift, stars_for }
+
+// The lowest that the water has peaked on a night that was saved, by the night's name.
+data Records { lowest_peaks: Map<Text, Int> = Map() }
+Records is Json
+
+live saved = storage.slot("records", Records {})
+
+pub fn lowest_peak(night: Night) -> Int? { @saved.value.lowest_peaks.get(night.name) }
+
+pub fn stars(night: Night) -> Int { stars_for(lowest_peak(night) else return 0) }
+
+pub fn enter(shift: Shift) {
+  if shift.stars() == 0 { return }
+  (name, peak) = (shift.night.name, shift.peak())
+  @saved.change(it => it.lowest_peaks[name] = min(it.lowest_peaks.get(name) else peak, peak))
+}
