@@ -80,3 +80,11 @@ test "a latecomer counts down, and then sits on the bench" {
   expect tab.texts(css(".latecomer small")) == ["here in 14 s"]
   expect names_in(tab, "The bench") == ["Nana", "Otto", "Mabel", "Inès"]
 }
+
+test "the sound stays off once it's turned off" {
+  tab = open_game()
+  expect tab.attribute("Sound", "aria-pressed") == "true"
+  tab.click("Sound")
+  tab.reload()
+  expect tab.attribute("Sound", "aria-pressed") == "false"
+}

@@ -2,6 +2,7 @@
 import icons { Icon }
 import ./clock
 import ./game
+import ./sound
 import ./wording
 
 pub view Controls() {
@@ -9,24 +10,15 @@ pub view Controls() {
     <span class="clock" class.stopped={not clock.is_ticking} role="timer" aria-label="Time left">
       {wording.clock(game.shift.night.seconds - game.shift.seconds())}
     </span>
-    <button
-      class="ghost icon"
-      aria-label="Double speed"
-      data-tip="Double speed"
-      aria-pressed={game.is_fast}
-      on.click={game.toggle_speed()}
-    >
+    <Tool label="Sound" aria-pressed={sound.is_on} on.click={sound.toggle()}>
+      <Icon name={if sound.is_on { icons.volume_2 } else { icons.volume_x }}/>
+    </Tool>
+    <Tool label="Double speed" aria-pressed={game.is_fast} on.click={game.toggle_speed()}>
       <Icon name={icons.fast_forward}/>
-    </button>
-    <button
-      class="ghost icon"
-      aria-label="Start over"
-      data-tip="Start over"
-      disabled={game.phase == :lining_up}
-      on.click={game.start_over()}
-    >
+    </Tool>
+    <Tool label="Start over" disabled={game.phase == :lining_up} on.click={game.start_over()}>
       <Icon name={icons.rotate_ccw}/>
-    </button>
+    </Tool>
     <button
       class="primary start"
       on.click={if game.phase == :closed { game.show_report(true) } else { game.start_or_pause() }}
@@ -39,4 +31,8 @@ pub view Controls() {
       }
     </button>
   </div>
+}
+
+view Tool(label: Str, children: view(), ...button) {
+  <button class="ghost icon" aria-label={label} data-tip={label} ...>children()</button>
 }

@@ -4,6 +4,7 @@ import ./rules/house { Move }
 import ./rules/nights { Night }
 import ./rules/pace { ticks_per_second }
 import ./rules/shift { Shift }
+import ./sound
 import ./rules/bathers { Bather }
 
 const tick_ms = 1000.0 / F64(ticks_per_second)
@@ -41,6 +42,7 @@ fn begin(night: Night) {
 pub fn toggle_speed() { @is_fast = not @is_fast }
 
 pub fn start_or_pause() {
+  sound.wake()
   if @phase == :lining_up { @opening = @shift.lines() }
   @phase = match @phase {
     :lining_up | :paused => :running
@@ -55,7 +57,7 @@ pub fn let_pass(ms: F64) {
   @tick_fraction += ms / tick_ms * (if @is_fast { 2.0 } else { 1.0 })
   while @tick_fraction >= 1.0 {
     @tick_fraction -= 1.0
-    _ = @shift.advance()
+    for happening in @shift.advance() { sound.play(happening) }
   }
 
   if @shift.ending is not none { close() }
