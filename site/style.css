@@ -111,7 +111,8 @@ body { background: var(--night) }
 .latecomer { display: flex; align-items: center; gap: 8px; margin: 6px 0 0; color: var(--faint) }
 .latecomer .portrait { opacity: 0.5 }
 .briefing p { margin: 0; font-size: 0.9rem; line-height: 1.45 }
-.briefing .hint { margin-top: 8px; color: var(--faint); font-size: 0.82rem }
+/* The tip keeps its height, so that the bench doesn't move as the words change. */
+.briefing .tip { min-height: 5.8em; margin-top: 10px; padding-left: 10px; border-left: 3px solid var(--brass); color: #ffe6ad; font-size: 0.86rem }
 .goal { margin-top: auto }
 .goal ul { margin: 0; padding: 0; color: var(--faint); font-size: 0.85rem; list-style: none }
 .goal li { margin: 0 }

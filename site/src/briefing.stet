@@ -2,6 +2,7 @@
 import widgets/tabs
 import ./game
 import ./records
+import ./remarks
 import ./rules/nights { Night }
 import ./rules/shift { brim, three_star_mark, two_star_mark }
 import ./wording
@@ -35,7 +36,7 @@ pub view Briefing() {
   <section class="briefing">
     <h2>{game.shift.night.title}</h2>
     <p>{story(game.shift.night)}</p>
-    <p class="hint">"Drag the bathers or their tags. The number on a tag is their strength."</p>
+    <p class="tip" role="status">{remarks.tip(game.shift)}</p>
   </section>
 }
 

@@ -1,6 +1,7 @@
 // What the bath attendant has to say about the lines.
 import ./rules/bathers { Bather }
 import ./rules/logbook { Logbook, Mood }
+import ./rules/shift { Shift }
 import ./wording
 
 pub table headline(verdict: Mood) -> Str {
@@ -37,4 +38,43 @@ fn on_order(order: [Bather]) -> Text? {
 
 fn fastest_of(bathers: [Bather]) -> Bather {
   bathers.max_by(bather => bather.strength) else panic("there's always someone to compare")
+}
+
+// The one thing that most needs the player's attention.
+pub fn tip(shift: Shift) -> Text {
+  if shift.ending is not none { return "That's the night over. The report has the charts." }
+  if shift.tick == 0 {
+    return "Drag the bathers or their tags into line, and press Start. The number on a tag is their strength."
+  }
+
+  rooms = List.filled_by(shift.plans.size, room => room)
+  if rooms.filter_map(room => warning_for(shift, room)).first() is some(warning) { return warning }
+  if shift.resting().last() is some(idle) { return "{idle.title} is on the bench, ready to help." }
+  if rooms.first_where(room => has_hands_to_spare(shift, room)) is some(room) {
+    return "The {shift.plans[room].room.title} is dry for now, so its people could help elsewhere."
+  }
+
+  "The gold arrows mark the latest handovers. They gather as a line finds its rhythm."
+}
+
+fn warning_for(shift: Shift, room: Size) -> Text? {
+  title = shift.plans[room].room.title
+  people = shift.house.people_at(:room(room))
+  if shift.logs[room].mood() == :chaos { return on_order(people) }
+  if not people.is_empty() { return none }
+  match shift.pipe(room) {
+    :burst(_, _) => "The {title} is flooding, and nobody's there!"
+    :sound(bursts_in) if bursts_in <= 5 => "The pipe in the {title} is about to go."
+    else => none
+  }
+}
+
+fn has_hands_to_spare(shift: Shift, room: Size) -> Bool {
+  is_quiet = match shift.pipe(room) {
+    :burst(_, _) => false
+    :sound(bursts_in) => bursts_in > 15
+    :mended => true
+  }
+
+  is_quiet and shift.logs[room].mood() == :dry
 }

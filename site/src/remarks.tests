@@ -1,4 +1,4 @@
-import ./rules/shift { Shift }
+import ./rules/nights { Night }
 
 fn remark_on(line: List<Bather>, seconds: Int) -> Text {
   var shift = Shift(:first_drip)
@@ -19,4 +19,22 @@ test "a line that's in order is never told to change it" {
   expect remark_on([:nana, :yusuf, :bruno], 12).starts_with("They were in order")
   expect remark_on([:bruno], 12) == "It takes two to make a line."
   expect remark_on([], 12) == "Nobody came."
+}
+
+fn tip_at(night: Night, lines: [List<Bather>], seconds: Int) -> Text {
+  var shift = Shift(night)
+  shift.line_up(lines)
+  while shift.seconds() < seconds and shift.ending is none { _ = shift.advance() }
+  tip(shift)
+}
+
+test "the attendant points out whatever is most urgent" {
+  four: List<Bather> = [:pip, :otto, :yusuf, :greta]
+  expect tip_at(:room_after_room, [four, []], 10) == "Bruno is on the bench, ready to help."
+  expect tip_at(:room_after_room, [four, []], 16) == "The pipe in the Steam Room is about to go."
+  expect tip_at(:room_after_room, [four, []], 21)
+    == "The Steam Room is flooding, and nobody's there!"
+  expect tip_at(:room_after_room, [four, [:bruno]], 3).starts_with("The Steam Room is dry for now")
+  expect tip_at(:room_after_room, [four, [:bruno]], 10).starts_with("The gold arrows")
+  expect tip_at(:first_drip, [[:bruno, :yusuf, :nana]], 10).starts_with("Bruno can't get past Nana")
 }
