@@ -164,3 +164,10 @@ dialog.report[open] { display: block }
 .figures div { display: flex; gap: 5px }
 .figures dt { color: var(--faint); font-weight: 400 }
 .figures dd { margin: 0; font-weight: 700 }
+
+/* The help */
+
+dialog.help { width: min(40rem, 100vw - 24px); max-width: none; font-size: 0.92rem }
+.help h2 { outline: none; font: 700 1.6rem var(--font-heading) }
+.help em { color: var(--brass) }
+.help ul { display: grid; gap: 5px }

@@ -5,12 +5,14 @@ import ./briefing { Briefing, Goal, NightTabs }
 import ./controls { Controls }
 import ./game
 import ./grabbing
+import ./help { Help }
+import ./keys
 import ./report { Report }
 import ./rhythm_chart { ChartKey, RhythmChart }
 import ./room_card { RoomCard }
 
 view Page() {
-  <div class="bathhouse dark" on.keydown.escape={grabbing.let_go()}>
+  <div class="bathhouse dark" on.keydown={keys.press(event)} on.keydown.escape={grabbing.let_go()}>
     <header class="masthead">
       <h1>"The Bathhouse " <em>"Bucket Line"</em></h1>
       <NightTabs/>
@@ -20,6 +22,7 @@ view Page() {
       <tabs.Panel id="nights" class="night"><FloorPlan key={game.shift.night.name}/></tabs.Panel>
     </main>
     if game.shows_report { <Report/> }
+    <Help/>
     <grabbing.Dangling/>
     <tooltips.Tooltips/>
   </div>

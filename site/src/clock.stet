@@ -1,6 +1,7 @@
 // Runs the night in step with the screen's frames.
 import ./game
 import ./grabbing
+import ./help
 import ./lineup
 
 // A hidden tab gets no frames, so a long gap counts as a short one.
@@ -8,7 +9,9 @@ const longest_frame_ms = 250.0
 
 // Time stands still while the player is holding someone, so that nobody has to aim at a moving
 // line.
-pub live is_ticking = game.phase == :running and not lineup.is_holding and not grabbing.is_pressed
+live is_holding = lineup.is_holding or grabbing.is_pressed
+
+pub live is_ticking = game.phase == :running and not @is_holding and not help.is_open
 
 task keep_time {
   run while @is_ticking

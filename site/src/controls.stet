@@ -2,6 +2,7 @@
 import icons { Icon }
 import ./clock
 import ./game
+import ./help
 import ./sound
 import ./wording
 
@@ -10,6 +11,9 @@ pub view Controls() {
     <span class="clock" class.stopped={not clock.is_ticking} role="timer" aria-label="Time left">
       {wording.clock(game.shift.night.seconds - game.shift.seconds())}
     </span>
+    <Tool label="How to play" on.click={help.open()}>
+      <Icon name={icons.circle_question_mark}/>
+    </Tool>
     <Tool label="Sound" aria-pressed={sound.is_on} on.click={sound.toggle()}>
       <Icon name={if sound.is_on { icons.volume_2 } else { icons.volume_x }}/>
     </Tool>
