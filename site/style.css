@@ -16,6 +16,9 @@
   --alarm: #ff8570;
 }
 
+/* The look's grays would be muddy on these teals. */
+.bathhouse { --muted-foreground: var(--faint); --muted: var(--raised); --accent: var(--raised); --secondary: var(--raised); --border: #2c5762 }
+
 body { background: var(--night) }
 
 /* The frame */
@@ -35,6 +38,7 @@ body { background: var(--night) }
 .masthead { display: flex; flex-wrap: wrap; align-items: center; gap: 8px 24px }
 .masthead h1 { margin: 0; font-size: 1.55rem; white-space: nowrap }
 .masthead h1 em { color: var(--brass) }
+.controls [aria-pressed="true"] { color: var(--brass); background: var(--raised) }
 .controls { display: flex; align-items: center; gap: 6px; margin-left: auto }
 .clock { margin-right: 8px; font-size: 1.5rem; font-weight: 700; font-variant-numeric: tabular-nums }
 .clock.stopped { color: var(--faint) }
@@ -90,6 +94,9 @@ body { background: var(--night) }
 .room .tags { position: absolute; inset: 0; align-content: end; justify-content: space-evenly; padding: 0 11.5rem 5px; pointer-events: none }
 .room .sortable-row { pointer-events: auto }
 
+/* A long line has room only for faces. */
+.room .tags:has(.sortable-row:nth-of-type(6)) .name { margin-left: -11px; font-size: 0 }
+
 .strength {
   position: absolute;
   bottom: -2px;
@@ -104,16 +111,16 @@ body { background: var(--night) }
   text-align: center;
 }
 
-.sidebar { display: flex; flex: none; flex-direction: column; gap: 10px; width: 17rem }
+.sidebar { display: flex; flex: none; flex-direction: column; gap: 10px; width: 17rem; margin: -2px; padding: 2px; overflow-y: auto }
 .sidebar > section { padding: 12px 14px; border-radius: var(--radius); background: var(--panel) }
 .sidebar h2 { margin: 0 0 6px; font-size: 1.1rem }
-.bench .tags { justify-content: start }
+.bench { display: flex; flex: 1; flex-direction: column }
+.bench .tags { align-content: start; justify-content: start }
 .latecomer { display: flex; align-items: center; gap: 8px; margin: 6px 0 0; color: var(--faint) }
 .latecomer .portrait { opacity: 0.5 }
 .briefing p { margin: 0; font-size: 0.9rem; line-height: 1.45 }
 /* The tip keeps its height, so that the bench doesn't move as the words change. */
-.briefing .tip { min-height: 5.8em; margin-top: 10px; padding-left: 10px; border-left: 3px solid var(--brass); color: #ffe6ad; font-size: 0.86rem }
-.goal { margin-top: auto }
+.briefing .tip { display: flex; align-items: center; min-height: 6.8em; margin-top: 10px; padding: 6px 10px; border-radius: 8px; background: var(--night); color: #ffe6ad; font-size: 0.86rem }
 .goal ul { margin: 0; padding: 0; color: var(--faint); font-size: 0.85rem; list-style: none }
 .goal li { margin: 0 }
 .goal b { margin-right: 8px; color: var(--brass); font-weight: 400 }
@@ -171,3 +178,47 @@ dialog.help { width: min(40rem, 100vw - 24px); max-width: none; font-size: 0.92r
 .help h2 { outline: none; font: 700 1.6rem var(--font-heading) }
 .help em { color: var(--brass) }
 .help ul { display: grid; gap: 5px }
+
+/* Four rooms go two by two, with their tags on a row of their own. */
+
+@media (min-width: 1061px) {
+  .rooms.four { display: grid; grid-template: 1fr 1fr / 1fr 1fr }
+  .four .room { min-width: 0 }
+  .four .strip { height: 92px; padding-bottom: 44px }
+  .four .room .tags { padding-inline: 8px }
+  .four .room .tags:has(.sortable-row:nth-of-type(4)) .name { margin-left: -11px; font-size: 0 }
+}
+
+/* On a narrow screen the page scrolls, with the controls held at the top and the bench at the bottom. */
+
+@media (max-width: 1060px) {
+  .bathhouse { height: auto; min-height: 100dvh; padding: 8px 8px 0 }
+  .masthead { display: contents }
+  .masthead h1 { font-size: 1.35rem; text-align: center }
+  .masthead [role="tablist"] { justify-content: center }
+  .controls { position: sticky; top: 0; z-index: 3; gap: 2px; margin: -6px -8px; padding: 6px 8px; background: var(--night) }
+  .clock { margin-right: auto }
+  .floor-plan { flex-direction: column; gap: 8px }
+  .sidebar { display: contents }
+  .briefing { order: -1 }
+  .briefing .tip { min-height: 5.3em }
+  .bench { position: sticky; bottom: 0; z-index: 2; flex-flow: row wrap; order: 1; gap: 0 12px; box-shadow: 0 -4px 14px #0008 }
+  .sidebar > .bench { padding: 8px }
+  .bench h2 { width: 100%; margin-bottom: 4px; font-size: 0.9rem }
+  .bench .tags { flex-basis: 100% }
+  .latecomer { gap: 4px }
+
+  .room { --picture: 31vw; flex: none; max-height: none }
+  .room > canvas { flex: none; height: var(--picture) }
+  .strip { flex-wrap: wrap; gap: 4px; height: auto; padding: 6px 8px }
+  .readout { flex: 1; width: auto }
+  .room .tags { position: static; flex-basis: 100%; order: 1; margin-top: calc(-1 * var(--picture) - 48px); padding: calc(var(--picture) + 48px) 0 0 }
+}
+
+@media (max-width: 600px) {
+  .room .tags:has(.sortable-row:nth-of-type(4)) .name, .bench .sortable-row .name { margin-left: -11px; font-size: 0 }
+  .live-chart small { display: block; margin: 0 }
+  dialog.report { padding: 0 10px 14px }
+  .report > header { position: static }
+  .figures { gap: 0 10px; margin: 0; font-size: 0.78rem }
+}

@@ -30,7 +30,7 @@ view Page() {
 
 view FloorPlan() {
   <div class="floor-plan">
-    <div class="rooms">
+    <div class="rooms" class.four={game.shift.plans.size == 4}>
       for room in 0..game.shift.plans.size { <RoomCard room={room}/> }
       // A night with one room has space to show its chart as it's drawn.
       if game.shift.plans.size == 1 {

@@ -46,7 +46,7 @@ pub view Goal() {
     <ul>
       <li><b>{wording.stars(3)}</b>"no room over {wording.liters(three_star_mark)}"</li>
       <li><b>{wording.stars(2)}</b>"no room over {wording.liters(two_star_mark)}"</li>
-      <li><b>{wording.stars(1)}</b>"no overflow, at {wording.liters(brim)}"</li>
+      <li><b>{wording.stars(1)}</b>"every room under {wording.liters(brim)}"</li>
     </ul>
     if records.lowest_peak(game.shift.night) is some(peak) {
       <p class="best">"Your best: {wording.liters(peak)}"</p>

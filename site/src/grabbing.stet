@@ -57,7 +57,7 @@ pub fn let_go() {
 
 fn move_to_pointer(bather: Bather) -> Move? {
   (x, y) = (@drag.pointer.x, @drag.pointer.y)
-  if is_within(".sidebar", x, y) { return Move { bather, to: :bench, place: 0 } }
+  if is_within(".bench", x, y) { return Move { bather, to: :bench, place: 0 } }
   for room, line in game.shift.house.lines {
     if not is_within("#room-{room}", x, y) { continue }
     box = try page.rect("#room-{room} > canvas")
