@@ -124,6 +124,7 @@ body { background: var(--night) }
 .goal ul { margin: 0; padding: 0; color: var(--faint); font-size: 0.85rem; list-style: none }
 .goal li { margin: 0 }
 .goal b { margin-right: 8px; color: var(--brass); font-weight: 400 }
+.rule-of-thumb { margin: 6px 0 0; color: var(--faint); font-size: 0.8rem }
 .best { margin: 6px 0 0; font-size: 0.85rem; font-weight: 600 }
 .bench.aimed-at { box-shadow: 0 0 0 2px var(--brass) }
 

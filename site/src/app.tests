@@ -58,7 +58,7 @@ test "another night can be chosen in the middle of one, even one with fewer room
   wait(2s)
   choose_night(tab, 2)
   wait(1s)
-  expect tab.texts(css(".pipe")) == ["Leaking 3.6 L/s for 40 s", "Bursts in 20 s"]
+  expect tab.texts(css(".pipe")) == ["Leaking 3.6 L/s for 40 s", "Bursts in 20 s, at 3.6 L/s"]
   expect tab.texts(role(:timer)) == ["1:20"] and tab.is_visible("Start")
 }
 
@@ -116,4 +116,10 @@ test "on a phone, a tag can be dropped on the bench even though that covers a ro
   choose_night(tab, 2)
   drag_tag(tab, "Greta", "The bench")
   expect names_in(tab, "The bench") == ["Otto", "Yusuf", "Greta", "Bruno"]
+}
+
+test "a leak's rate counts the drips on the walkway" {
+  tab = open_game()
+  choose_night(tab, 3)
+  expect tab.texts(css(".pipe"))[0] == "Leaking 3.3 L/s"
 }

@@ -48,6 +48,9 @@ pub view Goal() {
       <li><b>{wording.stars(2)}</b>"no room over {wording.liters(two_star_mark)}"</li>
       <li><b>{wording.stars(1)}</b>"every room under {wording.liters(brim)}"</li>
     </ul>
+    <p class="rule-of-thumb">
+      "Each bather bails from about 0.5 to 1.5 L/s, by strength. In rhythm, that adds up."
+    </p>
     if records.lowest_peak(game.shift.night) is some(peak) {
       <p class="best">"Your best: {wording.liters(peak)}"</p>
     }

@@ -64,7 +64,7 @@ fn warning_for(shift: Shift, room: Size) -> Text? {
   if not people.is_empty() { return none }
   match shift.pipe(room) {
     :burst(_, _) => "The {title} is flooding, and nobody's there!"
-    :sound(bursts_in) if bursts_in <= 5 => "The pipe in the {title} is about to go."
+    :sound(bursts_in, _) if bursts_in <= 5 => "The pipe in the {title} is about to go."
     else => none
   }
 }
@@ -72,7 +72,7 @@ fn warning_for(shift: Shift, room: Size) -> Text? {
 fn has_hands_to_spare(shift: Shift, room: Size) -> Bool {
   is_quiet = match shift.pipe(room) {
     :burst(_, _) => false
-    :sound(bursts_in) => bursts_in > 15
+    :sound(bursts_in, _) => bursts_in > 15
     :mended => true
   }
 

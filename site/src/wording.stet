@@ -19,7 +19,7 @@ pub fn clock(seconds: Int) -> Text { "{seconds / 60}:{(seconds % 60).zero_pad(2)
 
 pub fn pipe_news(pipe: Pipe) -> Text {
   match pipe {
-    :sound(bursts_in) => "Bursts in {bursts_in} s"
+    :sound(bursts_in, rate) => "Bursts in {bursts_in} s, at {flow(rate)}"
     :burst(rate, none) => "Leaking {flow(rate)}"
     :burst(rate, some(wait)) => "Leaking {flow(rate)} for {wait} s"
     :mended => "Pipe mended"

@@ -59,7 +59,7 @@ pub fn paint_puddles(pen: Pen, stage: Stage, floor: Floor) {
 }
 
 pub fn paint_pipe(pen: Pen, stage: Stage, pipe: Pipe, time: F64) {
-  is_straining = pipe is :sound(bursts_in) and bursts_in <= 5
+  is_straining = pipe is :sound(bursts_in, _) and bursts_in <= 5
   y = pipe_y + (if is_straining { (time * 45.0).sin() } else { 0.0 })
   slab(pen, 0.0, y - 5.0, stage.width, 10.0, copper)
   slab(pen, 0.0, y - 3.0, stage.width, 2.0, bright_copper)
@@ -68,7 +68,7 @@ pub fn paint_pipe(pen: Pen, stage: Stage, pipe: Pipe, time: F64) {
   }
 
   match pipe {
-    :sound(_) => oval(pen, burst_x, y, 15.0, if is_straining { 10.0 } else { 7.0 }, dark_copper)
+    :sound(_, _) => oval(pen, burst_x, y, 15.0, if is_straining { 10.0 } else { 7.0 }, dark_copper)
     :burst(_, _) => oval(pen, burst_x, y + 3.0, 9.0, 4.0, "#33200f")
     :mended => {
       slab(pen, burst_x - 14.0, y - 7.0, 28.0, 14.0, "#fffaf0", radius: 3.0)

@@ -140,3 +140,15 @@ test "no order of any people jams a line for good" (bathers: List<Bather>) {
   _ = run(edit line, 10)
   expect run(edit line, 60).has(:tip)
 }
+
+fn flow_of(bathers: [Bather]) -> Int {
+  var line = line_of(bathers)
+  _ = run(edit line, 200)
+  line.bailed / 200
+}
+
+test "the page's rule of thumb holds: each bails about 0.5 to 1.5 liters a second, and it adds up" {
+  expect 400 <= flow_of([:pip]) <= 600 and 1400 <= flow_of([:bruno]) <= 1600
+  apart = flow_of([:nana]) + flow_of([:yusuf]) + flow_of([:bruno])
+  expect (flow_of([:nana, :yusuf, :bruno]) - apart).abs() * 10 < apart
+}

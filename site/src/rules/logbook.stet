@@ -15,7 +15,7 @@ const wait_memory = 5 * ticks_per_second
 pub table Mood | label: Str {
   empty        | "Nobody here"
   solo         | "Going it alone"
-  dry          | "Bailed dry"
+  dry          | "All dry"
   settling     | "Settling"
   rhythm       | "In rhythm"
   chaos        | "Chaos"

@@ -17,7 +17,7 @@ const surge_per_tick = 200
 const drip_per_tick = 4
 
 pub type Ending = saved | overflowed(room: Size)
-pub type Pipe = sound(bursts_in: Int) | burst(flow: Int, mended_in: Int?) | mended
+pub type Pipe = sound(bursts_in: Int, flow: Int) | burst(flow: Int, mended_in: Int?) | mended
 pub data Happening { room: Size, event: Event }
 
 pub type Shift {
@@ -117,18 +117,20 @@ fn Shift.let_water_in(edit self, room: Size) {
   for at in @plans[room].drips { @house.drip(room, at, drip_per_tick) }
 }
 
-// A pipe's flow counts its drips too, and is in milliliters a second.
 pub fn Shift.pipe(self, room: Size) -> Pipe {
   plan = @plans[room]
   if @burst_in(room) is some(burst) {
-    return :burst(
-      flow: burst.flow + plan.drips.size * drip_per_tick * ticks_per_second,
-      mended_in: if burst.until < @night.seconds { burst.until - @seconds() } else { none },
-    )
+    mended_in: Int? = if burst.until < @night.seconds { burst.until - @seconds() } else { none }
+    return :burst(flow: whole_flow(plan, burst), mended_in: mended_in)
   }
 
   next = plan.bursts.first_where(burst => burst.from > @seconds()) else return :mended
-  :sound(bursts_in: next.from - @seconds())
+  :sound(bursts_in: next.from - @seconds(), flow: whole_flow(plan, next))
+}
+
+// This counts the drips too, and is in milliliters a second.
+fn whole_flow(plan: RoomPlan, burst: Burst) -> Int {
+  burst.flow + plan.drips.size * drip_per_tick * ticks_per_second
 }
 
 // The highest that any room's water has been.

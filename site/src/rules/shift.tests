@@ -88,7 +88,7 @@ test "a pipe says when it'll burst and when it'll be mended" {
   var shift = Shift(:room_after_room)
   for _ in 0..5 * ticks_per_second { _ = shift.advance() }
   expect shift.pipe(0) == :burst(flow: 3600, mended_in: 35)
-    and shift.pipe(1) == :sound(bursts_in: 15)
+    and shift.pipe(1) == :sound(bursts_in: 15, flow: 3600)
 }
 
 test "a latecomer can't help until they've arrived" {
