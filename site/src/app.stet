@@ -38,7 +38,7 @@ view FloorPlan() {
           <h2>
             "The line so far " <small>"In rhythm, the handovers fall into level rows."</small>
           </h2>
-          <RhythmChart room={0}/>
+          <RhythmChart room={0} seconds={game.shift.night.seconds}/>
           <ChartKey/>
         </section>
       }

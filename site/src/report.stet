@@ -4,6 +4,7 @@ import widgets/dialog
 import ./game
 import ./remarks
 import ./rhythm_chart { ChartKey, RhythmChart }
+import ./rules/pace { ticks_per_second }
 import ./rules/shift { Shift, three_star_mark, two_star_mark }
 import ./wording
 
@@ -71,7 +72,7 @@ view LineReport(room: Size) {
         <Figure label="Falls" value="{@log.slips.size}"/>
       </dl>
     </header>
-    <RhythmChart room={room}/>
+    <RhythmChart room={room} seconds={game.shift.tick.ceil_div(ticks_per_second)}/>
     <p class="remark">
       {remarks.on_line(@log)}
       if game.shift.ending is some(:overflowed(flooded))

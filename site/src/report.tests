@@ -1,5 +1,5 @@
 import test_tabs { css, role, wait }
-import ./helpers { choose_night, drag_tag, open_game, play_to_the_end, sort_first_night }
+import ./helpers { choose_night, drag_tag, hex, open_game, play_to_the_end, sort_first_night }
 
 with test_tabs
 
@@ -50,7 +50,13 @@ test "each room gets its own chart and verdict, and the one that overflowed is n
   expect tab.texts(css(".summary")) == ["You held out for 42 of 80 seconds."]
   expect tab.texts(css(".report h3")) == ["Plunge Pool", "Steam Room"]
   expect tab.texts(css(".remark"))[1] == "Nobody came. The room needed more hands."
-  expect tab.count(css(".report .chart")) == 2
+
+  // The charts end where the night did. Near there, only the second has water as high as 80 L.
+  (first, second) =
+    (css(".line-report:first-of-type .chart"), css(".line-report:last-of-type .chart"))
+  box = tab.bounding_box(first)
+  expect hex(tab.color_at(first, box.width - 45.0, box.height - 42.0)) == "#0b2229"
+  expect hex(tab.color_at(second, box.width - 45.0, box.height - 42.0)) == "#2f8fbd"
 }
 
 test "the report can be closed and opened again, and a night that's over stays as it ended" {

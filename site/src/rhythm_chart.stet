@@ -4,26 +4,25 @@ import ./game
 import ./paint/chart
 import ./paint/looks { look_of }
 
-pub view RhythmChart(room: Size) {
+// The chart's width stands for this many seconds.
+pub view RhythmChart(room: Size, seconds: Int) {
   <canvas
     class="chart"
     role="img"
     aria-label="Chart of the {game.shift.plans[room].room.title} line"
-    on.mount={await keep_painted(element, room)}
+    on.mount={await keep_painted(element, room, seconds)}
   ></canvas>
 }
 
 // A chart has thousands of points, so it's painted only when it has changed.
-fn keep_painted(canvas: HTMLCanvasElement, room: Size) {
+fn keep_painted(canvas: HTMLCanvasElement, room: Size, seconds: Int) {
   pen = canvas.get_context("2d") else return
   var painted = (-1, 0, 0)
   loop {
     _ = await Window.next_frame()
     wanted =
       (Int(game.shift.logs[room].samples.size), Int(canvas.client_width), Int(canvas.client_height))
-    if wanted != painted {
-      chart.paint(pen, game.shift.logs[room], game.shift.night.seconds)
-    }
+    if wanted != painted { chart.paint(pen, game.shift.logs[room], seconds) }
 
     painted = wanted
   }

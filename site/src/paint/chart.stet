@@ -50,6 +50,17 @@ pub fn paint(pen: Pen, log: Logbook, seconds: Int) {
   slab(pen, 0.0, 0.0, width, height, paper)
   paint_flood(pen, plot, log.samples)
   paint_axes(pen, plot)
+  if log.samples.is_empty() {
+    words(
+      pen,
+      "Press Start, and every step is drawn here.",
+      (left + width) / 2.0,
+      plot.y_of(walk_length / 2),
+      12.0,
+      faint,
+    )
+  }
+
   paint_moods(pen, plot, log.samples)
   paint_changes(pen, plot, log.changes)
   paint_jostling(pen, plot, log.samples)
