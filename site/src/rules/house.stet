@@ -19,6 +19,7 @@ pub type House {
     holders(@bench, number) + @lines.sum(line => holders(line.walkers, number))
       == (if 0 <= number < @crew.size { 1 } else { 0 })
   }
+  claim every method { @crew == old @crew }
   claim every sitter in @bench { sitter.bucket.water == 0 }
 
 pub fn House.new(crew: [Bather], room_count: Size) -> House {
@@ -49,7 +50,7 @@ pub fn House.find(self, bather: Bather) -> (Spot, Size)? {
 // if that changes nothing, and then they don't spill or lose any time.
 pub fn House.move(edit self, bather: Bather, to: Spot, place: Size) -> Bool {
   claim if not result { identical(self, old self) }
-  claim @crew == old @crew and @lines.size == old @lines.size
+  claim @lines.size == old @lines.size
 
   (from, old_place) = @find(bather) else return false
   if to is :room(room)

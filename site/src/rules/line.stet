@@ -42,10 +42,13 @@ pub spec fn holders(walkers: [Walker], number: Int) -> Int {
   walkers.count(w => w.bucket.number == number)
 }
 
-// Whether the walker at `i` and the next one stand within reach, and have each other's buckets.
+// Whether the walker at `i` had water and the next one had none, and they now stand within reach
+// and have each other's buckets.
 spec fn met_and_traded(before: [Walker], after: [Walker], i: Int) -> Bool {
   0 <= i < after.size - 1
     and before.size == after.size
+    and before[i].bucket.water > 0
+    and before[i + 1].bucket.water == 0
     and after[i + 1].at - after[i].at == reach
     and after[i].bucket.number == before[i + 1].bucket.number
     and after[i + 1].bucket.number == before[i].bucket.number
@@ -88,6 +91,10 @@ pub fn Line.tick(edit self) -> List<Event> {
   claim traded_only_on_meeting(old @walkers, @walkers)
   claim every number: Int { holders(@walkers, number) == holders(old @walkers, number) }
 
+  // Water leaves only by being carried all the way to the drain.
+  claim @bailed == old @bailed or (@walkers.last() is some(last) and last.at == walk_length)
+  claim @leaked == old @leaked
+
   // Nobody outruns their own pace.
   claim every i, was in old @walkers {
     (@walkers[i].at - was.at).abs() <= was.stride_on(old @floor)
@@ -129,7 +136,9 @@ pub fn Line.is_jostling(self, place: Int) -> Bool {
 fn Line.stumble(edit self, edit events: List<Event>) {
   claim are_same_people(old @walkers, @walkers)
   claim every i, was in old @walkers {
-    @walkers[i].at == was.at and @walkers[i].bucket.number == was.bucket.number
+    @walkers[i].at == was.at
+      and @walkers[i].bucket.number == was.bucket.number
+      and @walkers[i].is_carrying() == was.is_carrying()
   }
 
   for place in 0..@walkers.size {
@@ -161,6 +170,9 @@ fn hand_over(edit walkers: List<Walker>, edit events: List<Event>) {
   claim are_same_people(old walkers, walkers) and traded_only_on_meeting(old walkers, walkers)
   claim every i, was in old walkers { walkers[i].at == was.at }
   claim every number: Int { holders(walkers, number) == holders(old walkers, number) }
+
+  // No chance is missed: a carrier is never left face to face with someone who could take over.
+  claim every i in 1..walkers.size { not can_hand_over(walkers[i - 1], walkers[i]) }
   claim walkers.sum(w => w.bucket.water) == (old walkers).sum(w => w.bucket.water)
 
   for taker in 1..walkers.size {
