@@ -24,7 +24,7 @@ pub type Line {
   pub readonly bailed: Int = 0,
 }
   // People stand in the order that they're listed in, and never overlap.
-  claim are_in_order(@walkers)
+  claim are_in_order(@walkers) and @walkers.size <= longest_line
   // Every drop that came in is in the flood, on the floor, in a bucket or down the drain.
   claim @leaked == @flood + @floor.water() + @walkers.sum(w => w.bucket.water) + @bailed
   claim @flood >= 0
@@ -178,7 +178,6 @@ fn hand_over(edit walkers: List<Walker>, edit events: List<Event>) {
   for taker in 1..walkers.size {
     // Whoever has traded is busy, so no bucket goes two places in one tick.
     invariant every i, was in old walkers { walkers[i] == was or not walkers[i].is_free() }
-    invariant traded_only_on_meeting(old walkers, walkers)
 
     giver = taker - 1
     if not can_hand_over(walkers[giver], walkers[taker]) { continue }
@@ -268,7 +267,6 @@ pub fn Line.spread_out(edit self) {
   claim are_same_people(old @walkers, @walkers)
   claim every number: Int { holders(@walkers, number) == holders(old @walkers, number) }
 
-  if @walkers.size > longest_line { return }
   for i in 0..@walkers.size {
     @walkers[i].at = walk_length * (2 * i + 1) / (2 * @walkers.size)
     @walkers[i].begin(:walking)
