@@ -97,3 +97,15 @@ test "time stands still while a bather is held, and goes on after an interrupted
   expect tab.texts(role(:timer)) == ["0:58"]
   expect names_in(tab, "Plunge Pool") == ["Bruno", "Yusuf", "Nana"]
 }
+
+test "changing night with a bather in the air leaves nobody dangling, and the clock free" {
+  tab = open_game()
+  pick_up(tab, "Plunge Pool", 6667.0)
+  point_along(tab, "Plunge Pool", 2000.0)
+  tab.press_in(css("[role=tab][aria-selected=true]"), "right")
+  tab.pointer_up()
+  tab.press("p")
+  wait(2500ms)
+  expect tab.count(css(".dangling")) == 0 and tab.texts(role(:timer)) == ["1:18"]
+  expect names_in(tab, "Plunge Pool") == ["Greta", "Pip"]
+}

@@ -30,7 +30,7 @@ pub const nana = "#c79bf2"
 pub const yusuf = "#3ec98a"
 pub const bruno = "#f0524f"
 
-pub fn tag(name: Str) -> Text { css(".sortable-row .name", text: name) }
+pub fn tag(name: Str) -> Text { css(".sortable-row .tag", showing: name) }
 
 pub fn tags_in(place: Str) -> Text { css("section[aria-label='{place}'] .tags") }
 

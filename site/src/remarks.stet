@@ -7,7 +7,7 @@ import ./wording
 pub table headline(verdict: Mood) -> Str {
   :rhythm   => "Settled into rhythm"
   :chaos    => "Fell into chaos"
-  :settling => "Never quite settled"
+  :settling => "Still settling"
   :dry      => "Kept it dry"
   :solo     => "A lone carrier"
   :empty    => "No line formed"
