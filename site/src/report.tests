@@ -49,6 +49,7 @@ test "each room gets its own chart and verdict, and the one that overflowed is n
   expect tab.texts(css(".report h2")) == ["The Steam Room overflowed"]
   expect tab.texts(css(".summary")) == ["You held out for 42 of 80 seconds."]
   expect tab.texts(css(".report h3")) == ["Plunge Pool", "Steam Room"]
+  expect tab.texts(css(".figures"))[1] == "Bailed 0 L Peak 101 L In rhythm 0 s Bumps 0 Falls 0"
   expect tab.texts(css(".remark"))[1] == "Nobody came. The room needed more hands."
 
   // The charts end where the night did. Near there, only the second has water as high as 80 L.

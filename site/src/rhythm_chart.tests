@@ -32,6 +32,14 @@ test "the chart has a dot at the time and place of each handover, and turns gree
     expect color_at(tab, F64(handover.tick) / 50.0, height_of(tab, handover.at)) == "#ffffff"
   }
 
+  // Bruno's red trail runs through where he was. A thin line's edges are blended with the paper.
+  box = tab.bounding_box(css(".chart"))
+  for sample in shift.logs[0].samples.filter(sample => sample.tick % 250 == 0) {
+    x = 48.0 + (box.width - 62.0) * F64(sample.tick) / 3000.0
+    color = tab.color_at(css(".chart"), x, box.height - height_of(tab, sample.footprints[2].at))
+    expect color.r > 120 and color.g < 100
+  }
+
   expect [10.0, 33.0, 45.0].map(second => color_at(tab, second, 55.0))
     == ["#f0b849", "#6fdca4", paper]
 }

@@ -1,5 +1,8 @@
-import test_tabs { css, wait }
-import ./helpers { bruno, color_in, nana, open_game, yusuf }
+import test_tabs { BrowserTab, css, wait }
+import ./helpers {
+  bruno, choose_night, color_in, drag_tag, nana, open_game, picture, pixel_at, sort_first_night,
+  yusuf,
+}
 import ./rules/shift { Shift }
 
 with test_tabs
@@ -53,4 +56,51 @@ test "a backward line is called chaos, and leaves puddles on the walkway" {
   for at in dry {
     expect color_in(tab, "Plunge Pool", F64(at), -2.0) == "#f7f1e1"
   }
+}
+
+test "each room shows its own people and its own water" {
+  tab = open_game()
+  choose_night(tab, 2)
+  drag_tag(tab, "Bruno", "Steam Room")
+  expect color_in(tab, "Steam Room", 4000.0, 38.0) == bruno
+  expect color_in(tab, "Plunge Pool", 4000.0, 38.0) != bruno
+  tab.click("Start")
+  wait(10s)
+  [plunge, steam] = tab.texts(css(".flood")) else panic("there should be two rooms")
+  expect plunge != "0 L" and steam == "0 L"
+}
+
+// Looks along the walk, at the height of the bottom of Bruno's bucket.
+fn sees_a_full_bucket(tab: BrowserTab) -> Bool {
+  List
+    .filled_by(40, step => 3000.0 + F64(step) * 60.0)
+    .any(at => color_in(tab, "Plunge Pool", at, 29.0) == "#1583d1")
+}
+
+test "a bucket looks full only while there's water in it" {
+  tab = open_game()
+  drag_tag(tab, "Nana", "The bench")
+  drag_tag(tab, "Yusuf", "The bench")
+  expect not sees_a_full_bucket(tab)
+
+  // He has filled it after 79 ticks, and is halfway back 95 strides later.
+  tab.click("Start")
+  wait(3600ms)
+  tab.click("Pause")
+  expect sees_a_full_bucket(tab)
+}
+
+test "the gold arrows gather where the line has come to hand over" {
+  tab = open_game()
+  sort_first_night(tab)
+  tab.click("Start")
+  wait(45s)
+  tab.click("Pause")
+  is_gold = [1630.0, 2500.0, 4650.0, 5550.0].map(at => {
+    (x, y) = pixel_at(tab, "Plunge Pool", at, -12.0)
+    color = tab.color_at(picture("Plunge Pool"), x, y)
+    color.r > 200 and color.b < 100
+  })
+
+  expect is_gold == [true, false, true, false]
 }
