@@ -1,6 +1,6 @@
 // One room's bucket line, and the water that it's bailing.
 import ./floor { Floor, Position, tile_length, walk_length }
-import ./pace { bucket_size }
+import ./pace { bucket_size, pace, ticks_per_second }
 import ./walker { Bucket, Walker, can_hand_over, reach }
 
 // This many people fit between the flood and the drain.
@@ -28,6 +28,7 @@ pub type Line {
   // Every drop that came in is in the flood, on the floor, in a bucket or down the drain.
   claim @leaked == @flood + @floor.water() + @walkers.sum(w => w.bucket.water) + @bailed
   claim @flood >= 0
+  claim every method except [tick, tip] { @bailed == old @bailed }
 
 pub spec fn are_in_order(walkers: [Walker]) -> Bool {
   every i in 1..walkers.size { walkers[i - 1].at + reach <= walkers[i].at }
@@ -70,7 +71,7 @@ pub fn Line.new() -> Line {
 
 pub fn Line.leak(edit self, water: Int) {
   require water >= 0
-  claim @walkers == old @walkers
+  claim @walkers == old @walkers and @leaked == old @leaked + water
 
   @leaked += water
   @flood += water
@@ -79,7 +80,7 @@ pub fn Line.leak(edit self, water: Int) {
 // Lets water in over the walkway, where it lies for a while before it reaches the flood.
 pub fn Line.drip(edit self, at: Position, water: Int) {
   require water >= 0
-  claim @walkers == old @walkers
+  claim @walkers == old @walkers and @leaked == old @leaked + water
 
   @leaked += water
   @flood += @floor.splash(at, water)
@@ -97,7 +98,8 @@ pub fn Line.tick(edit self) -> List<Event> {
 
   // Nobody outruns their own pace.
   claim every i, was in old @walkers {
-    (@walkers[i].at - was.at).abs() <= was.stride_on(old @floor)
+    (@walkers[i].at - was.at).abs() * ticks_per_second
+      <= pace(was.bather.strength, was.bucket.water, (old @floor).wetness(was.at))
   }
 
   var events = List<Event>()
@@ -242,7 +244,6 @@ pub fn Line.leave(edit self, place: Size) -> Walker {
   claim @walkers == old @walkers[..place] + old @walkers[place + 1..]
   claim result.bather == old @walkers[place].bather
   claim result.bucket == Bucket { number: old @walkers[place].bucket.number }
-  claim @bailed == old @bailed
 
   leaver = @walkers.remove(place)
   @flood += @floor.splash(leaver.at, leaver.bucket.water)
