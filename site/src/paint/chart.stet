@@ -103,7 +103,7 @@ fn paint_flood(pen: Pen, plot: Plot, samples: [Sample]) {
 fn paint_moods(pen: Pen, plot: Plot, samples: [Sample]) {
   var from = left
   for i, sample in samples {
-    if samples.get(i + 1)?.mood == some(sample.mood) { continue }
+    if samples.get(i + 1) is some(next) and next.mood == sample.mood { continue }
     to = plot.x_of(sample.tick)
     slab(pen, from, plot.band_y(), to - from, 7.0, color_of(sample.mood))
     from = to

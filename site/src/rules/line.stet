@@ -183,9 +183,11 @@ fn hand_over(edit walkers: List<Walker>, edit events: List<Event>) {
 
     giver = taker - 1
     if not can_hand_over(walkers[giver], walkers[taker]) { continue }
-    (walkers[giver].bucket, walkers[taker].bucket) = (walkers[taker].bucket, walkers[giver].bucket)
-    walkers[giver].begin(:passing)
-    walkers[taker].begin(:passing)
+
+    // A swap in place would do, but Stet 56 fails its own check of the JavaScript for that.
+    (full, empty) = (walkers[giver].bucket, walkers[taker].bucket)
+    walkers[giver].receive(empty)
+    walkers[taker].receive(full)
     events.push(:handover(pair: giver, at: walkers[giver].at + reach / 2))
   }
 }

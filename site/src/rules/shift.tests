@@ -58,7 +58,7 @@ fn winning_orders(night: Night) -> List<Order> {
 test "every night can be won with three stars" {
   night = each(Night.first_drip, :room_after_room, :wet_floor, :three_pipes, :great_thaw)
   shift = play(night, winning_orders(night))
-  expect shift.ending == some(:saved) and shift.stars() == 3 and shift.seconds() == night.seconds
+  expect shift.ending is some(:saved) and shift.stars() == 3 and shift.seconds() == night.seconds
 }
 
 test "every night is lost if the player does nothing" {

@@ -54,6 +54,11 @@ pub fn Walker.begin(edit self, activity: Activity) {
   @wobble = 0
 }
 
+pub fn Walker.receive(edit self, bucket: Bucket) {
+  @bucket = bucket
+  @begin(:passing)
+}
+
 // Spends a tick on whatever they're doing. They may go anywhere from `low` to `high`.
 pub fn Walker.step(edit self, floor: Floor, low: Position, high: Position) {
   require low <= @at <= high
