@@ -12,9 +12,15 @@ const drying_per_tick = 2
 
 pub type Position = Int where 0 <= it <= walk_length
 
-pub type Floor { puddles: List<Int> }
+pub type Floor { pub readonly puddles: List<Int> }
   claim @puddles.size == tile_count
   claim every puddle in @puddles { 0 <= puddle <= deepest_puddle }
+
+// The very end of the walk belongs to the last tile.
+pub spec fn is_on_tile(at: Int, tile: Int) -> Bool {
+  tile * tile_length <= at < (tile + 1) * tile_length
+    or (at == walk_length and tile == tile_count - 1)
+}
 
 pub fn Floor.new() -> Floor {
   claim result.water() == 0
@@ -25,6 +31,11 @@ pub fn Floor.new() -> Floor {
 pub fn Floor.water(self) -> Int { @puddles.sum() }
 
 pub fn Floor.wetness(self, at: Position) -> Wetness {
+  // It's the share of a soaking that lies on the tile underfoot, and no other tile counts.
+  claim every tile, puddle in @puddles {
+    if is_on_tile(at, tile) { result == min(100, 100 * puddle / soaking) }
+  }
+
   min(@puddles[tile_under(at)], soaking) * 100 / soaking
 }
 
@@ -33,6 +44,9 @@ pub fn Floor.splash(edit self, at: Position, water: Int) -> Int {
   require water >= 0
   claim result >= 0 and @water() + result == old @water() + water
   claim @wetness(at) >= old @wetness(at)
+  claim every tile, was in old @puddles {
+    @puddles[tile] == if is_on_tile(at, tile) { min(was + water, deepest_puddle) } else { was }
+  }
 
   tile = tile_under(at)
   kept = min(water, deepest_puddle - @puddles[tile])
@@ -43,6 +57,7 @@ pub fn Floor.splash(edit self, at: Position, water: Int) -> Int {
 // Lets every puddle trickle away for a tick, and returns the water that ran off.
 pub fn Floor.dry(edit self) -> Int {
   claim result >= 0 and @water() + result == old @water()
+  claim every tile, was in old @puddles { @puddles[tile] == max(was - drying_per_tick, 0) }
 
   var runoff = 0
   for tile in 0..tile_count {

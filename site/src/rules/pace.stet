@@ -37,14 +37,23 @@ fn dry_pace(strength: Strength, load: Load) -> Int {
   trot * muscle / (muscle + 3 * load)
 }
 
-pub proof fn strength_never_slows(weak: Strength, strong: Strength, load: Load, wetness: Wetness) {
-  claim if weak <= strong { pace(weak, load, wetness) <= pace(strong, load, wetness) }
+pub proof fn strength_always_speeds(
+  weak: Strength,
+  strong: Strength,
+  load: Load,
+  wetness: Wetness,
+) {
+  claim if weak < strong { pace(weak, load, wetness) < pace(strong, load, wetness) }
 }
 
 pub proof fn load_never_speeds(strength: Strength, light: Load, heavy: Load, wetness: Wetness) {
   claim if light <= heavy {
     pace(strength, heavy, wetness) <= pace(strength, light, wetness)
   }
+}
+
+pub proof fn a_full_bucket_tells(strength: Strength, wetness: Wetness) {
+  claim pace(strength, bucket_size, wetness) * 3 <= pace(strength, 0, wetness) * 2
 }
 
 pub proof fn wetness_always_slows(strength: Strength, load: Load, drier: Wetness, wetter: Wetness) {
