@@ -1,7 +1,8 @@
 // One room's bucket line, and the water that it's bailing.
 import ./floor { Floor, Position, tile_length, walk_length }
 import ./pace { bucket_size, pace, ticks_per_second }
-import ./walker { Bucket, Walker, can_hand_over, reach }
+import ./promises { are_same_people }
+import ./walker { Activity, Bucket, Walker, can_hand_over, reach, slippery }
 
 // This many people fit between the flood and the drain.
 pub const longest_line = walk_length / reach + 1
@@ -28,39 +29,21 @@ pub type Line {
   // Every drop that came in is in the flood, on the floor, in a bucket or down the drain.
   claim @leaked == @flood + @floor.water() + @walkers.sum(w => w.bucket.water) + @bailed
   claim @flood >= 0
+  claim every walker in @walkers { is_at_ease_if_busy(walker) }
   claim every method except [tick, tip] { @bailed == old @bailed }
 
 pub spec fn are_in_order(walkers: [Walker]) -> Bool {
   every i in 1..walkers.size { walkers[i - 1].at + reach <= walkers[i].at }
 }
 
-pub spec fn are_same_people(before: [Walker], after: [Walker]) -> Bool {
-  before.size == after.size and every i in 0..after.size { after[i].bather == before[i].bather }
+// Someone who's standing still for a job can't bump into anyone, or fall.
+spec fn is_at_ease_if_busy(walker: Walker) -> Bool {
+  walker.is_free() or (walker.held_up_ticks == 0 and walker.wobble == 0)
 }
 
 // How many of these people hold the bucket that has this number.
 pub spec fn holders(walkers: [Walker], number: Int) -> Int {
   walkers.count(w => w.bucket.number == number)
-}
-
-// Whether the walker at `i` had water and the next one had none, and they now stand within reach
-// and have each other's buckets.
-spec fn met_and_traded(before: [Walker], after: [Walker], i: Int) -> Bool {
-  0 <= i < after.size - 1
-    and before.size == after.size
-    and before[i].bucket.water > 0
-    and before[i + 1].bucket.water == 0
-    and after[i + 1].at - after[i].at == reach
-    and after[i].bucket.number == before[i + 1].bucket.number
-    and after[i + 1].bucket.number == before[i].bucket.number
-}
-
-spec fn traded_only_on_meeting(before: [Walker], after: [Walker]) -> Bool {
-  before.size == after.size and every i in 0..after.size {
-    after[i].bucket.number == before[i].bucket.number
-      or met_and_traded(before, after, i)
-      or met_and_traded(before, after, i - 1)
-  }
 }
 
 pub fn Line.new() -> Line {
@@ -87,14 +70,11 @@ pub fn Line.drip(edit self, at: Position, water: Int) {
 }
 
 pub fn Line.tick(edit self) -> List<Event> {
-  // The same people are listed in the same order, so nobody has passed anybody.
-  claim are_same_people(old @walkers, @walkers)
-  claim traded_only_on_meeting(old @walkers, @walkers)
+  claim promises.is_one_tick(old self, self)
   claim every number: Int { holders(@walkers, number) == holders(old @walkers, number) }
 
   // Water leaves only by being carried all the way to the drain.
   claim @bailed == old @bailed or (@walkers.last() is some(last) and last.at == walk_length)
-  claim @leaked == old @leaked
 
   // Nobody outruns their own pace.
   claim every i, was in old @walkers {
@@ -105,9 +85,20 @@ pub fn Line.tick(edit self) -> List<Event> {
   var events = List<Event>()
   walk(edit @walkers, @floor)
   @stumble(edit events)
+  prove every i, was in old @walkers {
+    promises.carried_on(was, @walkers[i])
+      or promises.fell(was, @walkers[i], old @floor)
+      or promises.jostled(old @walkers, @walkers, i)
+  }
+
   hand_over(edit @walkers, edit events)
   if @dip() { events.push(:dip) }
   if @tip() { events.push(:tip) }
+  prove are_same_people(old @walkers, @walkers)
+  prove promises.kept_their_pace(old @walkers, @walkers, old @floor)
+  prove promises.are_accounted_for(old @walkers, @walkers, old @floor)
+  prove promises.missed_no_chance(@walkers, old @flood)
+  prove @bailed == old @bailed + promises.water_tipped(old @walkers, @walkers)
   @flood += @floor.dry()
   events
 }
@@ -116,8 +107,18 @@ pub fn Line.tick(edit self) -> List<Event> {
 fn walk(edit walkers: List<Walker>, floor: Floor) {
   proved require are_in_order(walkers)
   claim are_in_order(walkers) and are_same_people(old walkers, walkers)
+  claim promises.kept_their_pace(old walkers, walkers, floor)
+  claim every i, was in old walkers { promises.carried_on(was, walkers[i]) }
   claim every i, was in old walkers {
-    walkers[i].bucket == was.bucket and (walkers[i].at - was.at).abs() <= was.stride_on(floor)
+    now = walkers[i]
+    if not was.is_free() {
+      now.held_up_ticks == was.held_up_ticks and now.wobble == was.wobble
+    } else if was.is_carrying() {
+      (now.held_up_ticks <= 0 or i == walkers.size - 1 or walkers[i + 1].at - now.at == reach)
+        and (now.wobble == 0 or floor.wetness(was.at) >= slippery)
+    } else {
+      now.wobble == 0
+    }
   }
 
   for i in reverse 0..walkers.size {
@@ -141,7 +142,16 @@ fn Line.stumble(edit self, edit events: List<Event>) {
     @walkers[i].at == was.at
       and @walkers[i].bucket.number == was.bucket.number
       and @walkers[i].is_carrying() == was.is_carrying()
+      and @walkers[i].bucket.water <= was.bucket.water
+      and if was.has_lost_footing() {
+        @walkers[i].busy_ticks == Activity.sprawling.ticks
+      } else {
+        @walkers[i].busy_ticks == was.busy_ticks
+          and (@walkers[i].bucket == was.bucket or (old self).is_jostling(i))
+      }
   }
+
+  claim @flood >= old @flood
 
   for place in 0..@walkers.size {
     at = @walkers[place].at
@@ -169,7 +179,15 @@ fn Line.spill(edit self, place: Size, most: Size) {
 }
 
 fn hand_over(edit walkers: List<Walker>, edit events: List<Event>) {
-  claim are_same_people(old walkers, walkers) and traded_only_on_meeting(old walkers, walkers)
+  claim are_same_people(old walkers, walkers)
+  claim every i, was in old walkers {
+    walkers[i] == was
+      or (was.is_free()
+        and is_at_ease_if_busy(walkers[i])
+        and (promises.met_and_traded(old walkers, walkers, i)
+          or promises.met_and_traded(old walkers, walkers, i - 1)))
+  }
+
   claim every i, was in old walkers { walkers[i].at == was.at }
   claim every number: Int { holders(walkers, number) == holders(old walkers, number) }
 
@@ -200,6 +218,20 @@ pub fn Line.is_waiting_for_water(self) -> Bool { @is_ready_to_dip() and @flood <
 
 // The first in line fills up at the flood, as soon as there's a bucketful to be had.
 fn Line.dip(edit self) -> Bool {
+  claim are_same_people(old @walkers, @walkers) and @leaked == old @leaked
+  claim every number: Int { holders(@walkers, number) == holders(old @walkers, number) }
+  claim every i, was in old @walkers {
+    if i == 0
+        and was.at == 0
+        and was.is_free()
+        and not was.is_carrying()
+        and old @flood >= bucket_size {
+      promises.dipped(was, @walkers[i])
+    } else {
+      @walkers[i] == was
+    }
+  }
+
   if not @is_ready_to_dip() or @flood < bucket_size { return false }
   @walkers[0].bucket.water = bucket_size
   @walkers[0].begin(:dipping)
@@ -209,6 +241,17 @@ fn Line.dip(edit self) -> Bool {
 
 // The last in line empties their bucket down the drain.
 fn Line.tip(edit self) -> Bool {
+  claim are_same_people(old @walkers, @walkers) and @leaked == old @leaked
+  claim every number: Int { holders(@walkers, number) == holders(old @walkers, number) }
+  claim @bailed == old @bailed + promises.water_tipped(old @walkers, @walkers)
+  claim every i, was in old @walkers {
+    if i == @walkers.size - 1 and was.at == walk_length and was.is_free() and was.is_carrying() {
+      promises.tipped(was, @walkers[i])
+    } else {
+      @walkers[i] == was
+    }
+  }
+
   if @walkers.is_empty() { return false }
   edit last = @walkers[@walkers.size - 1]
   if last.at < walk_length or not last.is_carrying() or not last.is_free() { return false }

@@ -7,7 +7,7 @@ pub const reach = 600
 
 // A carrier falls after going this many millimeters on tiles that are at least this wet.
 const longest_skid = 1300
-const slippery = 60
+pub const slippery = 60
 
 // Each bucket has its own number, so that it can be followed from hand to hand.
 pub data Bucket { number: Int, water: Load = 0 }
@@ -28,7 +28,7 @@ pub data Walker {
   bucket: Bucket,
   at: Position = 0,
   activity: Activity = :walking,
-  busy_ticks: Int = 0,
+  busy_ticks: Size = 0,
   // How far they moved in the latest tick, which is negative on the way back.
   last_step: Int = 0,
   // For how many steps in a row something has been in their way.
