@@ -22,6 +22,13 @@ pub spec fn is_on_tile(at: Int, tile: Int) -> Bool {
     or (at == walk_length and tile == tile_count - 1)
 }
 
+// Whether each tile has gained no more than this much water from each drip that's over it.
+pub spec fn is_dripped_on(before: Floor, after: Floor, drips: [Int], water: Int) -> Bool {
+  every tile, was in before.puddles {
+    was <= after.puddles[tile] <= was + water * drips.count(at => is_on_tile(at, tile))
+  }
+}
+
 pub fn Floor.new() -> Floor {
   claim result.water() == 0
 

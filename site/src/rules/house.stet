@@ -2,6 +2,7 @@
 import ./bathers { Bather }
 import ./floor { Position }
 import ./line { Event, Line, holders, longest_line }
+import ./promises
 import ./walker { Bucket, Walker }
 
 pub type Spot = bench | room(Int)
@@ -19,7 +20,7 @@ pub type House {
     holders(@bench, number) + @lines.sum(line => holders(line.walkers, number))
       == (if 0 <= number < @crew.size { 1 } else { 0 })
   }
-  claim every method { @crew == old @crew }
+  claim every method { @crew == old @crew and @lines.size == old @lines.size }
   claim every sitter in @bench { sitter.bucket.water == 0 }
 
 pub fn House.new(crew: [Bather], room_count: Size) -> House {
@@ -50,7 +51,6 @@ pub fn House.find(self, bather: Bather) -> (Spot, Size)? {
 // if that changes nothing, and then they don't spill or lose any time.
 pub fn House.move(edit self, bather: Bather, to: Spot, place: Size) -> Bool {
   claim if not result { identical(self, old self) }
-  claim @lines.size == old @lines.size
 
   (from, old_place) = @find(bather) else return false
   if to is :room(room)
@@ -82,4 +82,15 @@ pub fn House.leak(edit self, room: Size, water: Size) { @lines[room].leak(water)
 
 pub fn House.drip(edit self, room: Size, at: Position, water: Size) { @lines[room].drip(at, water) }
 
-pub fn House.tick(edit self, room: Size) -> List<Event> { @lines[room].tick() }
+pub fn House.tick(edit self, room: Size) -> List<Event> {
+  claim promises.is_one_tick(old @lines[room], @lines[room])
+  claim is_same_but_for(room, old self, self)
+
+  @lines[room].tick()
+}
+
+pub spec fn is_same_but_for(room: Int, before: House, after: House) -> Bool {
+  after.bench == before.bench
+    and after.lines.size == before.lines.size
+    and every other, was in before.lines { other == room or after.lines[other] == was }
+}

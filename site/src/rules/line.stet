@@ -1,5 +1,5 @@
 // One room's bucket line, and the water that it's bailing.
-import ./floor { Floor, Position, tile_length, walk_length }
+import ./floor { Floor, Position, is_dripped_on, tile_length, walk_length }
 import ./pace { bucket_size, pace, ticks_per_second }
 import ./promises { are_same_people }
 import ./walker { Activity, Bucket, Walker, can_hand_over, reach, slippery }
@@ -54,7 +54,7 @@ pub fn Line.new() -> Line {
 
 pub fn Line.leak(edit self, water: Int) {
   require water >= 0
-  claim @walkers == old @walkers and @leaked == old @leaked + water
+  claim @walkers == old @walkers and @leaked == old @leaked + water and @floor == old @floor
 
   @leaked += water
   @flood += water
@@ -64,6 +64,7 @@ pub fn Line.leak(edit self, water: Int) {
 pub fn Line.drip(edit self, at: Position, water: Int) {
   require water >= 0
   claim @walkers == old @walkers and @leaked == old @leaked + water
+  claim is_dripped_on(old @floor, @floor, [at], water) and @flood >= old @flood
 
   @leaked += water
   @flood += @floor.splash(at, water)

@@ -1,11 +1,28 @@
 // What a tick may do to a line, in the words of the brief. None of this runs: the claims compare
 // the code with it. So it reads the walkers' fields itself, and doesn't use the code's helpers.
-import ./floor { Floor, walk_length }
+import ./floor { Floor, is_dripped_on, walk_length }
 import ./line { Line }
 import ./pace { bucket_size, pace, ticks_per_second }
+import ./shift { drip_per_tick }
 import ./walker { Activity, Walker, reach, slippery }
 
+// The pipe lets its water in, and then there's exactly one tick.
+pub spec fn is_one_tick_later(before: Line, after: Line, drips: [Int]) -> Bool {
+  opaque
+  any wetted: Line {
+    only_took_water(before, wetted, drips) and is_one_tick(wetted, after)
+  }
+}
+
+pub spec fn only_took_water(before: Line, after: Line, drips: [Int]) -> Bool {
+  after.walkers == before.walkers
+    and after.bailed == before.bailed
+    and after.flood >= before.flood
+    and is_dripped_on(before.floor, after.floor, drips, drip_per_tick)
+}
+
 pub spec fn is_one_tick(before: Line, after: Line) -> Bool {
+  opaque
   are_same_people(before.walkers, after.walkers)
     and kept_their_pace(before.walkers, after.walkers, before.floor)
     and are_accounted_for(before.walkers, after.walkers, before.floor)

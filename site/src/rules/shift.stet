@@ -1,10 +1,11 @@
 // One attempt at a night, from lining up to closing time.
 import ./bathers { Bather }
-import ./house { House, Spot }
+import ./house { House, Spot, is_same_but_for }
 import ./line { Event }
 import ./logbook { Logbook }
 import ./nights { Burst, Night, RoomPlan, Volunteer }
 import ./pace { ticks_per_second }
+import ./promises
 
 // These are milliliters of flood in any one room.
 pub const brim = 100_000
@@ -14,7 +15,7 @@ pub const three_star_mark = 50_000
 // A pipe lets go of an extra 20 liters in the two seconds after it bursts.
 const surge_ticks = 2 * ticks_per_second
 const surge_per_tick = 200
-const drip_per_tick = 4
+pub const drip_per_tick = 4
 
 pub type Ending = saved | overflowed(room: Size)
 pub type Pipe = sound(bursts_in: Int, flow: Int) | burst(flow: Int, mended_in: Int?) | mended
@@ -28,6 +29,8 @@ pub type Shift {
   pub readonly tick: Int = 0,
   pub readonly ending: Ending? = none,
 }
+  claim @house.lines.size == @plans.size and @logs.size == @plans.size
+  claim every method { @night == old @night and @plans == old @plans }
 
 pub fn Shift.new(night: Night) -> Shift {
   plans = night.rooms()
@@ -87,9 +90,35 @@ pub fn Shift.move(edit self, bather: Bather, to: Spot, place: Size) -> Bool {
 pub fn Shift.advance(edit self) -> List<Happening> {
   claim if old @ending is not none { identical(self, old self) }
 
+  // The clock goes on by one tick, and so does every room.
+  claim if old @ending is none {
+    @tick == old @tick + 1 and every room, was in old @house.lines {
+      promises.is_one_tick_later(was, @house.lines[room], @plans[room].drips)
+    }
+  }
+
+  claim @house.bench == old @house.bench
+
+  // The night is lost as soon as a room is full, and saved only by lasting until closing time.
+  claim if old @ending is none {
+    match @ending {
+      some(:overflowed(room)) => room < @plans.size and @house.lines[room].flood >= brim
+      some(:saved) => is_under_the_brim(@house) and @tick >= @night.seconds * ticks_per_second
+      none => is_under_the_brim(@house) and @tick < @night.seconds * ticks_per_second
+    }
+  }
+
   var happenings = List<Happening>()
   if @ending is not none { return happenings }
   for room in 0..@plans.size {
+    invariant every other, was in old @house.lines {
+      if other < room {
+        promises.is_one_tick_later(was, @house.lines[other], @plans[other].drips)
+      } else {
+        @house.lines[other] == was
+      }
+    }
+
     @let_water_in(room)
     events = @house.tick(room)
     @logs[room].record(@tick + 1, @house.lines[room], events)
@@ -106,11 +135,19 @@ pub fn Shift.advance(edit self) -> List<Happening> {
   happenings
 }
 
+spec fn is_under_the_brim(house: House) -> Bool {
+  every line in house.lines { line.flood < brim }
+}
+
 fn Shift.burst_in(self, room: Size) -> Burst? {
   @plans[room].bursts.first_where(burst => burst.from <= @seconds() < burst.until)
 }
 
 fn Shift.let_water_in(edit self, room: Size) {
+  claim promises.only_took_water(old @house.lines[room], @house.lines[room], @plans[room].drips)
+  claim is_same_but_for(room, old @house, @house)
+  claim @tick == old @tick and @ending == old @ending
+
   burst = @burst_in(room) else return
   surge = if @tick < burst.from * ticks_per_second + surge_ticks { surge_per_tick } else { 0 }
   @house.leak(room, burst.flow / ticks_per_second + surge)
