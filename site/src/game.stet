@@ -23,17 +23,18 @@ pub var tick_fraction = 0.0
 var opening: List<List<Bather>> = []
 
 pub fn choose(night: Night) {
-  if night != @shift.night { begin(night) }
+  if night != @shift.night { begin(Shift(night)) }
 }
 
 pub fn start_over() {
   if @phase == :lining_up { return }
-  begin(@shift.night)
-  @shift.line_up(@opening)
+  var fresh = Shift(@shift.night)
+  fresh.line_up(@opening)
+  begin(fresh)
 }
 
-fn begin(night: Night) {
-  @shift = Shift(night)
+fn begin(take fresh: Shift) {
+  @shift = fresh
   @phase = :lining_up
   @tick_fraction = 0.0
   @shows_report = false

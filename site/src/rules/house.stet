@@ -38,6 +38,13 @@ pub fn House.people_at(self, spot: Spot) -> List<Bather> {
 
 // Returns where someone is, and their place there.
 pub fn House.find(self, bather: Bather) -> (Spot, Size)? {
+  claim match result {
+    some((spot, place)) => place < promises.walkers_at(self, spot).size
+      and promises.walkers_at(self, spot)[place].bather == bather
+    none => @bench.all(w => w.bather != bather)
+      and @lines.all(line => line.walkers.all(w => w.bather != bather))
+  }
+
   for room, line in @lines {
     if line.walkers.find_where(w => w.bather == bather) is some(place) {
       return (:room(room), place)
@@ -50,6 +57,8 @@ pub fn House.find(self, bather: Bather) -> (Spot, Size)? {
 // Moves someone so that they end up at this place, or last if there's no such place. Returns false
 // if that changes nothing, and then they don't spill or lose any time.
 pub fn House.move(edit self, bather: Bather, to: Spot, place: Size) -> Bool {
+  claim result == promises.can_move(old self, bather, to, place)
+  claim if result { promises.is_one_move(old self, self, bather, to, place) }
   claim if not result { identical(self, old self) }
 
   (from, old_place) = @find(bather) else return false

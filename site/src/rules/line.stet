@@ -273,6 +273,8 @@ pub fn entry_point(walkers: [Walker], place: Size) -> Position {
 
 pub fn Line.join(edit self, newcomer: Walker, place: Size) {
   require place <= @walkers.size < longest_line and not newcomer.is_carrying()
+  claim promises.stepped_in(old @walkers, @walkers, newcomer.bather, newcomer.bucket.number, place)
+  claim @leaked == old @leaked
   claim are_same_people(old @walkers[..place] + [newcomer] + old @walkers[place..], @walkers)
   claim every number: Int {
     holders(@walkers, number) == holders(old @walkers, number) + holders([newcomer], number)
@@ -281,13 +283,42 @@ pub fn Line.join(edit self, newcomer: Walker, place: Size) {
   at = entry_point(@walkers, place)
   @walkers.insert(place, Walker { bather: newcomer.bather, bucket: newcomer.bucket, at })
   @walkers[place].begin(:joining)
+  spec crowded = @walkers
   make_room(edit @walkers)
+
+  // The line fitted before, so a shuffle never grows as it's passed along.
+  spec before = old @walkers
+  prove every i in 0..before.size {
+    before[i].at <= walk_length - (before.size - 1 - i) * reach
+  } by {
+    leaves_room_ahead(before, i)
+  }
+
+  prove every i in 0..place { before[i].at - reach <= @walkers[i].at <= before[i].at }
+  prove every i in place..before.size {
+    before[i].at <= @walkers[i + 1].at and @walkers[i].at <= before[i].at
+  }
+
+  prove every i in place..before.size { @walkers[i + 1].at <= before[i].at + reach }
+  spec has_room = (if place == before.size { walk_length } else { before[place].at })
+      - (if place == 0 { 0 } else { before[place - 1].at })
+    >= 2 * reach
+  prove if has_room { are_in_order(crowded) }
+}
+
+proof fn leaves_room_ahead(walkers: [Walker], i: Int) {
+  require are_in_order(walkers) and 0 <= i < walkers.size
+  claim walkers[i].at <= walk_length - (walkers.size - 1 - i) * reach
+  decreases walkers.size - i
+
+  if i < walkers.size - 1 { leaves_room_ahead(walkers, i + 1) }
 }
 
 // Someone who's pulled out of the line drops their water where they stand, and keeps the bucket.
 pub fn Line.leave(edit self, place: Size) -> Walker {
   require place < @walkers.size
   claim @walkers == old @walkers[..place] + old @walkers[place + 1..]
+  claim @leaked == old @leaked
   claim result.bather == old @walkers[place].bather
   claim result.bucket == Bucket { number: old @walkers[place].bucket.number }
 
@@ -300,9 +331,19 @@ pub fn Line.leave(edit self, place: Size) -> Walker {
 fn make_room(edit walkers: List<Walker>) {
   require walkers.size <= longest_line
   claim are_in_order(walkers) and are_same_people(old walkers, walkers)
-  claim every i, was in old walkers { walkers[i].bucket == was.bucket }
+  claim every i, was in old walkers {
+    low = if i == 0 { 0 } else { walkers[i - 1].at + reach }
+    high = walk_length - (walkers.size - 1 - i) * reach
+    walkers[i] == Walker { ..was, at: walkers[i].at }
+      and walkers[i].at == min(max(was.at, low), high)
+  }
+
+  claim if are_in_order(old walkers) {
+    every i, was in old walkers { walkers[i].at == was.at }
+  }
 
   for i in 0..walkers.size {
+    proof if are_in_order(old walkers) { leaves_room_ahead(old walkers, i) }
     low = if i == 0 { 0 } else { walkers[i - 1].at + reach }
     high = walk_length - (walkers.size - 1 - i) * reach
     walkers[i].at = walkers[i].at.clamp(low, high)

@@ -1,7 +1,9 @@
-// What a tick may do to a line, in the words of the brief. None of this runs: the claims compare
+// What a tick and a move may do, in the words of the brief. None of this runs: the claims compare
 // the code with it. So it reads the walkers' fields itself, and doesn't use the code's helpers.
+import ./bathers { Bather }
 import ./floor { Floor, is_dripped_on, walk_length }
-import ./line { Line }
+import ./house { House, Spot }
+import ./line { Line, longest_line }
 import ./pace { bucket_size, pace, ticks_per_second }
 import ./shift { drip_per_tick }
 import ./walker { Activity, Walker, reach, slippery }
@@ -146,4 +148,86 @@ pub spec fn water_tipped(before: [Walker], after: [Walker]) -> Int {
   } else {
     0
   }
+}
+
+// A move is refused only if there's no such person or room, the line is full, or they're there
+// already.
+pub spec fn can_move(house: House, bather: Bather, to: Spot, place: Size) -> Bool {
+  (from, old_place) = house.find(bather) else return false
+  if to is :room(room)
+      and not (0 <= room < house.lines.size and house.lines[room].walkers.size < longest_line) {
+    return false
+  }
+
+  from != to or min(place, walkers_at(house, to).size - 1) != old_place
+}
+
+// One person leaves their place and takes another, with their own bucket, emptied. No other room is
+// touched, and nobody in the room that they left moves.
+pub spec fn is_one_move(
+  before: House,
+  after: House,
+  bather: Bather,
+  to: Spot,
+  place: Size,
+) -> Bool {
+  opaque
+  (from, old_place) = before.find(bather) else return false
+  number = walkers_at(before, from)[old_place].bucket.number
+  after.lines.size == before.lines.size and every room, was in before.lines {
+    now = after.lines[room]
+    stayed = if from == :room(room) {
+      was.walkers[..old_place] + was.walkers[old_place + 1..]
+    } else {
+      was.walkers[..]
+    }
+
+    now.bailed == was.bailed
+      and now.leaked == was.leaked
+      and if to == :room(room) {
+        stepped_in(stayed, now.walkers, bather, number, min(place, stayed.size))
+      } else if from == :room(room) {
+        now.walkers == stayed
+      } else {
+        now == was
+      }
+  }
+}
+
+pub spec fn walkers_at(house: House, spot: Spot) -> [Walker] {
+  match spot {
+    :room(room) if 0 <= room < house.lines.size => house.lines[room].walkers
+    :room(_) => []
+    :bench => house.bench
+  }
+}
+
+// The newcomer lands halfway between their neighbors, and nobody else moves, if there's room for
+// that. If there isn't, the others shuffle along by no more than one person's width.
+pub spec fn stepped_in(
+  before: [Walker],
+  after: [Walker],
+  bather: Bather,
+  number: Int,
+  place: Int,
+) -> Bool {
+  opaque
+  if not (0 <= place <= before.size and after.size == before.size + 1) { return false }
+  behind = if place == 0 { 0 } else { before[place - 1].at }
+  ahead = if place == before.size { walk_length } else { before[place].at }
+  has_room = ahead - behind >= 2 * reach
+  newcomer = after[place]
+
+  newcomer.bather == bather
+    and newcomer.bucket.number == number
+    and newcomer.bucket.water == 0
+    and newcomer.busy_ticks == Activity.joining.ticks
+    and (newcomer.at == (behind + ahead) / 2 or not has_room)
+    and every i, was in before {
+      shuffled(was, after[if i < place { i } else { i + 1 }], if has_room { 0 } else { reach })
+    }
+}
+
+spec fn shuffled(was: Walker, now: Walker, furthest: Int) -> Bool {
+  now == Walker { ..was, at: now.at } and (now.at - was.at).abs() <= furthest
 }

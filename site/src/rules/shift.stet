@@ -26,13 +26,19 @@ pub type Shift {
   pub readonly plans: List<RoomPlan>,
   pub readonly house: House,
   pub readonly logs: List<Logbook>,
-  pub readonly tick: Int = 0,
+  pub readonly tick: Size = 0,
   pub readonly ending: Ending? = none,
 }
   claim @house.lines.size == @plans.size and @logs.size == @plans.size
   claim every method { @night == old @night and @plans == old @plans }
+  // Only advancing takes any time, and once the night has begun, only that and a move change
+  // anything.
+  claim every method except [advance] { @tick == old @tick and @ending == old @ending }
+  claim every pub method except [advance, move] { old @tick == 0 or identical(self, old self) }
 
 pub fn Shift.new(night: Night) -> Shift {
+  claim result.tick == 0 and result.ending is none
+
   plans = night.rooms()
   house = House(night.volunteers().map(volunteer => volunteer.bather), plans.size)
   var shift = Shift { night, plans, house, logs: List.filled(plans.size, Logbook()) }
@@ -42,6 +48,8 @@ pub fn Shift.new(night: Night) -> Shift {
 
 // Puts just these people in each room, before the start.
 pub fn Shift.line_up(edit self, lines: [List<Bather>]) {
+  proved require @tick == 0
+
   for volunteer in @night.volunteers() { _ = @move(volunteer.bather, :bench, @house.crew.size) }
   for room, bathers in lines {
     for place, bather in bathers { _ = @move(bather, :room(room), place) }
@@ -71,6 +79,14 @@ pub fn Shift.resting(self) -> List<Bather> {
 
 pub fn Shift.move(edit self, bather: Bather, to: Spot, place: Size) -> Bool {
   claim if old @ending is not none { identical(self, old self) }
+  claim result
+    == (old @ending is none
+      and old @has_arrived(bather)
+      and promises.can_move(old @house, bather, to, place))
+  claim if not result { identical(self, old self) }
+
+  // Once the night has begun, a move is all that happens. Before that, people also spread out.
+  claim if result and @tick > 0 { promises.is_one_move(old @house, @house, bather, to, place) }
 
   if @ending is not none or not @has_arrived(bather) { return false }
   (from, _) = @house.find(bather) else return false
@@ -146,7 +162,6 @@ fn Shift.burst_in(self, room: Size) -> Burst? {
 fn Shift.let_water_in(edit self, room: Size) {
   claim promises.only_took_water(old @house.lines[room], @house.lines[room], @plans[room].drips)
   claim is_same_but_for(room, old @house, @house)
-  claim @tick == old @tick and @ending == old @ending
 
   burst = @burst_in(room) else return
   surge = if @tick < burst.from * ticks_per_second + surge_ticks { surge_per_tick } else { 0 }
