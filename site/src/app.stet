@@ -2,6 +2,7 @@ import widgets/tabs
 import widgets/tooltips
 import ./bench { Bench }
 import ./briefing { Briefing, Goal, NightTabs }
+import ./clock
 import ./controls { Controls }
 import ./game
 import ./grabbing
@@ -10,6 +11,11 @@ import ./keys
 import ./report { Report }
 import ./rhythm_chart { ChartKey, RhythmChart }
 import ./room_card { RoomCard }
+import ./rules/shift { Shift }
+
+// Only the screen's frames make time pass, so no handler can slip in an extra tick.
+claim never uses Shift.advance except [game.let_pass]
+claim never uses game.let_pass except [clock.keep_time]
 
 view Page() {
   <div class="bathhouse dark" on.keydown={keys.press(event)} on.keydown.escape={grabbing.let_go()}>

@@ -1,7 +1,7 @@
 // The whole bathhouse: a line in each room, and a bench for whoever isn't in one.
 import ./bathers { Bather }
 import ./floor { Position }
-import ./line { Event, Line, holders, longest_line }
+import ./line { Event, Line, holders, longest_line, places }
 import ./promises
 import ./walker { Bucket, Walker }
 
@@ -19,6 +19,11 @@ pub type House {
   claim every number: Int {
     holders(@bench, number) + @lines.sum(line => holders(line.walkers, number))
       == (if 0 <= number < @crew.size { 1 } else { 0 })
+  }
+  // Nor is anyone ever lost, or in two places.
+  claim every bather: Bather {
+    places(@bench, bather) + @lines.sum(line => places(line.walkers, bather))
+      == @crew.count(member => member == bather)
   }
   claim every method { @crew == old @crew and @lines.size == old @lines.size }
   claim every sitter in @bench { sitter.bucket.water == 0 }
@@ -84,6 +89,8 @@ pub fn House.move(edit self, bather: Bather, to: Spot, place: Size) -> Bool {
 }
 
 pub fn House.spread_out(edit self) {
+  claim promises.is_same_line_up(old self, self)
+
   for edit line in @lines { line.spread_out() }
 }
 

@@ -1,4 +1,5 @@
 // One room's bucket line, and the water that it's bailing.
+import ./bathers { Bather }
 import ./floor { Floor, Position, is_dripped_on, tile_length, walk_length }
 import ./pace { bucket_size, pace, ticks_per_second }
 import ./promises { are_same_people }
@@ -46,6 +47,11 @@ pub spec fn holders(walkers: [Walker], number: Int) -> Int {
   walkers.count(w => w.bucket.number == number)
 }
 
+// How many places this bather has among these people.
+pub spec fn places(walkers: [Walker], bather: Bather) -> Int {
+  walkers.count(w => w.bather == bather)
+}
+
 pub fn Line.new() -> Line {
   claim result.walkers.is_empty()
 
@@ -72,6 +78,7 @@ pub fn Line.drip(edit self, at: Position, water: Int) {
 
 pub fn Line.tick(edit self) -> List<Event> {
   claim promises.is_one_tick(old self, self)
+  claim every bather: Bather { places(@walkers, bather) == places(old @walkers, bather) }
   claim every number: Int { holders(@walkers, number) == holders(old @walkers, number) }
 
   // Water leaves only by being carried all the way to the drain.
@@ -275,6 +282,10 @@ pub fn Line.join(edit self, newcomer: Walker, place: Size) {
   require place <= @walkers.size < longest_line and not newcomer.is_carrying()
   claim promises.stepped_in(old @walkers, @walkers, newcomer.bather, newcomer.bucket.number, place)
   claim @leaked == old @leaked
+  claim every bather: Bather {
+    places(@walkers, bather) == places(old @walkers, bather) + places([newcomer], bather)
+  }
+
   claim are_same_people(old @walkers[..place] + [newcomer] + old @walkers[place..], @walkers)
   claim every number: Int {
     holders(@walkers, number) == holders(old @walkers, number) + holders([newcomer], number)
@@ -352,6 +363,7 @@ fn make_room(edit walkers: List<Walker>) {
 
 // Stands everyone at ease, evenly along the walk, to wait for the start.
 pub fn Line.spread_out(edit self) {
+  claim every bather: Bather { places(@walkers, bather) == places(old @walkers, bather) }
   claim are_same_people(old @walkers, @walkers)
   claim every number: Int { holders(@walkers, number) == holders(old @walkers, number) }
 

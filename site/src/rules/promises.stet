@@ -194,6 +194,12 @@ pub spec fn is_one_move(
   }
 }
 
+pub spec fn is_same_line_up(before: House, after: House) -> Bool {
+  after.bench == before.bench
+    and after.lines.size == before.lines.size
+    and every room, was in before.lines { are_same_people(was.walkers, after.lines[room].walkers) }
+}
+
 pub spec fn walkers_at(house: House, spot: Spot) -> [Walker] {
   match spot {
     :room(room) if 0 <= room < house.lines.size => house.lines[room].walkers

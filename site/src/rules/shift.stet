@@ -87,6 +87,12 @@ pub fn Shift.move(edit self, bather: Bather, to: Spot, place: Size) -> Bool {
 
   // Once the night has begun, a move is all that happens. Before that, people also spread out.
   claim if result and @tick > 0 { promises.is_one_move(old @house, @house, bather, to, place) }
+  claim if result and @tick == 0 {
+    any moved: House {
+      promises.is_one_move(old @house, moved, bather, to, place)
+        and promises.is_same_line_up(moved, @house)
+    }
+  }
 
   if @ending is not none or not @has_arrived(bather) { return false }
   (from, _) = @house.find(bather) else return false
