@@ -1,6 +1,7 @@
 // The closing report, with a chart for each line.
 import icons { Icon }
 import widgets/dialog
+import ./fingerprint { fingerprint }
 import ./game
 import ./remarks
 import ./rhythm_chart { ChartKey, RhythmChart }
@@ -12,7 +13,7 @@ pub view Report() {
   live stars = game.shift.stars()
 
   <dialog.Dialog class="report" aria-label="Closing report" on.close={game.show_report(false)}>
-    <header>
+    <header data-fingerprint="{fingerprint(game.shift)}">
       <span class="stars" role="img" aria-label="{@stars} of 3 stars">{wording.stars(@stars)}</span>
       <hgroup>
         // The focus starts here, so that a key that was meant for the game presses no button.

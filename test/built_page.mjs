@@ -1,0 +1,112 @@
+#!/usr/bin/env node
+// Plays every night in the built site, whose JavaScript is optimized as a page test's isn't. Each
+// has to end with the fingerprint that the rules give for the same moves outside a browser.
+import assert from "node:assert/strict";
+import { execFileSync } from "node:child_process";
+import { withPage } from "./support/chromium.mjs";
+
+// At each second, these people are dragged in turn to the drain end of a room, or to the bench. Some
+// lines are out of order on purpose, so that there are bumps, falls and an overflow to compare.
+const plays = [
+  { night: "first_drip", ends: "overflowed", orders: [] },
+  { night: "first_drip", ends: "saved", orders: [[9, 0, "Yusuf Bruno"], [50, "bench", "Yusuf"]] },
+  { night: "room_after_room", ends: "saved", orders: [
+    [0, 0, "Otto Bruno"], [12, 0, "Greta Bruno"], [20, 1, "Yusuf Bruno"], [44, 1, "Otto Pip"],
+    [55, 1, "Yusuf Greta Bruno"],
+  ] },
+  { night: "wet_floor", ends: "saved", orders: [
+    [0, 0, "Nana Mabel Dara"], [20, 1, "Otto Inès"], [35, 1, "Bruno"], [75, 0, "Nana"],
+  ] },
+  { night: "three_pipes", ends: "saved", orders: [
+    [0, 0, "Pip Mabel Kenji Bruno"], [0, 1, "Nana Yusuf Greta"],
+    [45, 2, "Pip Mabel Inès Kenji Bruno"], [75, 0, "Greta Yusuf Nana"],
+  ] },
+  { night: "great_thaw", ends: "saved", orders: [
+    [0, 0, "Pip Mabel Kenji Dara"], [0, 1, "Nana Inès Greta"], [0, 2, "Otto"], [30, 2, "Yusuf"],
+    [49, 3, "Pip Mabel Dara"], [49, 2, "Kenji"], [60, 3, "Bruno"], [95, 0, "Nana Inès Greta"],
+    [105, 3, "Pip"],
+  ] },
+];
+const nights = [...new Set(plays.map((play) => play.night))];
+
+// Time passes in frames of 250 ms at double speed, which are 25 ticks each.
+async function runUntil(page, secondsLeft) {
+  await page.run(async (secondsLeft) => {
+    const timer = () => document.querySelector("[role=timer]").textContent.split(":");
+    document.querySelector("button.start").click();
+    while (timer()[0] * 60 + +timer()[1] > secondsLeft && !document.querySelector(".report")) {
+      await showFrame(250);
+    }
+    if (!document.querySelector(".report")) document.querySelector("button.start").click();
+    await showFrame(250);
+  }, secondsLeft);
+}
+
+async function drag(page, name, to) {
+  const list = to === "bench" ? ".bench .tags" : `#room-${to} .tags`;
+  const mouse = async (type, { x, y }) => {
+    await page.send("Input.dispatchMouseEvent", { type, x, y, button: "left", clickCount: 1 });
+    await page.run(() => showFrame(250));
+  };
+  const box = (selector, text) => page.run((selector, text) => {
+    for (const animation of document.getAnimations()) animation.cancel();
+    const found = [...document.querySelectorAll(selector)].find((it) => it.textContent.includes(text));
+    return found.getBoundingClientRect().toJSON();
+  }, selector, text);
+
+  const tag = await box(".sortable-row .name", name);
+  await mouse("mousePressed", { x: tag.x + 5, y: tag.y + 5 });
+  let end;
+  for (const nudge of [12, 8, 4]) {
+    const target = await box(list, "");
+    end = { x: target.right - nudge, y: target.bottom - 15 };
+    await mouse("mouseMoved", end);
+  }
+  await mouse("mouseReleased", end);
+}
+
+async function playInPage(page, { night, orders }) {
+  const seconds = await page.run(async (index) => {
+    [...document.querySelectorAll(".choices button")].find((it) => it.textContent === "Try again")?.click();
+    await showFrame(250);
+    document.querySelectorAll("[role=tab]")[index].click();
+    await showFrame(250);
+    const [minutes, seconds] = document.querySelector("[role=timer]").textContent.split(":");
+    return minutes * 60 + +seconds;
+  }, nights.indexOf(night));
+
+  let now = 0;
+  for (const [second, to, names] of orders) {
+    if (second > now) await runUntil(page, seconds - (now = second));
+    for (const name of names.split(" ")) await drag(page, name, to);
+  }
+
+  await runUntil(page, -1);
+  return page.run(() => ({
+    ends: document.querySelector(".report h2").textContent.split(" ").at(-1),
+    fingerprint: document.querySelector("[data-fingerprint]").dataset.fingerprint,
+  }));
+}
+
+function replayCall({ night, orders }) {
+  const moves = orders.flatMap(([second, to, names]) => names.split(" ").map((name) => {
+    const bather = name.toLowerCase().replace("è", "e");
+    return `(${second}, :${bather}, ${to === "bench" ? ":bench" : `:room(${to})`}, 99)`;
+  }));
+  return `replay(:${night}, [${moves.join(", ")}])`;
+}
+
+const said = execFileSync("stet", ["eval", "site/src/fingerprint.stet"], {
+  input: plays.map(replayCall).join("\n") + "\n",
+  encoding: "utf8",
+});
+const expected = [...said.matchAll(/=> (\d+)$/gm)].map((match) => match[1]);
+assert.equal(expected.length, plays.length, said);
+
+await withPage(process.env.SITE, async (page) => {
+  await page.run(() => document.querySelector("[aria-label='Double speed']").click());
+  for (const [i, play] of plays.entries()) {
+    const wanted = { ends: play.ends, fingerprint: expected[i] };
+    assert.deepEqual({ night: play.night, ...(await playInPage(page, play)) }, { night: play.night, ...wanted });
+  }
+});
