@@ -1,26 +1,29 @@
 // At this second, these people join this room's line, each behind anyone who's stronger.
-data Order { second: Int, room: Size, bathers: List<Bather> }
+pub data Order { second: Int, room: Size, bathers: List<Bather> }
 
 fn order(second: Int, room: Size, bathers: [Bather]) -> Order { Order { second, room, bathers } }
+
+pub fn obey(edit shift: Shift, orders: [Order]) {
+  for due in orders.filter(given => given.second * ticks_per_second == shift.tick) {
+    for bather in due.bathers {
+      line = shift.lines()[due.room]
+      place = line.count(other => other.strength < bather.strength)
+      _ = shift.move(bather, :room(due.room), place)
+    }
+  }
+}
 
 fn play(night: Night, orders: [Order]) -> Shift {
   var shift = Shift(night)
   while shift.ending is none {
-    for due in orders.filter(given => given.second * ticks_per_second == shift.tick) {
-      for bather in due.bathers {
-        line = shift.lines()[due.room]
-        place = line.count(other => other.strength < bather.strength)
-        _ = shift.move(bather, :room(due.room), place)
-      }
-    }
-
+    obey(edit shift, orders)
     _ = shift.advance()
   }
 
   shift
 }
 
-fn winning_orders(night: Night) -> List<Order> {
+pub fn winning_orders(night: Night) -> List<Order> {
   match night {
     :first_drip => [order(0, 0, [:nana, :yusuf, :bruno])]
     :room_after_room => [

@@ -1,0 +1,211 @@
+// A plain model of one tick in one room, which every tick of a night is compared with. It covers
+// what the claims leave open: how much leaks and spills, where that lands, who falls, and what's
+// logged. It shares no function or constant with the rules, so a change of tuning has to be made
+// here too.
+import ./bathers { Bather }
+import ./line { Event, Line }
+import ./logbook { Footprint, Handover, Logbook, Mishap }
+import ./nights { Night, RoomPlan }
+import ./shift { Order, Shift, obey, winning_orders }
+import ./walker { Activity, Walker }
+
+data Model { people: List<Walker>, puddles: List<Int>, flood: Int, bailed: Int }
+
+fn model_of(line: Line) -> Model {
+  Model {
+    people: line.walkers,
+    puddles: line.floor.puddles,
+    flood: line.flood,
+    bailed: line.bailed,
+  }
+}
+
+fn tile_of(at: Int) -> Int { min(at / 500, 15) }
+
+fn Model.wet(edit self, at: Int, water: Int) {
+  depth = @puddles[tile_of(at)] + water
+  @puddles[tile_of(at)] = min(depth, 1400)
+  @flood += max(depth - 1400, 0)
+}
+
+fn Model.occupy(edit self, i: Int, activity: Activity, ticks: Size) {
+  @people[i] = Walker { ..@people[i], activity, busy_ticks: ticks, held_up_ticks: 0, wobble: 0 }
+}
+
+fn Model.spill(edit self, i: Int, most: Int) {
+  (at, water) = (@people[i].at, min(most, max(@people[i].bucket.water - 2000, 0)))
+  @people[i].bucket.water -= water
+  @wet(at, water / 2)
+  @wet(at + 500, water - water / 2)
+}
+
+fn Model.leak(edit self, plan: RoomPlan, tick: Int) {
+  for burst in plan.bursts.filter(it => it.from * 50 <= tick < it.until * 50) {
+    @flood += burst.flow / 50 + (if tick < (burst.from + 2) * 50 { 200 } else { 0 })
+    for at in plan.drips { @wet(at, 4) }
+  }
+}
+
+fn Model.walk(edit self, i: Int) {
+  was = copy @people[i]
+  if was.busy_ticks > 0 {
+    @people[i] = Walker { ..was, busy_ticks: was.busy_ticks - 1, last_step: 0 }
+    return
+  }
+
+  (strength, load) = (Int(was.bather.strength), Int(was.bucket.water))
+  wetness = min(@puddles[tile_of(was.at)] / 10, 100)
+  dry_pace = (2800 + 60 * strength) * 5000 * strength / (5000 * strength + 3 * load)
+  stride = dry_pace * (200 - wetness) / 200 / 50
+  space = if load > 0 {
+    (@people.get(i + 1)?.at else 8600) - 600 - was.at
+  } else {
+    if i == 0 { was.at } else { was.at - 600 - @people[i - 1].at }
+  }
+
+  last_step = min(stride, space) * (if load > 0 { 1 } else { -1 })
+  @people[i] = Walker {
+    ..was,
+    at: was.at + last_step,
+    activity: :walking,
+    last_step,
+    held_up_ticks: if space < stride { was.held_up_ticks + 1 } else { 0 },
+    wobble: if load > 0 and wetness >= 60 { was.wobble + last_step } else { 0 },
+  }
+}
+
+fn Model.is_stuck(self, i: Int) -> Bool {
+  @people[i].held_up_ticks > 0
+    and @people[i].bucket.water > 0
+    and (@people.get(i + 1)?.bucket.water else 0) > 0
+}
+
+fn Model.is_ready(self, i: Int, has_water: Bool) -> Bool {
+  0 <= i < @people.size
+    and @people[i].busy_ticks == 0
+    and (@people[i].bucket.water > 0) == has_water
+}
+
+fn Model.tick(edit self) -> List<Event> {
+  var events = List<Event>()
+  last = @people.size - 1
+  for i in reverse 0..@people.size { @walk(i) }
+  for i in 0..@people.size {
+    if @people[i].wobble >= 1300 {
+      events.push(:slip(@people[i].at))
+      @spill(i, 3000)
+      @occupy(i, :sprawling, 60)
+    } else if @is_stuck(i) and @people[i].held_up_ticks == 1 {
+      events.push(:bump(@people[i].at))
+      @spill(i, 700)
+    } else if @is_stuck(i) {
+      @spill(i, 14)
+    }
+  }
+
+  for i in 0..last {
+    (giver, taker) = (copy @people[i], copy @people[i + 1])
+    if @is_ready(i, true) and @is_ready(i + 1, false) and taker.at - giver.at == 600 {
+      events.push(:handover(pair: i, at: (giver.at + taker.at) / 2))
+      @people[i].bucket = taker.bucket
+      @people[i + 1].bucket = giver.bucket
+      for both in i..=i + 1 { @occupy(both, :passing, 12) }
+    }
+  }
+
+  if @is_ready(0, false) and @people[0].at == 0 and @flood >= 10_000 {
+    events.push(:dip)
+    @flood -= 10_000
+    @people[0].bucket.water = 10_000
+    @occupy(0, :dipping, 20)
+  }
+
+  if @is_ready(last, true) and @people[last].at == 8000 {
+    events.push(:tip)
+    @bailed += @people[last].bucket.water
+    @people[last].bucket.water = 0
+    @occupy(last, :tipping, 20)
+  }
+
+  @flood += @puddles.sum(puddle => min(puddle, 2))
+  @puddles = @puddles.map(puddle => max(puddle - 2, 0))
+  events
+}
+
+// What the chart and the report should have been told about a room.
+data Diary {
+  handovers: List<Handover> = [],
+  bumps: List<Mishap> = [],
+  slips: List<Mishap> = [],
+  samples: List<(Int, Int, List<Footprint>)> = [],
+  peak: Int = 0,
+}
+
+fn diary_of(log: Logbook) -> Diary {
+  samples = log.samples.map(sample => (sample.tick, sample.flood, sample.footprints))
+  Diary { handovers: log.handovers, bumps: log.bumps, slips: log.slips, samples, peak: log.peak }
+}
+
+fn Diary.note(edit self, tick: Int, model: Model, events: [Event]) {
+  for event in events {
+    if event is :handover(pair, at) { @handovers.push(Handover { tick, pair, at }) }
+    if event is :bump(at) { @bumps.push(Mishap { tick, at }) }
+    if event is :slip(at) { @slips.push(Mishap { tick, at }) }
+  }
+
+  @peak = max(@peak, model.flood)
+  if tick % 5 != 0 { return }
+  footprints = List.filled_by(model.people.size, i => Footprint {
+    bather: model.people[i].bather,
+    at: model.people[i].at,
+    is_jostling: model.is_stuck(i),
+  })
+
+  @samples.push((tick, model.flood, footprints))
+}
+
+// A move that's made on top of the orders. A room that the night doesn't have stands for the bench.
+type Tick = Int where 0 <= it < 3000
+type Few = Int where 0 <= it <= 4
+data Meddling { tick: Tick, bather: Bather, room: Few, place: Few }
+
+fn compare_with_model(night: Night, orders: [Order], meddlings: [Meddling]) {
+  var shift = Shift(night), diaries = List.filled(night.rooms().size, Diary {})
+  while shift.ending is none {
+    obey(edit shift, orders)
+    for due in meddlings.filter(it => it.tick == shift.tick) {
+      _ = shift.move(
+        due.bather,
+        if due.room < diaries.size { :room(due.room) } else { :bench },
+        due.place,
+      )
+    }
+
+    tick = shift.tick
+    var models = shift.house.lines.map(line => model_of(line))
+    happenings = shift.advance()
+    for room in 0..models.size {
+      models[room].leak(shift.plans[room], tick)
+      events = models[room].tick()
+      diaries[room].note(tick + 1, models[room], events)
+      expect model_of(shift.house.lines[room]) == models[room]
+      expect happenings.filter(it => it.room == room).map(it => it.event) == events
+    }
+  }
+
+  expect shift.logs.map(log => diary_of(log)) == diaries
+  expect shift.peak() == (diaries.map(diary => diary.peak).max() else 0)
+}
+
+test "every tick of every night agrees with the model, whether it's played well or not at all" {
+  night = each(Night.first_drip, :room_after_room, :wet_floor, :three_pipes, :great_thaw)
+  compare_with_model(night, if each(true, false) { winning_orders(night) } else { [] }, [])
+}
+
+test "so does every tick of a night in which people are moved at any moment" (
+  night: Night,
+  meddlings: List<Meddling>,
+) {
+  set_time_limit(120s)
+  compare_with_model(night, winning_orders(night), meddlings)
+}
