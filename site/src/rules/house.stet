@@ -29,6 +29,8 @@ pub type House {
   claim every sitter in @bench { sitter.bucket.water == 0 }
 
 pub fn House.new(crew: [Bather], room_count: Size) -> House {
+  claim result.crew == crew and result.lines.size == room_count
+
   var bench = List<Walker>()
   for number, bather in crew { bench.push(Walker { bather, bucket: Bucket { number } }) }
   House { crew, lines: List.filled(room_count, Line()), bench }

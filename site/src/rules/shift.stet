@@ -30,7 +30,9 @@ pub type Shift {
   pub readonly ending: Ending? = none,
 }
   claim @house.lines.size == @plans.size and @logs.size == @plans.size
-  claim every method { @night == old @night and @plans == old @plans }
+  claim every method {
+    @night == old @night and @plans == old @plans and @house.crew == old @house.crew
+  }
   // Only advancing takes any time, and once the night has begun, only that and a move change
   // anything.
   claim every method except [advance] { @tick == old @tick and @ending == old @ending }
@@ -38,6 +40,8 @@ pub type Shift {
 
 pub fn Shift.new(night: Night) -> Shift {
   claim result.tick == 0 and result.ending is none
+  claim result.night == night and result.plans == night.rooms()
+  claim result.house.crew == night.volunteers().map(volunteer => volunteer.bather)
 
   plans = night.rooms()
   house = House(night.volunteers().map(volunteer => volunteer.bather), plans.size)
