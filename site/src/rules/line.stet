@@ -92,6 +92,9 @@ pub fn Line.tick(edit self) -> List<Event> {
 
   var events = List<Event>()
   walk(edit @walkers, @floor)
+
+  // Only the walking moves anyone.
+  prove every i, was in old @walkers { (@walkers[i].at - was.at).abs() <= was.stride_on(@floor) }
   @stumble(edit events)
   prove every i, was in old @walkers {
     promises.carried_on(was, @walkers[i])
@@ -102,6 +105,8 @@ pub fn Line.tick(edit self) -> List<Event> {
   hand_over(edit @walkers, edit events)
   if @dip() { events.push(:dip) }
   if @tip() { events.push(:tip) }
+
+  // The parts of is_one_tick are quicker to prove one at a time.
   prove are_same_people(old @walkers, @walkers)
   prove promises.kept_their_pace(old @walkers, @walkers, old @floor)
   prove promises.are_accounted_for(old @walkers, @walkers, old @floor)
@@ -117,6 +122,8 @@ fn walk(edit walkers: List<Walker>, floor: Floor) {
   claim are_in_order(walkers) and are_same_people(old walkers, walkers)
   claim promises.kept_their_pace(old walkers, walkers, floor)
   claim every i, was in old walkers { promises.carried_on(was, walkers[i]) }
+
+  // A carrier is held up only by the one ahead, and wobbles only on a slippery tile.
   claim every i, was in old walkers {
     now = walkers[i]
     if not was.is_free() {
@@ -299,30 +306,16 @@ pub fn Line.join(edit self, newcomer: Walker, place: Size) {
 
   // The line fitted before, so a shuffle never grows as it's passed along.
   spec before = old @walkers
-  prove every i in 0..before.size {
-    before[i].at <= walk_length - (before.size - 1 - i) * reach
-  } by {
-    leaves_room_ahead(before, i)
-  }
+  prove every i in 0..before.size { before[i].at <= walk_length - (before.size - 1 - i) * reach }
 
   prove every i in 0..place { before[i].at - reach <= @walkers[i].at <= before[i].at }
   prove every i in place..before.size {
     before[i].at <= @walkers[i + 1].at and @walkers[i].at <= before[i].at
   }
 
-  prove every i in place..before.size { @walkers[i + 1].at <= before[i].at + reach }
-  spec has_room = (if place == before.size { walk_length } else { before[place].at })
-      - (if place == 0 { 0 } else { before[place - 1].at })
-    >= 2 * reach
-  prove if has_room { are_in_order(crowded) }
-}
-
-proof fn leaves_room_ahead(walkers: [Walker], i: Int) {
-  require are_in_order(walkers) and 0 <= i < walkers.size
-  claim walkers[i].at <= walk_length - (walkers.size - 1 - i) * reach
-  decreases walkers.size - i
-
-  if i < walkers.size - 1 { leaves_room_ahead(walkers, i + 1) }
+  spec behind = if place == 0 { 0 } else { before[place - 1].at }
+  spec ahead = if place == before.size { walk_length } else { before[place].at }
+  prove if ahead - behind >= 2 * reach { are_in_order(crowded) }
 }
 
 // Someone who's pulled out of the line drops their water where they stand, and keeps the bucket.
@@ -354,7 +347,6 @@ fn make_room(edit walkers: List<Walker>) {
   }
 
   for i in 0..walkers.size {
-    proof if are_in_order(old walkers) { leaves_room_ahead(old walkers, i) }
     low = if i == 0 { 0 } else { walkers[i - 1].at + reach }
     high = walk_length - (walkers.size - 1 - i) * reach
     walkers[i].at = walkers[i].at.clamp(low, high)
