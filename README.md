@@ -12,6 +12,7 @@ every room to 75 L earns a second star, and to 50 L a third. Press `?` for the r
 
     stet run --watch    # serves it at http://127.0.0.1:8080
     stet test           # the page tests need Chromium
+    stet test --scripts # also tests the JavaScript that's shipped
     stet prove
     stet release        # writes the site to site/dist
 
@@ -20,33 +21,63 @@ need Node 22.15 or later.
 
 ## The rules, and what's proved
 
-These are proved of the code in site/src/rules, for every line-up and every tick.
+The page changes a night that has begun only by `Shift.advance` and `Shift.move`. These are proved
+of those two, for every line-up, room and tick. site/src/rules/promises.stet has the exact words.
 
+- **Time is the same for everyone.** An advance is exactly one tick in every room, and a move takes
+  none. The compiler checks that only the page's clock advances a night.
 - **Nobody passes anybody.** A tick leaves the same people in the same order, at least 60 cm apart.
-  When the player puts someone in or takes them out, the others keep their order.
 - **Handovers happen only where two meet.** A bucket changes hands only between neighbors who are
-  exactly 60 cm apart, when the one nearer the flood had water and the other had none.
+  exactly 60 cm apart, when the one nearer the flood had water and the other had none. All of its
+  water goes with it. Two who meet like that always trade, unless one is busy.
 - **Buckets are never created or lost.** There's one for each of the night's crew, and each is in
-  exactly one pair of hands, however people are moved.
+  exactly one pair of hands, however people are moved. Each of the crew is in exactly one place.
 - **Nor is water.** Every milliliter that has leaked into a room is in its flood, on its floor, in a
-  bucket or down its drain. It's bailed only when the last in line is at the drain.
-- **Pace follows from strength, load and wetness.** More strength never slows someone, more load
-  never speeds them up, a wetter floor always slows them, and the pace is never zero. Nobody goes
-  further in a tick than their own pace allows.
-- Once a night has ended, neither time nor a move changes it.
+  bucket or down its drain. A bucket is filled only by the first in line, at the flood. Water is
+  bailed only by the last in line, at the drain, and by just what their bucket held. Otherwise a
+  bucket loses water only when its carrier is right behind another, falls or is moved.
+- **Pace follows from strength, load and wetness.** In each tick, everyone who isn't busy takes the
+  whole stride that their own strength, their load and the tile underfoot give them, rounded down to
+  a millimeter. They go forward with water and back without, and only a neighbor or the end of the
+  walk cuts it short. More strength always raises the pace, more load never does, a full bucket takes
+  off at least a third, a wetter floor always lowers it, and it's never zero.
+- **Nobody is busy without a cause.** That's joining a line, dipping, handing over, tipping, or
+  falling with water on a slippery tile, and each takes a fixed time.
+- **A move in mid-night moves one person.** They get the place in the line that was asked for, with
+  their own bucket, emptied. Other rooms are untouched, and nobody moves in the line that they left.
+  In the one that they join, the others keep their order and shuffle by at most 60 cm, and not at all
+  if the gap is 1.2 m or more. Before the start, a move also respaces the lines, and keeps their order.
+  A move that's refused changes nothing, and a fair one is never refused.
+- **A night is lost as soon as a room holds 100 L,** and saved only by lasting until closing time.
+  After that, neither time nor a move changes it.
+
+The proofs stop at the rules' values, and at the Stet source. They don't cover what the page passes
+in or draws, or the JavaScript that a browser runs. They're about calls that return: indexes and
+sums that the compiler can't prove safe are checked at run time. They take the tuning as given, such
+as the pace's formula, the 60 cm and how long each job takes, and tests pin those numbers.
 
 ## What's only tested
 
 - That lines get anywhere: they keep bailing in any order, the right order settles at the points
   that arithmetic predicts, and the wrong one bails much less.
-- How much is spilled, when someone falls, and which tile is underfoot.
-- That a moved bather ends up where they were put, and is never in two places.
-- When pipes burst, the verdicts of rhythm and chaos, the advice, the stars and the saved records.
+- How much leaks and spills, where a spill lands, just when someone falls, and that the chart is told
+  what really happened. Every tick of every night is compared with a plain model, in model.tests,
+  also with moves at generated moments.
+- Where people stand before the start, their order on the bench, when latecomers arrive, and that no
+  night lists anyone twice.
+- The verdicts of rhythm and chaos, the advice, the stars and the saved records.
 - That every night can be won with three stars, and is lost if you do nothing.
-- All that the page shows and does. Page tests drag with a mouse, a finger and the keys, and read
-  back the figures and the pixels of the rooms and charts.
+- All that the page shows and does, including how many ticks a frame is worth. Page tests drag with a
+  mouse, a finger and the keys, and read back the figures and the pixels of the rooms and charts.
+- That a night in a browser plays out exactly as it does outside one. The scripts in test/ run the
+  rules' tests as JavaScript, and play all five nights in the built site, in Chromium. Each night's
+  fingerprint, which covers its logs and its last state, has to match the native one.
 
 The poses and the scenery were only looked at, and nobody has listened to the sound.
+
+Stet 56 has two faults in its JavaScript that the code avoids, and the scripts watch for. It gets
+`x == some(:case)` wrong if another case of that variant holds a value, so write `x is some(:case)`.
+And it failed its own check on a swap of two walkers' buckets in place, which a build only warns of.
 
 ## Where the brief was silent
 
@@ -61,7 +92,7 @@ The poses and the scenery were only looked at, and nobody has listened to the so
 ## The code
 
 - site/src/rules has no vars or views. Read it in the order pace, floor, walker, line, house,
-  logbook, nights and shift.
+  logbook, nights and shift. promises.stet never runs, and says what the claims hold those to.
 - site/src/paint draws on the canvases, and only reads the rules' values.
 - In site/src, game.stet has the state, clock.stet runs it, and app.stet puts the views together.
 
