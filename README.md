@@ -21,8 +21,9 @@ need Node 22.15 or later.
 
 ## The rules, and what's proved
 
-The page changes a night that has begun only by `Shift.advance` and `Shift.move`. These are proved
-of those two, for every line-up, room and tick. site/src/rules/promises.stet has the exact words.
+Short of starting afresh, the page can change a night that has begun only by `Shift.advance` and
+`Shift.move`. These are proved of those two, for every line-up, room and tick.
+site/src/rules/promises.stet has the exact words.
 
 - **Time is the same for everyone.** An advance is exactly one tick in every room, and a move takes
   none. The compiler checks that only the page's clock advances a night.

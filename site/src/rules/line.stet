@@ -356,7 +356,7 @@ fn make_room(edit walkers: List<Walker>) {
 // Stands everyone at ease, evenly along the walk, to wait for the start.
 pub fn Line.spread_out(edit self) {
   claim every bather: Bather { places(@walkers, bather) == places(old @walkers, bather) }
-  claim are_same_people(old @walkers, @walkers)
+  claim promises.is_respaced(old self, self)
   claim every number: Int { holders(@walkers, number) == holders(old @walkers, number) }
 
   for i in 0..@walkers.size {

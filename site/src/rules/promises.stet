@@ -174,7 +174,13 @@ pub spec fn is_one_move(
   opaque
   (from, old_place) = before.find(bather) else return false
   number = walkers_at(before, from)[old_place].bucket.number
-  after.lines.size == before.lines.size and every room, was in before.lines {
+
+  // Nobody swaps buckets on the bench either.
+  kept_their_buckets = every sitter in after.bench {
+    (sitter.bather == bather and sitter.bucket.number == number) or before.bench.has(sitter)
+  }
+
+  kept_their_buckets and after.lines.size == before.lines.size and every room, was in before.lines {
     now = after.lines[room]
     stayed = if from == :room(room) {
       was.walkers[..old_place] + was.walkers[old_place + 1..]
@@ -194,10 +200,19 @@ pub spec fn is_one_move(
   }
 }
 
+// People may have changed where they stand, but not their order, their buckets or any room's water.
 pub spec fn is_same_line_up(before: House, after: House) -> Bool {
   after.bench == before.bench
     and after.lines.size == before.lines.size
-    and every room, was in before.lines { are_same_people(was.walkers, after.lines[room].walkers) }
+    and every room, was in before.lines { is_respaced(was, after.lines[room]) }
+}
+
+pub spec fn is_respaced(before: Line, after: Line) -> Bool {
+  are_same_people(before.walkers, after.walkers)
+    and after.leaked == before.leaked
+    and after.bailed == before.bailed
+    and after.floor == before.floor
+    and every i, was in before.walkers { after.walkers[i].bucket == was.bucket }
 }
 
 pub spec fn walkers_at(house: House, spot: Spot) -> [Walker] {
