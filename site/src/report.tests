@@ -70,3 +70,17 @@ test "the report can be closed and opened again, and a night that's over stays a
   tab.click("Report")
   expect tab.count(css(".report")) == 1
 }
+
+test "dropped buckets that fill a room end the night there and then, even while it's paused" {
+  tab = open_game()
+  tab.click("Start")
+  wait(35s)
+  tab.click("Pause")
+  for name in ["Bruno", "Yusuf", "Nana"] {
+    if tab.count(css(".report")) == 0 { drag_tag(tab, name, "The bench") }
+  }
+
+  expect tab.texts(css(".flood")) == ["105 L"]
+  expect tab.texts(css(".report h2")) == ["The Plunge Pool overflowed"]
+  expect tab.texts(css(".figures dd"))[1] == "105 L" and tab.is_focused(css(".report h2"))
+}

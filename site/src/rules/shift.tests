@@ -110,3 +110,15 @@ test "moving someone during the night is noted in the room that they left and th
   _ = shift.move(:pip, :room(2), 0)
   expect shift.logs.map(log => log.changes) == [[1], [], [1]]
 }
+
+test "a bucket that's dropped into a nearly full room loses the night, even if a dip is due" {
+  var shift = Shift(:first_drip)
+  shift.line_up([[:nana, :bruno]])
+  for _ in 0..2928 { _ = shift.advance() }
+  expect shift.ending is none and shift.move(:bruno, :bench, 0)
+  expect shift.house.lines[0].flood == 103_560
+
+  // Nana would take 10 liters out in this tick.
+  _ = shift.advance()
+  expect shift.ending is some(:overflowed(0)) and shift.peak() == 103_560
+}
