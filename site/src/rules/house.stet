@@ -30,6 +30,7 @@ pub type House {
 
 pub fn House.new(crew: [Bather], room_count: Size) -> House {
   claim result.crew == crew and result.lines.size == room_count
+  claim every line in result.lines { line.leaked == 0 }
 
   var bench = List<Walker>()
   for number, bather in crew { bench.push(Walker { bather, bucket: Bucket { number } }) }

@@ -29,7 +29,7 @@ pub type Line {
   claim are_in_order(@walkers) and @walkers.size <= longest_line
   // Every drop that came in is in the flood, on the floor, in a bucket or down the drain.
   claim @leaked == @flood + @floor.water() + @walkers.sum(w => w.bucket.water) + @bailed
-  claim @flood >= 0
+  claim 0 <= @flood <= @leaked and @bailed >= 0
   claim every walker in @walkers { is_at_ease_if_busy(walker) }
   claim every method except [tick, tip] { @bailed == old @bailed }
 
@@ -53,7 +53,7 @@ pub spec fn places(walkers: [Walker], bather: Bather) -> Int {
 }
 
 pub fn Line.new() -> Line {
-  claim result.walkers.is_empty()
+  claim result.walkers.is_empty() and result.leaked == 0
 
   Line {}
 }

@@ -30,6 +30,18 @@ pub type Shift {
   pub readonly ending: Ending? = none,
 }
   claim @house.lines.size == @plans.size and @logs.size == @plans.size
+  // However the water got there, the night is lost just when a room is full, and no room has ever
+  // held more than its peak says.
+  claim match @ending {
+    some(:overflowed(room)) => room < @plans.size and @house.lines[room].flood >= brim
+    else => is_under_the_brim(@house)
+  }
+  claim every room, line in @house.lines { line.flood <= @logs[room].peak }
+  claim every method {
+    every room, was in old @logs { was.peak <= @logs[room].peak }
+  }
+  // There's no water before the start.
+  claim @tick > 0 or every line in @house.lines { line.leaked == 0 }
   claim every method {
     @night == old @night and @plans == old @plans and @house.crew == old @house.crew
   }
@@ -145,7 +157,7 @@ pub fn Shift.advance(edit self) -> List<Happening> {
       }
     }
 
-    @let_water_in(room)
+    let_water_in(edit @house, room, @plans[room], @tick)
     events = @house.tick(room)
     @logs[room].record(@tick + 1, @house.lines[room], events)
     for event in events { happenings.push(Happening { room, event }) }
@@ -154,7 +166,7 @@ pub fn Shift.advance(edit self) -> List<Happening> {
   @tick += 1
   if @house.lines.find_where(line => line.flood >= brim) is some(room) {
     @ending = :overflowed(room)
-  } else if @seconds() >= @night.seconds {
+  } else if @tick >= @night.seconds * ticks_per_second {
     @ending = :saved
   }
 
@@ -165,23 +177,24 @@ spec fn is_under_the_brim(house: House) -> Bool {
   every line in house.lines { line.flood < brim }
 }
 
-fn Shift.burst_in(self, room: Size) -> Burst? {
-  @plans[room].bursts.first_where(burst => burst.from <= @seconds() < burst.until)
+fn burst_at(plan: RoomPlan, tick: Size) -> Burst? {
+  plan.bursts.first_where(burst => burst.from <= tick / ticks_per_second < burst.until)
 }
 
-fn Shift.let_water_in(edit self, room: Size) {
-  claim promises.only_took_water(old @house.lines[room], @house.lines[room], @plans[room].drips)
-  claim is_same_but_for(room, old @house, @house)
+fn let_water_in(edit house: House, room: Size, plan: RoomPlan, tick: Size) {
+  proved require room < house.lines.size
+  claim promises.only_took_water(old house.lines[room], house.lines[room], plan.drips)
+  claim is_same_but_for(room, old house, house) and house.crew == old house.crew
 
-  burst = @burst_in(room) else return
-  surge = if @tick < burst.from * ticks_per_second + surge_ticks { surge_per_tick } else { 0 }
-  @house.leak(room, burst.flow / ticks_per_second + surge)
-  for at in @plans[room].drips { @house.drip(room, at, drip_per_tick) }
+  burst = burst_at(plan, tick) else return
+  surge = if tick < burst.from * ticks_per_second + surge_ticks { surge_per_tick } else { 0 }
+  house.leak(room, burst.flow / ticks_per_second + surge)
+  for at in plan.drips { house.drip(room, at, drip_per_tick) }
 }
 
 pub fn Shift.pipe(self, room: Size) -> Pipe {
   plan = @plans[room]
-  if @burst_in(room) is some(burst) {
+  if burst_at(plan, @tick) is some(burst) {
     mended_in: Int? = if burst.until < @night.seconds { burst.until - @seconds() } else { none }
     return :burst(flow: whole_flow(plan, burst), mended_in: mended_in)
   }
