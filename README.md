@@ -49,8 +49,9 @@ site/src/rules/promises.stet has the exact words.
   In the one that they join, the others keep their order and shuffle by at most 60 cm, and not at all
   if the gap is 1.2 m or more. Before the start, a move also respaces the lines, and keeps their order.
   A move that's refused changes nothing, and a fair one is never refused.
-- **A night is lost as soon as a room holds 100 L,** and saved only by lasting until closing time.
-  After that, neither time nor a move changes it.
+- **A night is lost as soon as a room's flood reaches 100 L,** whether from the pipe or a dropped
+  bucket, and saved only by lasting until closing time. After that, neither time nor a move changes
+  it. Every room starts dry, and its peak is never less than a flood that it has had.
 
 The proofs stop at the rules' values, and at the Stet source. They don't cover what the page passes
 in or draws, or the JavaScript that a browser runs. They're about calls that return: indexes and

@@ -52,7 +52,9 @@ pub fn start_or_pause() {
   }
 }
 
-pub fn move(wanted: Move) { _ = @shift.move(wanted.bather, wanted.to, wanted.place) }
+pub fn move(wanted: Move) {
+  if @shift.move(wanted.bather, wanted.to, wanted.place) { close_if_over() }
+}
 
 pub fn let_pass(ms: F64) {
   @tick_fraction += ms / tick_ms * (if @is_fast { 2.0 } else { 1.0 })
@@ -61,10 +63,11 @@ pub fn let_pass(ms: F64) {
     for happening in @shift.advance() { sound.play(happening) }
   }
 
-  if @shift.ending is not none { close() }
+  close_if_over()
 }
 
-fn close() {
+fn close_if_over() {
+  if @shift.ending is none { return }
   @phase = :closed
   @shows_report = true
   records.enter(@shift)

@@ -41,7 +41,18 @@ pub type Logbook {
 
 pub fn Logbook.new() -> Logbook { Logbook {} }
 
-pub fn Logbook.note_change(edit self, tick: Int) { @changes.push(tick) }
+// Whoever left may have dropped their water, so the flood is read again.
+pub fn Logbook.note_change(edit self, tick: Int, line: Line) {
+  @changes.push(tick)
+  @note_flood(line.flood)
+}
+
+fn Logbook.note_flood(edit self, flood: Int) {
+  claim @peak == max(old @peak, flood)
+
+  @peak = max(@peak, flood)
+  @is_shallow = flood < 2 * bucket_size
+}
 
 pub fn Logbook.record(edit self, tick: Int, line: Line, events: [Event]) {
   for event in events {
@@ -53,8 +64,7 @@ pub fn Logbook.record(edit self, tick: Int, line: Line, events: [Event]) {
     }
   }
 
-  @peak = max(@peak, line.flood)
-  @is_shallow = line.flood < 2 * bucket_size
+  @note_flood(line.flood)
   if line.is_waiting_for_water() { @last_wait = tick }
   if tick % ticks_per_sample == 0 {
     mood = @judge(tick, line.walkers.size)

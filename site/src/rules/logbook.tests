@@ -55,7 +55,7 @@ test "one bump spoils a rhythm and two make chaos, until they're forgotten" {
 
 test "a line that has just changed is judged afresh" {
   var log = log_of([:bruno, :yusuf, :nana], 40)
-  log.note_change(2000)
+  log.note_change(2000, line_of([:nana, :yusuf, :bruno]))
   expect log.judge(2001, 3) == :settling
 }
 

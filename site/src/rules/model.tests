@@ -169,18 +169,26 @@ type Tick = Int where 0 <= it < 3000
 type Few = Int where 0 <= it <= 4
 data Meddling { tick: Tick, bather: Bather, room: Few, place: Few }
 
+// A move drops water between one tick and the next.
+fn note_floods(edit diaries: List<Diary>, shift: Shift) {
+  for room, line in shift.house.lines { diaries[room].peak = max(diaries[room].peak, line.flood) }
+}
+
 fn compare_with_model(night: Night, orders: [Order], meddlings: [Meddling]) {
   var shift = Shift(night), diaries = List.filled(night.rooms().size, Diary {})
   while shift.ending is none {
     obey(edit shift, orders)
+    note_floods(edit diaries, shift)
     for due in meddlings.filter(it => it.tick == shift.tick) {
       _ = shift.move(
         due.bather,
         if due.room < diaries.size { :room(due.room) } else { :bench },
         due.place,
       )
+      note_floods(edit diaries, shift)
     }
 
+    if shift.ending is not none { break }
     tick = shift.tick
     var models = shift.house.lines.map(line => model_of(line))
     happenings = shift.advance()

@@ -40,14 +40,16 @@ pub type Shift {
   claim every method {
     every room, was in old @logs { was.peak <= @logs[room].peak }
   }
-  // There's no water before the start.
-  claim @tick > 0 or every line in @house.lines { line.leaked == 0 }
+  // Before the start there's no water, and nothing is decided.
+  claim if @tick == 0 {
+    @ending is none and every line in @house.lines { line.leaked == 0 }
+  }
   claim every method {
     @night == old @night and @plans == old @plans and @house.crew == old @house.crew
   }
   // Only advancing takes any time, and once the night has begun, only that and a move change
   // anything.
-  claim every method except [advance] { @tick == old @tick and @ending == old @ending }
+  claim every method except [advance] { @tick == old @tick }
   claim every pub method except [advance, move] { old @tick == 0 or identical(self, old self) }
 
 pub fn Shift.new(night: Night) -> Shift {
@@ -101,6 +103,9 @@ pub fn Shift.move(edit self, bather: Bather, to: Spot, place: Size) -> Bool {
       and promises.can_move(old @house, bather, to, place))
   claim if not result { identical(self, old self) }
 
+  // The water that's dropped may lose the night, but no move can save it.
+  claim (@ending is some(:saved)) == (old @ending is some(:saved))
+
   // Once the night has begun, a move is all that happens. Before that, people also spread out.
   claim if result and @tick > 0 { promises.is_one_move(old @house, @house, bather, to, place) }
   claim if result and @tick == 0 {
@@ -118,8 +123,10 @@ pub fn Shift.move(edit self, bather: Bather, to: Spot, place: Size) -> Bool {
     @house.spread_out()
   } else {
     for spot in [from, to] {
-      if spot is :room(room) { @logs[room].note_change(@tick) }
+      if spot is :room(room) { @logs[room].note_change(@tick, @house.lines[room]) }
     }
+
+    @ending = overflow_in(@house)
   }
 
   true
@@ -164,13 +171,13 @@ pub fn Shift.advance(edit self) -> List<Happening> {
   }
 
   @tick += 1
-  if @house.lines.find_where(line => line.flood >= brim) is some(room) {
-    @ending = :overflowed(room)
-  } else if @tick >= @night.seconds * ticks_per_second {
-    @ending = :saved
-  }
-
+  @ending = overflow_in(@house)
+  if @ending is none and @tick >= @night.seconds * ticks_per_second { @ending = :saved }
   happenings
+}
+
+fn overflow_in(house: House) -> Ending? {
+  :overflowed(try house.lines.find_where(line => line.flood >= brim))
 }
 
 spec fn is_under_the_brim(house: House) -> Bool {
