@@ -38,3 +38,10 @@ test "the attendant points out whatever is most urgent" {
   expect tip_at(:room_after_room, [four, [:bruno]], 10).starts_with("The gold arrows")
   expect tip_at(:first_drip, [[:bruno, :yusuf, :nana]], 10).starts_with("Bruno can't get past Nana")
 }
+
+test "a room that's emptied while it's in chaos is said at once to have nobody there" {
+  var shift = Shift(:first_drip)
+  while shift.seconds() < 20 { _ = shift.advance() }
+  for bather in [Bather.nana, :yusuf, :bruno] { _ = shift.move(bather, :bench, 0) }
+  expect tip(shift) == "The Plunge Pool is flooding, and nobody's there!"
+}

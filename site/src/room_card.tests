@@ -104,3 +104,16 @@ test "the gold arrows gather where the line has come to hand over" {
 
   expect is_gold == [true, false, true, false]
 }
+
+test "a room's badge and the tip follow the moves that are made in a pause" {
+  tab = open_game()
+  choose_night(tab, 2)
+  tab.click("Start")
+  wait(3s)
+  tab.click("Pause")
+  expect tab.texts(css(".mood")) == ["All dry", "Nobody here"]
+
+  for name in ["Greta", "Pip"] { drag_tag(tab, name, "Steam Room") }
+  expect tab.texts(css(".mood")) == ["Nobody here", "Settling"]
+  expect tab.texts(css(".tip")) == ["The Plunge Pool is flooding, and nobody's there!"]
+}
