@@ -60,7 +60,7 @@ pub fn tip(shift: Shift) -> Text {
 fn warning_for(shift: Shift, room: Size) -> Text? {
   title = shift.plans[room].room.title
   people = shift.house.people_at(:room(room))
-  if shift.logs[room].mood() == :chaos { return on_order(people) }
+  if shift.mood(room) == :chaos { return on_order(people) }
   if not people.is_empty() { return none }
   match shift.pipe(room) {
     :burst(_, _) => "The {title} is flooding, and nobody's there!"
@@ -76,5 +76,5 @@ fn has_hands_to_spare(shift: Shift, room: Size) -> Bool {
     :mended => true
   }
 
-  is_quiet and shift.logs[room].mood() == :dry
+  is_quiet and shift.mood(room) == :dry
 }

@@ -4,7 +4,6 @@ import ./game
 import ./grabbing
 import ./lineup
 import ./paint/scene
-import ./rules/logbook { Mood }
 import ./rules/shift { three_star_mark, two_star_mark }
 import ./wording
 
@@ -12,7 +11,7 @@ pub view RoomCard(room: Size) {
   var can_grab = false
   live title = game.shift.plans[room].room.title
   live flood = game.shift.house.lines[room].flood
-  live mood: Mood? = game.shift.logs[room].samples.last()?.mood
+  live mood = game.shift.mood(room)
 
   <section
     id="room-{room}"
@@ -36,7 +35,7 @@ pub view RoomCard(room: Size) {
       </hgroup>
       <lineup.Tags spot={:room(room)} label="{@title} line, from the flood to the drain"/>
       <div class="readout">
-        if @mood is some(mood) { <span class="mood mood-{mood.name}">{mood.label}</span> }
+        if game.shift.tick > 0 { <span class="mood mood-{@mood.name}">{@mood.label}</span> }
         <span class="flood" class.high={@flood > three_star_mark}>{wording.liters(@flood)}</span>
       </div>
     </div>

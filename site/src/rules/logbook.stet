@@ -114,8 +114,6 @@ fn is_wild(points: [Int]) -> Bool {
 
 fn swing(points: [Int]) -> Int { (points.max() else 0) - (points.min() else 0) }
 
-pub fn Logbook.mood(self) -> Mood { @samples.last()?.mood else :empty }
-
 // The moment that says how the line ended up. People often leave a room once it's dry, so this
 // looks back to the last time that the line had work to be judged by.
 pub fn Logbook.last_word(self) -> read Sample? {

@@ -2,7 +2,7 @@
 import ./bathers { Bather }
 import ./house { House, Spot, is_same_but_for }
 import ./line { Event }
-import ./logbook { Logbook }
+import ./logbook { Logbook, Mood }
 import ./nights { Burst, Night, RoomPlan, Volunteer }
 import ./pace { ticks_per_second }
 import ./promises
@@ -76,6 +76,22 @@ pub fn Shift.line_up(edit self, lines: [List<Bather>]) {
 
 pub fn Shift.lines(self) -> List<List<Bather>> {
   List.filled_by(@plans.size, room => @house.people_at(:room(room)))
+}
+
+// How a room's line is doing now.
+pub fn Shift.mood(self, room: Size) -> Mood {
+  require room < @plans.size
+
+  // It fits the people who are there, even if no time has passed since they were moved.
+  spec people = @house.lines[room].walkers.size
+  claim match result {
+    :empty => people == 0
+    :dry => people >= 1
+    :solo => people == 1
+    :settling | :rhythm | :chaos => people >= 2
+  }
+
+  @logs[room].samples.last()?.mood else :empty
 }
 
 pub fn Shift.seconds(self) -> Int { @tick / ticks_per_second }
