@@ -91,7 +91,7 @@ pub fn Shift.mood(self, room: Size) -> Mood {
     :settling | :rhythm | :chaos => people >= 2
   }
 
-  @logs[room].samples.last()?.mood else :empty
+  @logs[room].judge(@tick, @house.lines[room].walkers.size)
 }
 
 pub fn Shift.seconds(self) -> Int { @tick / ticks_per_second }
