@@ -45,3 +45,15 @@ test "a room that's emptied while it's in chaos is said at once to have nobody t
   for bather in [Bather.nana, :yusuf, :bruno] { _ = shift.move(bather, :bench, 0) }
   expect tip(shift) == "The Plunge Pool is flooding, and nobody's there!"
 }
+
+test "a room that overflowed after its people left isn't reported as dry" {
+  var shift = Shift(:room_after_room)
+  shift.line_up([[:pip, :otto, :greta, :bruno], [:yusuf]])
+  while shift.seconds() < 10 { _ = shift.advance() }
+  _ = shift.move(:yusuf, :room(0), 2)
+  while shift.ending is none { _ = shift.advance() }
+
+  expect shift.ending is some(:overflowed(1))
+  expect on_line(shift.logs[1]) == "Everyone had gone by the time that the water rose."
+  expect headline(shift.logs[1].verdict()) == "Left unattended"
+}
