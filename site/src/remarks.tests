@@ -1,4 +1,5 @@
 import ./rules/nights { Night }
+import ./rules/shift { obey, winning_orders }
 
 fn remark_on(line: List<Bather>, seconds: Int) -> Text {
   var shift = Shift(:first_drip)
@@ -56,4 +57,29 @@ test "a room that overflowed after its people left isn't reported as dry" {
   expect shift.ending is some(:overflowed(1))
   expect on_line(shift.logs[1]) == "Everyone had gone by the time that the water rose."
   expect headline(shift.logs[1].verdict()) == "Left unattended"
+}
+
+type Second = Int where 0 <= it < 60
+
+test "a room is reported as dry only if it ended so, whenever its people were taken away" (
+  night: Night,
+  pick: u8,
+  second: Second,
+) {
+  set_time_limit(120s)
+  var shift = Shift(night)
+  room = pick % shift.plans.size
+  orders = winning_orders(night).filter(order => order.room != room or order.second <= second)
+  while shift.ending is none {
+    obey(edit shift, orders)
+    if shift.seconds() == second {
+      for bather in shift.lines()[room] { _ = shift.move(bather, :bench, 0) }
+    }
+
+    _ = shift.advance()
+  }
+
+  for i, log in shift.logs {
+    if log.verdict() == :dry { expect shift.house.lines[i].flood < 20_000 }
+  }
 }
