@@ -8,9 +8,9 @@ pub table headline(verdict: Mood) -> Str {
   :rhythm   => "Settled into rhythm"
   :chaos    => "Fell into chaos"
   :settling => "Still settling"
-  :dry      => "Kept it dry"
+  :dry      => "Ended dry"
   :solo     => "A lone carrier"
-  :empty    => "No line formed"
+  :empty    => "Left unattended"
 }
 
 pub fn on_line(log: Logbook) -> Text {
@@ -24,7 +24,8 @@ pub fn on_line(log: Logbook) -> Text {
     :chaos | :settling => on_order(order)
       else "They were in order, but hadn't steadied. That takes longer on a wet floor, or with people who are close in strength."
     :dry => "They had time to stand and wait for the next bucketful."
-    :solo | :empty => "It takes two to make a line."
+    :solo => "It takes two to make a line."
+    :empty => "Everyone had gone by the time that the water rose."
   }
 }
 

@@ -123,7 +123,9 @@ pub fn Logbook.last_word(self) -> read Sample? {
     return judged
   }
 
-  @samples.last_where(sample => sample.mood != :empty)
+  // People who left a dry room get no credit for it if the water rose after they'd gone.
+  attended = try @samples.last_where(sample => sample.mood != :empty)
+  if attended.mood == :dry and not @is_shallow { final } else { attended }
 }
 
 pub fn Logbook.verdict(self) -> Mood { @last_word()?.mood else :empty }
