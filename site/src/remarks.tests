@@ -83,3 +83,14 @@ test "a room is reported as dry only if it ended so, whenever its people were ta
     if log.verdict() == :dry { expect shift.house.lines[i].flood < 20_000 }
   }
 }
+
+test "a line that was put right, and then bailed its room dry, isn't blamed for its old order" {
+  var shift = Shift(:room_after_room)
+  shift.line_up([[:greta, :yusuf], [:pip, :otto, :bruno]])
+  while shift.seconds() < 35 { _ = shift.advance() }
+  expect shift.mood(0) == :chaos and shift.move(:yusuf, :room(0), 0)
+  while shift.ending is none { _ = shift.advance() }
+
+  expect on_line(shift.logs[0]) == "They had time to stand and wait for the next bucketful."
+  expect headline(shift.logs[0].verdict()) == "Ended dry"
+}
