@@ -94,3 +94,28 @@ test "a line that was put right, and then bailed its room dry, isn't blamed for 
   expect on_line(shift.logs[0]) == "They had time to stand and wait for the next bucketful."
   expect headline(shift.logs[0].verdict()) == "Ended dry"
 }
+
+test "a line that's put in order, and then gets some work done, is never told to change it" (
+  night: Night,
+  pick: u8,
+  second: Second,
+) {
+  set_time_limit(120s)
+  var shift = Shift(night), buckets = 0
+  room = pick % shift.plans.size
+  orders = winning_orders(night)
+  while shift.ending is none {
+    obey(edit shift, orders)
+
+    // It's kept backward until that second, and in order afterward.
+    sign = if shift.seconds() < second { -1 } else { 1 }
+    line = shift.lines()[room].sorted_by(bather => sign * bather.strength)
+    for place, bather in line { _ = shift.move(bather, :room(room), place) }
+    dips = shift.advance().count(it => it.room == room and it.event == :dip)
+    if sign > 0 and line.size > 1 { buckets += dips }
+  }
+
+  if buckets >= 5 {
+    expect not on_line(shift.logs[room]).contains("can't get past")
+  }
+}
