@@ -90,6 +90,8 @@ And it failed its own check on a swap of two walkers' buckets in place, which a 
 - A line is *in rhythm* when each pair's last three handovers are within a meter and nobody has
   bumped for 15 seconds. It's in *chaos* after two bumps in that time, or when a swing of 1.5 m or
   more isn't dying down. It's judged afresh whenever it changes or has to wait for water.
+- If a room ends the night dry or deserted, the report gives the last rhythm or chaos that it saw.
+  Chaos is forgiven once the line has been changed and has passed on three buckets.
 
 ## The code
 

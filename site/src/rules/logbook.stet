@@ -119,13 +119,20 @@ fn swing(points: [Int]) -> Int { (points.max() else 0) - (points.min() else 0) }
 pub fn Logbook.last_word(self) -> read Sample? {
   final = try @samples.last()
   if final.mood == :settling { return final }
-  if @samples.last_where(sample => sample.mood is :rhythm | :chaos) is some(judged) {
+  if @samples.last_where(sample => sample.mood is :rhythm | :chaos) is some(judged)
+      and not (judged.mood == :chaos and @has_moved_on(judged.tick)) {
     return judged
   }
 
   // People who left a dry room get no credit for it if the water rose after they'd gone.
   attended = try @samples.last_where(sample => sample.mood != :empty)
   if attended.mood == :dry and not @is_shallow { final } else { attended }
+}
+
+// Whether the line was changed after this tick, and then passed on three buckets. One that's only
+// being disbanded doesn't last that long.
+fn Logbook.has_moved_on(self, tick: Int) -> Bool {
+  @changes.first_where(change => change >= tick) is some(change) and @points(0, change).size >= 3
 }
 
 pub fn Logbook.verdict(self) -> Mood { @last_word()?.mood else :empty }

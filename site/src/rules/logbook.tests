@@ -65,6 +65,16 @@ test "a line that's disbanded keeps the verdict that it earned" {
   expect log.samples.last()?.mood == some(:empty) and log.verdict() == :rhythm
 }
 
+test "chaos is forgiven once a changed line has passed on three buckets" {
+  var log = log_of([:bruno, :yusuf, :nana], 40), line = line_of([:nana, :yusuf, :bruno])
+  log.note_change(2000, line)
+  for (tick, verdict) in [(2100, Mood.chaos), (2200, :chaos), (2300, :settling)] {
+    log.record(tick, line, [:handover(pair: 0, at: 1000)])
+    log.record(tick + 5, Line(), [])
+    expect log.verdict() == verdict
+  }
+}
+
 test "a line that had to wait is bailed dry, but only until the water comes back" {
   var line = Line(), log = Logbook()
   line.join(line_of([:bruno]).walkers[0], 0)
