@@ -84,3 +84,17 @@ test "dropped buckets that fill a room end the night there and then, even while 
   expect tab.texts(css(".report h2")) == ["The Plunge Pool overflowed"]
   expect tab.texts(css(".figures dd"))[1] == "105 L" and tab.is_focused(css(".report h2"))
 }
+
+test "a room that has everyone in it already isn't said to need more hands" {
+  tab = open_game()
+  tab.click("Double speed")
+  tab.click("Start")
+  wait(17200ms)
+  tab.click("Pause")
+  sort_first_night(tab)
+  tab.click("Resume")
+  wait(6s)
+  expect tab.texts(css(".report h2")) == ["The Plunge Pool overflowed"]
+  expect tab.has_text(css(".remark"), "They were in order")
+  expect not tab.has_text(css(".remark"), "more hands")
+}
