@@ -13,7 +13,14 @@ pub table headline(verdict: Mood) -> Str {
   :empty    => "Left unattended"
 }
 
-pub fn on_line(log: Logbook) -> Text {
+pub fn on_room(shift: Shift, room: Size) -> Text {
+  log = shift.logs[room]
+  was_short_handed =
+    shift.ending is some(:overflowed(flooded)) and flooded == room and log.verdict() != :chaos
+  if was_short_handed { "{on_line(log)} The room needed more hands." } else { on_line(log) }
+}
+
+fn on_line(log: Logbook) -> Text {
   sample = log.last_word() else return "Nobody came."
   order = sample.footprints.map(footprint => footprint.bather)
   match sample.mood {

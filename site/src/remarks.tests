@@ -119,3 +119,21 @@ test "a line that's put in order, and then gets some work done, is never told to
     expect not on_line(shift.logs[room]).contains("can't get past")
   }
 }
+
+test "more hands are asked for just when the room overflowed and there were some to be had" {
+  second = each(0..38)
+  line: List<Bather> = each([:nana, :yusuf, :bruno], [:nana, :bruno], [:yusuf], [])
+  var shift = Shift(:first_drip)
+  while shift.seconds() < second { _ = shift.advance() }
+  for bather in shift.lines()[0] {
+    if not line.has(bather) { _ = shift.move(bather, :bench, 0) }
+  }
+
+  for place, bather in line { _ = shift.move(bather, :room(0), place) }
+  while shift.ending is none { _ = shift.advance() }
+
+  // A line that's in chaos is told about its order instead.
+  could_have_helped =
+    shift.stars() == 0 and not shift.resting().is_empty() and shift.logs[0].verdict() != :chaos
+  expect on_room(shift, 0).contains("more hands") == could_have_helped
+}

@@ -74,14 +74,7 @@ view LineReport(room: Size) {
       </dl>
     </header>
     <RhythmChart room={room} seconds={game.shift.tick.ceil_div(ticks_per_second)}/>
-    <p class="remark">
-      {remarks.on_line(@log)}
-      if game.shift.ending is some(:overflowed(flooded))
-          and flooded == room
-          and @log.verdict() != :chaos {
-        " The room needed more hands."
-      }
-    </p>
+    <p class="remark">{remarks.on_room(game.shift, room)}</p>
   </section>
 }
 
