@@ -15,8 +15,11 @@ pub table headline(verdict: Mood) -> Str {
 
 pub fn on_room(shift: Shift, room: Size) -> Text {
   log = shift.logs[room]
-  was_short_handed =
-    shift.ending is some(:overflowed(flooded)) and flooded == room and log.verdict() != :chaos
+  helpers = shift.house.crew.count(bather => shift.has_arrived(bather))
+  was_short_handed = shift.ending is some(:overflowed(flooded))
+    and flooded == room
+    and shift.house.lines[room].walkers.size < helpers
+    and log.verdict() != :chaos
   if was_short_handed { "{on_line(log)} The room needed more hands." } else { on_line(log) }
 }
 
