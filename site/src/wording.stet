@@ -1,8 +1,18 @@
 // How the page puts numbers and states into words.
-import ./rules/shift { Pipe }
+import ./rules/shift { Pipe, brim, three_star_mark, two_star_mark }
 
-// This rounds up, so that water that's over a mark never reads as being on it.
-pub fn liters(milliliters: Int) -> Text { "{milliliters.ceil_div(1000).with_commas()} L" }
+pub fn liters(milliliters: Int) -> Text { "{whole_liters(milliliters).with_commas()} L" }
+
+fn whole_liters(milliliters: Int) -> Int {
+  // The figure that a player reads is on the same side of every mark as the water is.
+  spec shown = result * 1000
+  claim (shown - milliliters).abs() < 1000
+  claim (shown <= three_star_mark) == (milliliters <= three_star_mark)
+  claim (shown <= two_star_mark) == (milliliters <= two_star_mark)
+  claim (shown < brim) == (milliliters < brim)
+
+  milliliters.ceil_div(1000)
+}
 
 pub fn flow(milliliters: Int) -> Text { "{(F64(milliliters) / 1000.0).to_fixed(1)} L/s" }
 
