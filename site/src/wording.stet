@@ -11,7 +11,8 @@ fn whole_liters(milliliters: Int) -> Int {
   claim (shown <= two_star_mark) == (milliliters <= two_star_mark)
   claim (shown < brim) == (milliliters < brim)
 
-  milliliters.ceil_div(1000)
+  rounded_up = milliliters.ceil_div(1000)
+  if milliliters < brim { min(rounded_up, brim / 1000 - 1) } else { rounded_up }
 }
 
 pub fn flow(milliliters: Int) -> Text { "{(F64(milliliters) / 1000.0).to_fixed(1)} L/s" }
