@@ -1,5 +1,5 @@
 import test_tabs { css, role, wait }
-import ./helpers { color_in, drag_tag, names_in, nana, open_game, tag, tags_in }
+import ./helpers { choose_night, color_in, drag_tag, names_in, nana, open_game, tag, tags_in }
 
 with test_tabs
 
@@ -52,4 +52,16 @@ test "time stands still while a tag is held, and Escape puts it back" {
   wait(2s)
   expect names_in(tab, "Plunge Pool") == ["Bruno", "Yusuf", "Nana"]
   expect tab.texts(role(:timer)) == ["0:56"]
+}
+
+test "a click on a tag's handle, and then on an empty room, sends them there" {
+  tab = open_game()
+  choose_night(tab, 2)
+  tab.click("Move Bruno")
+  wait(400ms)
+  tab.point_at(css("#room-1"), 400.0, 80.0)
+  tab.pointer_down()
+  tab.pointer_up()
+  wait(400ms)
+  expect names_in(tab, "Steam Room") == ["Bruno"]
 }
