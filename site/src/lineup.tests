@@ -65,3 +65,17 @@ test "a click on a tag's handle, and then on an empty room, sends them there" {
   wait(400ms)
   expect names_in(tab, "Steam Room") == ["Bruno"]
 }
+
+test "taps alone take someone to every room and back to the bench, on any screen" {
+  set_time_limit(120s)
+  tab = open_game()
+  tab.resize(each(390, 1400), 1600)
+  choose_night(tab, 5)
+  for place in ["Plunge Pool", "Steam Room", "Cedar Sauna", "Moon Bath", "The bench"] {
+    tab.tap("Move Pip")
+    wait(400ms)
+    tab.tap(css("section[aria-label='{place}']"))
+    wait(400ms)
+    expect names_in(tab, place).has("Pip")
+  }
+}
