@@ -92,7 +92,8 @@ body { background: var(--night) }
 
 /* A room's list lies over its whole picture, so that a tag can be dropped anywhere in the room. */
 .room .tags { position: absolute; inset: 0; align-content: end; justify-content: space-evenly; padding: 0 11.5rem 5px; pointer-events: none }
-.room .sortable-row { pointer-events: auto }
+/* It lets presses through to the bathers, unless a tag is waiting to be put down with a tap. */
+.room .sortable-row, .room .tags.is-offered { pointer-events: auto }
 
 /* A long line has room only for faces. */
 .room .tags:has(.sortable-row:nth-of-type(6)) .name { margin-left: -11px; font-size: 0 }

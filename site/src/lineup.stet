@@ -39,6 +39,7 @@ pub view Tags(spot: Spot, label: Str) {
     index={@index}
     label={label}
     class="tags"
+    class.is-offered={@is_holding}
     inert={game.phase == :closed}
   >
     view row(bather) { <Tag bather={bather}/> }
