@@ -45,9 +45,10 @@ site/src/rules/promises.stet has the exact words.
 - **Nobody is busy without a cause.** That's joining a line, dipping, handing over, tipping, or
   falling with water on a slippery tile, and each takes a fixed time.
 - **A move in mid-night moves one person.** They get the place in the line that was asked for, with
-  their own bucket, emptied. Other rooms are untouched, and nobody moves in the line that they left.
-  In the one that they join, the others keep their order and shuffle by at most 60 cm, and not at all
-  if the gap is 1.2 m or more. Before the start, a move also respaces the lines, and keeps their order.
+  their own bucket, emptied. Its water lands on the tile where they stood, and no other tile changes.
+  Other rooms are untouched, and nobody moves in the line that they left. In the one that they join,
+  the others keep their order and shuffle by at most 60 cm, and not at all if the gap is 1.2 m or
+  more. Before the start, a move also respaces the lines, keeps their order and leaves nobody busy.
   A move that's refused changes nothing, and a fair one is never refused.
 - **A night is lost as soon as a room's flood reaches 100 L,** whether from the pipe or a dropped
   bucket, and saved only by lasting until closing time. After that, neither time nor a move changes

@@ -29,6 +29,14 @@ pub spec fn is_dripped_on(before: Floor, after: Floor, drips: [Int], water: Int)
   }
 }
 
+// Whether the tile at this spot has taken all of this water that it has room for, and the others
+// are as they were.
+pub spec fn is_splashed(before: Floor, after: Floor, at: Int, water: Int) -> Bool {
+  every tile, was in before.puddles {
+    after.puddles[tile] == if is_on_tile(at, tile) { min(was + water, deepest_puddle) } else { was }
+  }
+}
+
 pub fn Floor.new() -> Floor {
   claim result.water() == 0
 
@@ -51,9 +59,7 @@ pub fn Floor.splash(edit self, at: Position, water: Int) -> Int {
   require water >= 0
   claim result >= 0 and @water() + result == old @water() + water
   claim @wetness(at) >= old @wetness(at)
-  claim every tile, was in old @puddles {
-    @puddles[tile] == if is_on_tile(at, tile) { min(was + water, deepest_puddle) } else { was }
-  }
+  claim is_splashed(old self, self, at, water)
 
   tile = tile_under(at)
   kept = min(water, deepest_puddle - @puddles[tile])

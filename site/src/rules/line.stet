@@ -1,6 +1,6 @@
 // One room's bucket line, and the water that it's bailing.
 import ./bathers { Bather }
-import ./floor { Floor, Position, is_dripped_on, tile_length, walk_length }
+import ./floor { Floor, Position, is_dripped_on, is_splashed, tile_length, walk_length }
 import ./pace { bucket_size, pace, ticks_per_second }
 import ./promises { are_same_people }
 import ./walker { Activity, Bucket, Walker, can_hand_over, reach, slippery }
@@ -288,7 +288,7 @@ pub fn entry_point(walkers: [Walker], place: Size) -> Position {
 pub fn Line.join(edit self, newcomer: Walker, place: Size) {
   require place <= @walkers.size < longest_line and not newcomer.is_carrying()
   claim promises.stepped_in(old @walkers, @walkers, newcomer.bather, newcomer.bucket.number, place)
-  claim @leaked == old @leaked
+  claim @leaked == old @leaked and @floor == old @floor
   claim every bather: Bather {
     places(@walkers, bather) == places(old @walkers, bather) + places([newcomer], bather)
   }
@@ -323,6 +323,7 @@ pub fn Line.leave(edit self, place: Size) -> Walker {
   require place < @walkers.size
   claim @walkers == old @walkers[..place] + old @walkers[place + 1..]
   claim @leaked == old @leaked
+  claim is_splashed(old @floor, @floor, old @walkers[place].at, old @walkers[place].bucket.water)
   claim result.bather == old @walkers[place].bather
   claim result.bucket == Bucket { number: old @walkers[place].bucket.number }
 

@@ -1,7 +1,7 @@
 // What a tick and a move may do, in the words of the brief. None of this runs: the claims compare
 // the code with it. So it reads the walkers' fields itself, and doesn't use the code's helpers.
 import ./bathers { Bather }
-import ./floor { Floor, is_dripped_on, walk_length }
+import ./floor { Floor, is_dripped_on, is_splashed, walk_length }
 import ./house { House, Spot }
 import ./line { Line, longest_line }
 import ./pace { bucket_size, pace, ticks_per_second }
@@ -163,7 +163,8 @@ pub spec fn can_move(house: House, bather: Bather, to: Spot, place: Size) -> Boo
 }
 
 // One person leaves their place and takes another, with their own bucket, emptied. No other room is
-// touched, and nobody in the room that they left moves.
+// touched, and nobody in the room that they left moves. Their water lands on the tile where they
+// stood, and no other tile changes.
 pub spec fn is_one_move(
   before: House,
   after: House,
@@ -173,7 +174,8 @@ pub spec fn is_one_move(
 ) -> Bool {
   opaque
   (from, old_place) = before.find(bather) else return false
-  number = walkers_at(before, from)[old_place].bucket.number
+  mover = walkers_at(before, from)[old_place]
+  number = mover.bucket.number
 
   // Nobody swaps buckets on the bench either.
   kept_their_buckets = every sitter in after.bench {
@@ -188,8 +190,10 @@ pub spec fn is_one_move(
       was.walkers[..]
     }
 
+    dropped = if from == :room(room) { mover.bucket.water } else { 0 }
     now.bailed == was.bailed
       and now.leaked == was.leaked
+      and is_splashed(was.floor, now.floor, mover.at, dropped)
       and if to == :room(room) {
         stepped_in(stayed, now.walkers, bather, number, min(place, stayed.size))
       } else if from == :room(room) {
@@ -201,6 +205,7 @@ pub spec fn is_one_move(
 }
 
 // People may have changed where they stand, but not their order, their buckets or any room's water.
+// Nobody is left busy.
 pub spec fn is_same_line_up(before: House, after: House) -> Bool {
   after.bench == before.bench
     and after.lines.size == before.lines.size
@@ -212,7 +217,9 @@ pub spec fn is_respaced(before: Line, after: Line) -> Bool {
     and after.leaked == before.leaked
     and after.bailed == before.bailed
     and after.floor == before.floor
-    and every i, was in before.walkers { after.walkers[i].bucket == was.bucket }
+    and every i, was in before.walkers {
+      after.walkers[i].bucket == was.bucket and after.walkers[i].busy_ticks == 0
+    }
 }
 
 pub spec fn walkers_at(house: House, spot: Spot) -> [Walker] {
