@@ -6,9 +6,10 @@ the next. Put them in the right order and they find their own handover points. P
 wrong place and they bunch up, spill and fall over. There are five nights, and each ends with a
 chart of every line settling into rhythm or chaos.
 
-Drag a bather, or their name tag, to any place in any line or to the bench, and press Start. Time
-stands still while you hold someone. Last until closing time with no room reaching 100 L. Keeping
-every room to 75 L earns a second star, and to 50 L a third. Press `?` for the rest, and for the keys.
+Drag a bather, or their name tag, to any place in any line or to the bench, and press Start. You can
+also tap a tag's handle, and then its new place. Time stands still while you hold someone. Last until
+closing time with no room reaching 100 L. Keeping every room to 75 L earns a second star, and to 50 L
+a third. Press `?` for the rest, and for the keys.
 
     stet run --watch    # serves it at http://127.0.0.1:8080
     stet test           # the page tests need Chromium
@@ -18,6 +19,19 @@ every room to 75 L earns a second star, and to 50 L a third. Press `?` for the r
 
 It's written in Stet, whose pages are experimental, and has been tried only in Chromium. The tools
 need Node 22.15 or later.
+
+## Open questions for the owner
+
+- **Should leaving a night ask first?** Another night's tab, an arrow key while the tabs have the
+  focus, `R` and a reload each throw away the night in progress at once. All but `R` also forget the
+  line-up. Only the best results and the sound setting are kept.
+- **Should steady bunching count as chaos?** Chaos counts bumps, and a very slow line has few. So
+  Greta behind Pip, which is how the second night starts, treads on Pip's heels for most of the time
+  until the room overflows, and is only ever "Settling". The attendant names them only in the report.
+- **Should the first night demand the exact order?** Its story says so, but with Nana and Yusuf
+  swapped, or Yusuf and Bruno, the line still finds a rhythm and earns three stars.
+- **Should the page mention the surge?** A pipe lets in an extra 20 L in its first two seconds, and
+  the rate that's shown leaves that out.
 
 ## The rules, and what's proved
 
@@ -54,6 +68,9 @@ site/src/rules/promises.stet has the exact words.
   bucket, and saved only by lasting until closing time. After that, neither time nor a move changes
   it. Every room starts dry, and its peak is never less than a flood that it has had.
 
+It's also proved that a figure in liters is rounded to the same side of 50, 75 and 100 L as the water
+is, and that a room's mood fits the number of people who are in it now.
+
 The proofs stop at the rules' values, and at the Stet source. They don't cover what the page passes
 in or draws, or the JavaScript that a browser runs. They're about calls that return: indexes and
 sums that the compiler can't prove safe are checked at run time. They take the tuning as given, such
@@ -62,7 +79,7 @@ as the pace's formula, the 60 cm and how long each job takes, and tests pin thos
 ## What's only tested
 
 - That lines get anywhere: they keep bailing in any order, the right order settles at the points
-  that arithmetic predicts, and the wrong one bails much less.
+  that arithmetic predicts, and a backward line bails much less.
 - How much leaks and spills, where a spill lands, just when someone falls, and that the chart is told
   what really happened. Every tick of every night is compared with a plain model, in model.tests,
   also with moves at generated moments.
@@ -70,8 +87,8 @@ as the pace's formula, the 60 cm and how long each job takes, and tests pin thos
   night lists anyone twice.
 - The verdicts of rhythm and chaos, the advice, the stars and the saved records.
 - That every night can be won with three stars, and is lost if you do nothing.
-- All that the page shows and does, including how many ticks a frame is worth. Page tests drag with a
-  mouse, a finger and the keys, and read back the figures and the pixels of the rooms and charts.
+- All that the page shows and does, including how many ticks a frame is worth. Page tests move people
+  by dragging, by taps and by the keys, and read back the figures and the pixels of rooms and charts.
 - That a night in a browser plays out exactly as it does outside one. The scripts in test/ run the
   rules' tests as JavaScript, and play all five nights in the built site, in Chromium. Each night's
   fingerprint, which covers its logs and its last state, has to match the native one.
@@ -86,7 +103,8 @@ And it failed its own check on a swap of two walkers' buckets in place, which a 
 
 - Everyone holds one lettered bucket, so a handover trades a full one for an empty one.
 - Someone who's moved drops their water where they stand, takes their bucket along, and steps in
-  halfway between their new neighbors, who shuffle along if they have to.
+  halfway between their new neighbors, who shuffle along if they have to. If that water fills the
+  room, the night is lost there and then, even in a pause.
 - Spilled water runs back into the flood as the floor dries. Nothing is random.
 - A line is *in rhythm* when each pair's last three handovers are within a meter and nobody has
   bumped for 15 seconds. It's in *chaos* after two bumps in that time, or when a swing of 1.5 m or
