@@ -20,18 +20,19 @@ a third. Press `?` for the rest, and for the keys.
 It's written in Stet, whose pages are experimental, and has been tried only in Chromium. The tools
 need Node 22.15 or later.
 
-## Open questions for the owner
+## What the owner has settled
 
-- **Should leaving a night ask first?** Another night's tab, an arrow key while the tabs have the
-  focus, `R` and a reload each throw away the night in progress at once. All but `R` also forget the
-  line-up. Only the best results and the sound setting are kept.
-- **Should steady bunching count as chaos?** Chaos counts bumps, and a very slow line has few. So
-  Greta behind Pip, which is how the second night starts, treads on Pip's heels for most of the time
-  until the room overflows, and is only ever "Settling". The attendant names them only in the report.
-- **Should the first night demand the exact order?** Its story says so, but with Nana and Yusuf
-  swapped, or Yusuf and Bruno, the line still finds a rhythm and earns three stars.
-- **Should the page mention the surge?** A pipe lets in an extra 20 L in its first two seconds, and
-  the rate that's shown leaves that out.
+- **Steady bunching is chaos.** That's 3 seconds or more, in all, of the last 15, counted in the
+  tenths of a second that the chart marks. A tenth counts once, however many people are bunched, and
+  only if it came after the line last changed or waited for water. Such a line is never called
+  settling or in rhythm.
+- **Leaving a night asks first.** While one is running or paused, choosing another or starting over
+  asks "Leave this night?". Time stands still, the shortcuts do nothing, and being asked changes
+  nothing in the night. **Reloading or closing the page loses the night,** without asking. Only the
+  best results and the sound setting are kept.
+- **Night 1 demands the exact order for three stars,** so its pipe leaks 3.9 L/s.
+- **The page mentions the surge.** A room's line about its pipe says "+20 L surge" while a burst is
+  still to come, and until that burst's first two seconds are over.
 
 ## The rules, and what's proved
 
