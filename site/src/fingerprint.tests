@@ -2,6 +2,7 @@ import ./rules/bathers { Bather }
 import ./rules/house { Spot }
 import ./rules/nights { Night }
 import ./rules/pace { ticks_per_second }
+import ./rules/shift { obey, winning_orders }
 
 // Plays a night to its end, with each move at its second. test/built_page.mjs calls this too.
 pub fn replay(night: Night, moves: [(Int, Bather, Spot, Size)]) -> Int {
@@ -26,4 +27,32 @@ test "a night has the same fingerprint each time, and another if anything was do
   ]
 
   expect Set.of(prints).size == 4 and prints[0] == replay(:first_drip, [])
+}
+
+// Stands for every step, every drop and the stars, and leaves out what's said about the lines.
+fn course_of(night: Night, turned_backward_at: Int?) -> Int {
+  var shift = Shift(night), mixed = 0
+  orders = winning_orders(night)
+  while shift.ending is none {
+    obey(edit shift, orders)
+    if turned_backward_at is some(second) and second * ticks_per_second == shift.tick {
+      for room, line in shift.lines() {
+        for bather in line { _ = shift.move(bather, :room(room), 0) }
+      }
+    }
+
+    _ = shift.advance()
+    for line in shift.house.lines { mix_line(edit mixed, line) }
+  }
+
+  mix(edit mixed, [shift.peak(), shift.stars()])
+  mixed
+}
+
+test "on nights 2 to 5, the same moves give the same walking, water and stars as they always have" {
+  nights = [Night.room_after_room, :wet_floor, :three_pipes, :great_thaw]
+  expect nights.map(night => course_of(night, none))
+    == [538_430_605, 748_887_224, 676_841_080, 89_847_467]
+  expect nights.map(night => course_of(night, 10))
+    == [400_477_925, 752_650_610, 469_376_302, 385_944_479]
 }
