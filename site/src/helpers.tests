@@ -74,3 +74,15 @@ pub fn play_to_the_end(tab: BrowserTab) {
   expect becomes_true(70s, () => tab.count(css(".report")) == 1)
   wait(200ms)
 }
+
+// Each of these goes to the drain end of the line, so they're given slowest first.
+pub fn send(tab: BrowserTab, names: [Str], room: Str) {
+  for name in names { drag_tag(tab, name, room) }
+}
+
+// Lets the night run for this many of its seconds, at double speed.
+pub fn run(tab: BrowserTab, seconds: Int) {
+  tab.press("p")
+  wait(500ms * seconds + 200ms)
+  if tab.count(css(".report")) == 0 { tab.press("p") }
+}

@@ -1,5 +1,5 @@
-import test_tabs { BrowserTab, css, wait }
-import ./helpers { choose_night, drag_tag, names_in, open_game }
+import test_tabs { BoundingBox, BrowserTab, css, wait }
+import ./helpers { choose_night, drag_tag, names_in, open_game, run, send }
 
 with test_tabs
 
@@ -17,9 +17,72 @@ test "six or eight tags leave the Plunge Pool's figures and picture clear" {
   tab.resize(each(1080, 390), 800)
   choose_night(tab, 5)
   line = ["Pip", "Nana", "Otto", "Mabel", "Kenji", "Dara", "Inès", "Greta"][..each(6, 8)]
-  for name in line { drag_tag(tab, name, "Plunge Pool") }
+  send(tab, line, "Plunge Pool")
   tab.click("Start")
   wait(1s)
   expect names_in(tab, "Plunge Pool").join(" ") == line.join(" ") and tab.count(css(".mood")) == 4
   expect_tags_to_cover_nothing(tab)
+}
+
+// Boxes are placed by fractions of a pixel, and scrolled by whole ones.
+fn is_inside(inner: BoundingBox, outer: BoundingBox) -> Bool {
+  inner.x > outer.x - 1.0
+    and inner.y > outer.y - 1.0
+    and inner.x + inner.width < outer.x + outer.width + 1.0
+    and inner.y + inner.height < outer.y + outer.height + 1.0
+}
+
+// Phones both ways up, each side of each width at which the layout changes, and low windows.
+const screens = [
+  (360, 740), (568, 320), (600, 800), (601, 800), (844, 390), (1060, 800), (1061, 800), (1061, 450),
+  (1366, 650), (1720, 800),
+]
+
+fn expect_readable_rooms_on_every_screen(tab: BrowserTab) {
+  for (width, height) in screens {
+    tab.resize(width, height)
+    expect_tags_to_cover_nothing(tab)
+
+    // Nor do the tags get their space by leaving the room, or by squeezing its picture away.
+    rooms = tab.bounding_boxes(css(".room"))
+    for tag in tab.bounding_boxes(css(".room .sortable-row")) {
+      expect rooms.count(room => is_inside(tag, room)) == 1
+    }
+
+    expect tab.bounding_boxes(css(".room > canvas")).all(picture => picture.height >= 90.0)
+    expect not tab.overflows_horizontally(css("html"))
+  }
+}
+
+test "no tag covers anything, on any night and any screen, as a line grows" {
+  set_time_limit(180s)
+  tab = open_game()
+  choose_night(tab, each(1, 2, 3, 4))
+  run(tab, 1)
+  room = tab.texts(css(".room h2"))[0]
+  for name in tab.texts(css(".sortable-row .name")) {
+    drag_tag(tab, name, room)
+    expect_readable_rooms_on_every_screen(tab)
+  }
+
+  expect names_in(tab, "The bench").is_empty()
+}
+
+test "nor on the last night, up to a line of all ten" {
+  set_time_limit(180s)
+  tab = open_game()
+  choose_night(tab, 5)
+  tab.press("f")
+
+  // The tenth arrives after a minute.
+  send(tab, ["Pip", "Mabel", "Kenji", "Dara"], "Plunge Pool")
+  send(tab, ["Nana", "Inès", "Greta"], "Steam Room")
+  send(tab, ["Otto"], "Cedar Sauna")
+  run(tab, 61)
+  for name in tab.texts(css(".sortable-row .name")) {
+    drag_tag(tab, name, "Moon Bath")
+    expect_readable_rooms_on_every_screen(tab)
+  }
+
+  expect names_in(tab, "Moon Bath").size == 10
 }

@@ -1,19 +1,7 @@
-import test_tabs { BrowserTab, css, wait }
-import ./helpers { choose_night, drag_tag, names_in, open_game }
+import test_tabs { css }
+import ./helpers { choose_night, names_in, open_game, run, send }
 
 with test_tabs
-
-// Each of these goes to the drain end of the line, so they're given slowest first.
-fn send(tab: BrowserTab, names: [Str], room: Str) {
-  for name in names { drag_tag(tab, name, room) }
-}
-
-// Lets the night run for this many of its seconds, at double speed.
-fn run(tab: BrowserTab, seconds: Int) {
-  tab.press("p")
-  wait(500ms * seconds + 200ms)
-  if tab.count(css(".report")) == 0 { tab.press("p") }
-}
 
 test "the last night can be won by moving people from room to room as the pipes go" {
   set_time_limit(180s)
