@@ -55,7 +55,7 @@ body { background: var(--night) }
 .rooms { display: flex; flex: 1; flex-direction: column; gap: 8px; min-width: 0 }
 
 .room {
-  position: relative;
+  container-type: size;
   display: flex;
   flex: 1;
   flex-direction: column;
@@ -67,11 +67,11 @@ body { background: var(--night) }
 
 .room.in-danger { box-shadow: 0 0 0 2px var(--alarm), 0 0 22px var(--alarm) }
 .room > canvas { flex: 1 1 0; width: 100%; min-height: 0; border-radius: var(--radius) var(--radius) 0 0 }
-.strip { display: flex; align-items: center; gap: 10px; height: 48px; padding: 0 12px }
-.strip hgroup { flex: none; width: 10.5rem; gap: 0 }
+.strip { display: grid; grid-template-columns: 1fr auto; align-items: center; padding: 4px 0 }
+.strip hgroup { grid-area: 1 / 1; max-width: 10.5rem; gap: 0; margin-left: 12px }
 .strip h2 { margin: 0; font-size: 1.1rem; line-height: 1.15 }
 .pipe { margin: 0; color: var(--faint); font-size: 0.8rem; font-variant-numeric: tabular-nums }
-.readout { display: flex; flex: none; align-items: center; justify-content: end; gap: 8px; width: 11rem; margin-left: auto }
+.readout { display: flex; grid-area: 1 / 2; align-items: center; gap: 8px; margin-right: 12px }
 .flood { min-width: 3.4rem; color: var(--water); font-size: 1.2rem; font-weight: 700; text-align: right; white-space: nowrap }
 .flood.high { color: var(--brass) }
 .in-danger .flood { color: var(--alarm) }
@@ -90,10 +90,15 @@ body { background: var(--night) }
 .tag { position: relative; display: inline-flex; align-items: center; gap: 11px; font-size: 0.85rem; font-weight: 600; white-space: nowrap }
 .portrait { width: 32px; height: 32px }
 
-/* A room's list lies over its whole picture, so that a tag can be dropped anywhere in the room. */
-.room .tags { position: absolute; inset: 0; align-content: end; justify-content: space-evenly; padding: 0 11.5rem 5px; pointer-events: none }
+/* A room's list lies over its whole picture, so that a tag can be dropped anywhere in the room.
+   A height with a percentage in it counts as auto while the grid is sized, so the 0% makes the strip
+   just tall enough for the tags, however they wrap. */
+.room .tags { position: relative; grid-area: 1 / 1 / auto / 3; align-self: end; align-content: end; justify-content: space-evenly; height: calc(0% + 100cqh - 4px); padding: 0 11.5rem; pointer-events: none }
 /* It lets presses through to the bathers, unless a tag is waiting to be put down with a tap. */
 .room .sortable-row, .room .tags.is-offered { pointer-events: auto }
+
+/* In a low window, a second row of tags mustn't squeeze the picture away. */
+.room:has(.sortable-row:nth-of-type(4)) { min-height: 200px }
 
 /* A long line has room only for faces. */
 .room .tags:has(.sortable-row:nth-of-type(6)) .name { margin-left: -11px; font-size: 0 }
@@ -185,9 +190,9 @@ dialog.help { width: min(40rem, 100vw - 24px); max-width: none; font-size: 0.92r
 
 @media (min-width: 1061px) {
   .rooms.four { display: grid; grid-template: 1fr 1fr / 1fr 1fr }
-  .four .room { min-width: 0 }
-  .four .strip { height: 92px; padding-bottom: 44px }
-  .four .room .tags { padding-inline: 8px }
+  .rooms.four .room { min-height: 240px }
+  .four .strip { row-gap: 4px }
+  .four .room .tags { grid-row: 2; padding-inline: 8px }
   .four .room .tags:has(.sortable-row:nth-of-type(4)) .name { margin-left: -11px; font-size: 0 }
 }
 
@@ -210,11 +215,10 @@ dialog.help { width: min(40rem, 100vw - 24px); max-width: none; font-size: 0.92r
   .bench .tags { flex-basis: 100% }
   .latecomer { gap: 4px }
 
-  .room { --picture: 31vw; flex: none; max-height: none }
+  .room { --picture: 31vw; container-type: normal; flex: none; max-height: none }
   .room > canvas { flex: none; height: var(--picture) }
-  .strip { flex-wrap: wrap; gap: 4px; height: auto; padding: 6px 8px }
-  .readout { flex: 1; width: auto }
-  .room .tags { position: static; flex-basis: 100%; order: 1; margin-top: calc(-1 * var(--picture) - 48px); padding: calc(var(--picture) + 48px) 0 0 }
+  .strip { row-gap: 4px; padding: 6px 0 }
+  .room .tags { grid-row: 2; height: auto; margin-top: calc(-1 * var(--picture) - 48px); padding: calc(var(--picture) + 48px) 8px 0 }
 }
 
 @media (max-width: 600px) {

@@ -43,8 +43,9 @@ pub fn names_in(tab: BrowserTab, place: Str) -> List<Text> {
 pub fn drag_tag(tab: BrowserTab, name: Str, place: Str, to_front: Bool = false) {
   tab.hover(tag(name))
   tab.pointer_down()
-  box = tab.bounding_box(tags_in(place))
   for nudge in [8.0, 4.0] {
+    // The list may have grown a row to make space for the tag.
+    box = tab.bounding_box(tags_in(place))
     tab.point_at(
       tags_in(place),
       if to_front { nudge } else { box.width - nudge },

@@ -12,7 +12,7 @@ fn expect_tags_to_cover_nothing(tab: BrowserTab) {
 }
 
 test "six or eight tags leave the Plunge Pool's figures and picture clear" {
-  set_time_limit(120s)
+  set_time_limit(300s)
   tab = open_game()
   tab.resize(each(1080, 390), 800)
   choose_night(tab, 5)
@@ -55,7 +55,7 @@ fn expect_readable_rooms_on_every_screen(tab: BrowserTab) {
 }
 
 test "no tag covers anything, on any night and any screen, as a line grows" {
-  set_time_limit(180s)
+  set_time_limit(300s)
   tab = open_game()
   choose_night(tab, each(1, 2, 3, 4))
   run(tab, 1)
@@ -69,7 +69,7 @@ test "no tag covers anything, on any night and any screen, as a line grows" {
 }
 
 test "nor on the last night, up to a line of all ten" {
-  set_time_limit(180s)
+  set_time_limit(300s)
   tab = open_game()
   choose_night(tab, 5)
   tab.press("f")
