@@ -1,4 +1,4 @@
-import test_tabs { BrowserTab, TestColor, becomes_true, css, open_tab, wait }
+import test_tabs { BoundingBox, BrowserTab, TestColor, becomes_true, css, open_tab, wait }
 
 // Few frames make a long night quick to test, and the rules play out the same at any rate.
 pub fn open_game() -> BrowserTab {
@@ -86,4 +86,12 @@ pub fn run(tab: BrowserTab, seconds: Int) {
   tab.press("p")
   wait(500ms * seconds + 200ms)
   if tab.count(css(".report")) == 0 { tab.press("p") }
+}
+
+// Boxes are placed by fractions of a pixel, and scrolled by whole ones.
+pub fn is_inside(inner: BoundingBox, outer: BoundingBox) -> Bool {
+  inner.x > outer.x - 1.0
+    and inner.y > outer.y - 1.0
+    and inner.x + inner.width < outer.x + outer.width + 1.0
+    and inner.y + inner.height < outer.y + outer.height + 1.0
 }

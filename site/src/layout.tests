@@ -1,5 +1,5 @@
-import test_tabs { BoundingBox, BrowserTab, css, wait }
-import ./helpers { choose_night, drag_tag, names_in, open_game, run, send }
+import test_tabs { BrowserTab, css, wait }
+import ./helpers { choose_night, drag_tag, is_inside, names_in, open_game, run, send }
 
 with test_tabs
 
@@ -22,14 +22,6 @@ test "six or eight tags leave the Plunge Pool's figures and picture clear" {
   wait(1s)
   expect names_in(tab, "Plunge Pool").join(" ") == line.join(" ") and tab.count(css(".mood")) == 4
   expect_tags_to_cover_nothing(tab)
-}
-
-// Boxes are placed by fractions of a pixel, and scrolled by whole ones.
-fn is_inside(inner: BoundingBox, outer: BoundingBox) -> Bool {
-  inner.x > outer.x - 1.0
-    and inner.y > outer.y - 1.0
-    and inner.x + inner.width < outer.x + outer.width + 1.0
-    and inner.y + inner.height < outer.y + outer.height + 1.0
 }
 
 // Phones both ways up, each side of each width at which the layout changes, and low windows.
