@@ -45,3 +45,58 @@ test "a sideways phone shows the clock, Pause and a whole room, and taps reach t
   tap_across(tab, "Greta", "Moon Bath")
   expect_in_full_view(tab, section("Moon Bath"))
 }
+
+// Turns the wheel over the middle of the window, and lets the page come to rest.
+fn scroll(tab: BrowserTab, pixels: F64) {
+  tab.scroll_by(css("main"), 0.0, pixels)
+  wait(400ms)
+}
+
+// The room that's wholly between the controls and the bottom of the window.
+fn room_in_view(tab: BrowserTab) -> Text? {
+  controls = tab.bounding_box(css(".controls"))
+  room = try tab.bounding_boxes(css(".room"))
+    .find_where(box => is_inside(box, window) and box.y >= controls.y + controls.height)
+
+  tab.texts(css(".room h2"))[room]
+}
+
+test "Start shows a whole room on every night, however far the page had been scrolled" {
+  set_time_limit(300s)
+  tab = open_sideways(each(1, 2, 3, 4, 5))
+  scroll(tab, each(0.0, 170.0, 2000.0))
+  tab.tap("Start")
+  wait(400ms)
+  room = room_in_view(tab) else panic("no room is wholly in view")
+  for target in [section(room), role(:timer), "Pause"] { expect_in_full_view(tab, target) }
+}
+
+test "every room scrolls wholly into view, where a finger drags people in and out" {
+  set_time_limit(300s)
+  tab = open_sideways(each(2, 5))
+  for room in tab.texts(css(".room h2")) {
+    expect room_in_view(tab) == room
+    expect_in_full_view(tab, section(room))
+    for place in [room, "The bench"] {
+      tab.finger_down("Move Otto", 10.0, 10.0)
+      tab.finger_move(section(place), 100.0, 90.0)
+      wait(400ms)
+      tab.finger_up()
+      wait(400ms)
+      expect names_in(tab, place).has("Otto")
+    }
+
+    scroll(tab, 250.0)
+  }
+}
+
+test "taps take people between the bench and every room, and a full line still fits" {
+  set_time_limit(300s)
+  tab = open_sideways(5)
+  for room in tab.texts(css(".room h2")) {
+    for place in [room, "The bench"] { tap_across(tab, "Pip", place) }
+  }
+
+  for name in names_in(tab, "The bench") { tap_across(tab, name, "Cedar Sauna") }
+  expect_in_full_view(tab, section("Cedar Sauna"))
+}
