@@ -196,9 +196,38 @@ dialog.help { width: min(40rem, 100vw - 24px); max-width: none; font-size: 0.92r
   .four .room .tags:has(.sortable-row:nth-of-type(4)) .name { margin-left: -11px; font-size: 0 }
 }
 
-/* On a narrow screen the page scrolls, with the controls held at the top and the bench at the bottom. */
+/* A phone on its side shows one room at a time, with the bench beside it. */
 
-@media (max-width: 1060px) {
+@media (560px <= width <= 1060px) and (height <= 500px) {
+  .bathhouse { gap: 4px; padding: 2px 8px 6px }
+  .masthead { gap: 0 16px }
+  .masthead h1 { font-size: 0.95rem; line-height: 1.15 }
+  .masthead h1 em { display: block }
+  .controls { gap: 2px }
+  .floor-plan { gap: 8px }
+
+  .rooms { position: relative; margin: -2px; padding: 2px; overflow: hidden auto; scroll-padding: 2px; scroll-snap-type: y mandatory }
+  /* A drag scrolls by small steps, which snapping would undo. */
+  .rooms:has(.is-offered) { scroll-snap-type: none }
+  .rooms .room { flex: 0 0 90%; min-height: 240px; scroll-snap-align: start }
+  .live-chart { scroll-snap-align: end }
+  .strip { row-gap: 4px }
+  .room .tags { grid-row: 2; padding-inline: 8px }
+  .room .tags:has(.sortable-row:nth-of-type(5)) .name { margin-left: -11px; font-size: 0 }
+
+  .sidebar { position: relative; width: min(17rem, 31vw) }
+  .sidebar > section { padding: 8px }
+  .bench { flex: none; order: -1; min-height: 8rem }
+}
+
+@media (560px <= width < 820px) and (height <= 500px) {
+  .masthead h1 { position: absolute; clip-path: inset(50%) }
+  .masthead [role="tablist"] { gap: 8px }
+}
+
+/* On any other narrow screen the page scrolls, with the controls held at the top and the bench at the bottom. */
+
+@media (width < 560px), (width <= 1060px) and (height > 500px) {
   .bathhouse { height: auto; min-height: 100dvh; padding: 8px 8px 0 }
   .masthead { display: contents }
   .masthead h1 { font-size: 1.35rem; text-align: center }

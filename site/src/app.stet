@@ -35,8 +35,15 @@ view Page() {
 }
 
 view FloorPlan() {
+  // A sideways phone's scrolling always comes to rest on a whole room, or else on the live chart.
+  task show_the_only_room {
+    run while game.shift.plans.size == 1 and game.phase != :lining_up
+
+    Window.scroll("rooms", 0, 0)
+  }
+
   <div class="floor-plan">
-    <div class="rooms" class.four={game.shift.plans.size == 4}>
+    <div id="rooms" class="rooms" class.four={game.shift.plans.size == 4}>
       for room in 0..game.shift.plans.size { <RoomCard room={room}/> }
       // A night with one room has space to show its chart as it's drawn.
       if game.shift.plans.size == 1 {

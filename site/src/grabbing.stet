@@ -57,6 +57,9 @@ pub fn let_go() {
 
 fn move_to_pointer(bather: Bather) -> Move? {
   (x, y) = (@drag.pointer.x, @drag.pointer.y)
+
+  // On a sideways phone, the rooms and the bench scroll out of sight behind the masthead.
+  if is_within(".masthead", x, y) { return none }
   if is_within(".bench", x, y) { return Move { bather, to: :bench, place: 0 } }
   for room, line in game.shift.house.lines {
     if not is_within("#room-{room}", x, y) { continue }

@@ -1,5 +1,5 @@
 import test_tabs { BoundingBox, BrowserTab, css, role, wait }
-import ./helpers { choose_night, is_inside, names_in, open_game }
+import ./helpers { choose_night, is_inside, names_in, open_game, picture, pixel_at }
 
 with test_tabs
 
@@ -46,9 +46,9 @@ test "a sideways phone shows the clock, Pause and a whole room, and taps reach t
   expect_in_full_view(tab, section("Moon Bath"))
 }
 
-// Turns the wheel over the middle of the window, and lets the page come to rest.
+// Turns the wheel over the rooms, and lets the page come to rest.
 fn scroll(tab: BrowserTab, pixels: F64) {
-  tab.scroll_by(css("main"), 0.0, pixels)
+  tab.scroll_by(css(".rooms"), 0.0, pixels)
   wait(400ms)
 }
 
@@ -99,4 +99,16 @@ test "taps take people between the bench and every room, and a full line still f
 
   for name in names_in(tab, "The bench") { tap_across(tab, name, "Cedar Sauna") }
   expect_in_full_view(tab, section("Cedar Sauna"))
+}
+
+test "a bather who's dropped on the tabs doesn't land in the room that's scrolled behind them" {
+  tab = open_sideways(2)
+  tap_across(tab, "Bruno", "Steam Room")
+  (x, y) = pixel_at(tab, "Steam Room", 4000.0, 40.0)
+  tab.point_at(picture("Steam Room"), x, y)
+  tab.pointer_down()
+  tab.point_at(css("[role=tablist]"), 20.0, 20.0)
+  expect tab.count(css(".dangling")) == 1
+  tab.pointer_up()
+  expect names_in(tab, "Steam Room") == ["Bruno"]
 }
