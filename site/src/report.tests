@@ -98,3 +98,11 @@ test "a room that has everyone in it already isn't said to need more hands" {
   expect tab.has_text(css(".remark"), "They were in order")
   expect not tab.has_text(css(".remark"), "more hands")
 }
+
+test "a line that only ever bunched is reported as chaos" {
+  tab = open_game()
+  choose_night(tab, 2)
+  play_to_the_end(tab)
+  expect tab.texts(css(".summary")) == ["You held out for 30 of 80 seconds."]
+  expect tab.texts(css(".report .mood"))[0] == "Fell into chaos"
+}

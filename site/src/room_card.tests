@@ -117,3 +117,19 @@ test "a room's badge and the tip follow the moves that are made in a pause" {
   expect tab.texts(css(".mood")) == ["Nobody here", "Settling"]
   expect tab.texts(css(".tip")) == ["The Plunge Pool is flooding, and nobody's there!"]
 }
+
+test "steady bunching is called chaos, until the line is put right" {
+  tab = open_game()
+  choose_night(tab, 2)
+  tab.click("Start")
+  wait(10200ms)
+  tab.click("Pause")
+  expect tab.texts(css(".mood"))[0] == "Chaos"
+  expect tab.texts(css(".tip"))[0].starts_with("Greta can't get past Pip")
+
+  drag_tag(tab, "Pip", "Plunge Pool", to_front: true)
+  expect tab.texts(css(".mood"))[0] == "Settling"
+  tab.click("Resume")
+  wait(18200ms)
+  expect tab.texts(css(".clock")) == ["0:52"] and tab.texts(css(".mood"))[0] == "In rhythm"
+}

@@ -9,7 +9,9 @@ pub const ticks_per_sample = 5
 const widest_steady_swing = 1000
 const narrowest_wild_swing = 1500
 
-const bump_memory = 15 * ticks_per_second
+// Bumps and bunching count against a line for this long.
+const trouble_memory = 15 * ticks_per_second
+const chaotic_bunching = 3 * ticks_per_second
 const wait_memory = 5 * ticks_per_second
 
 pub table Mood | label: Str {
@@ -55,6 +57,11 @@ fn Logbook.note_flood(edit self, flood: Int) {
 }
 
 pub fn Logbook.record(edit self, tick: Int, line: Line, events: [Event]) {
+  // The chart never shows a steadily bunched line as settling or in rhythm.
+  claim if tick % ticks_per_sample == 0 and @is_steadily_bunched(tick) {
+    @samples.last() is some(sample) and sample.mood is not :settling | :rhythm
+  }
+
   for event in events {
     match event {
       :handover(pair, at) => @handovers.push(Handover { tick, pair, at })
@@ -67,8 +74,9 @@ pub fn Logbook.record(edit self, tick: Int, line: Line, events: [Event]) {
   @note_flood(line.flood)
   if line.is_waiting_for_water() { @last_wait = tick }
   if tick % ticks_per_sample == 0 {
-    mood = @judge(tick, line.walkers.size)
-    @samples.push(Sample { tick, flood: line.flood, mood, footprints: footprints_of(line) })
+    // A sample's own bunching counts toward its mood, so it goes in before it's judged.
+    @samples.push(Sample { tick, flood: line.flood, mood: :empty, footprints: footprints_of(line) })
+    @samples[@samples.size - 1].mood = @judge(tick, line.walkers.size)
   }
 }
 
@@ -87,11 +95,26 @@ pub fn Logbook.judge(self, tick: Int, people: Size) -> Mood {
   if people == 1 { return :solo }
 
   since = max(@changes.last() else 0, @last_wait else 0)
-  recent_bumps = @bumps.count(bump => bump.tick > max(since, tick - bump_memory))
+  forgotten = max(since, tick - trouble_memory)
+  recent_bumps = @bumps.count(bump => bump.tick > forgotten)
+  bunched_samples = @samples.count(
+    sample => sample.tick > forgotten and sample.footprints.any(step => step.is_jostling)
+  )
   pairs = List.filled_by(people - 1, pair => @points(pair, since))
 
+  if bunched_samples * ticks_per_sample >= chaotic_bunching { return :chaos }
   if recent_bumps >= 2 or pairs.any(is_wild) { return :chaos }
   if recent_bumps == 0 and pairs.all(is_steady) { :rhythm } else { :settling }
+}
+
+// The chart marks bunching in 30 tenths of the last 15 seconds, since the line changed or waited.
+pub spec fn Logbook.is_steadily_bunched(self, tick: Int) -> Bool {
+  30 <= @samples.count(
+    sample => tick - sample.tick < 15 * ticks_per_second
+      and sample.tick > (@changes.last() else 0)
+      and sample.tick > (@last_wait else 0)
+      and any step in sample.footprints { step.is_jostling }
+  )
 }
 
 fn Logbook.points(self, pair: Int, since: Int) -> List<Int> {

@@ -53,6 +53,29 @@ test "one bump spoils a rhythm and two make chaos, until they're forgotten" {
   expect log.judge(500, 2) == :chaos and log.judge(950, 2) == :rhythm
 }
 
+// A line with steady handovers, in which two people are bunched in every other tenth from tick 10.
+fn bunched_for(tenths: Size) -> Logbook {
+  var log = meetings([3000, 3000, 3000])
+  for tenth in 1..=2 * tenths {
+    footprints =
+      [Bather.bruno, :greta].map(bather => Footprint { bather, at: 0, is_jostling: tenth % 2 == 0 })
+    log.samples.push(Sample { tick: 5 * tenth, flood: 0, mood: :settling, footprints })
+  }
+
+  log
+}
+
+test "three seconds of bunching in all are chaos, however many bunch, until they're forgotten" {
+  expect bunched_for(29).judge(300, 2) == :rhythm and bunched_for(30).judge(300, 2) == :chaos
+  expect bunched_for(30).judge(759, 2) == :chaos and bunched_for(30).judge(760, 2) == :rhythm
+}
+
+test "bunching counts only since the line last changed or waited for water" {
+  (tick, mood) = each((9, Mood.chaos), (10, Mood.rhythm))
+  expect Logbook { ..bunched_for(30), changes: [tick] }.judge(300, 2) == mood
+  expect Logbook { ..bunched_for(30), last_wait: tick }.judge(300, 2) == mood
+}
+
 test "a line that has just changed is judged afresh" {
   var log = log_of([:bruno, :yusuf, :nana], 40)
   log.note_change(2000, line_of([:nana, :yusuf, :bruno]))

@@ -164,6 +164,18 @@ fn Diary.note(edit self, tick: Int, model: Model, events: [Event]) {
   @samples.push((tick, model.flood, footprints))
 }
 
+// Keeps the ticks of the bunched tenths that a line is still judged by.
+fn note_bunching(edit tenths: List<Int>, tick: Int, model: Model, was_changed: Bool) {
+  if was_changed { tenths.clear() }
+  is_bunched = List.filled_by(model.people.size, i => model.is_stuck(i)).has(true)
+  if tick % 5 == 0 and is_bunched { tenths.push(tick) }
+  if model.is_ready(0, false) and model.people[0].at == 0 and model.flood < 10_000 {
+    tenths.clear()
+  }
+
+  tenths.retain(tenth => tick - tenth < 750)
+}
+
 // A move that's made on top of the orders. A room that the night doesn't have stands for the bench.
 type Tick = Int where 0 <= it < 3000
 type Few = Int where 0 <= it <= 4
@@ -176,6 +188,7 @@ fn note_floods(edit diaries: List<Diary>, shift: Shift) {
 
 fn compare_with_model(night: Night, orders: [Order], meddlings: [Meddling]) {
   var shift = Shift(night), diaries = List.filled(night.rooms().size, Diary {})
+  var bunched = List.filled(night.rooms().size, List<Int>())
   while shift.ending is none {
     obey(edit shift, orders)
     note_floods(edit diaries, shift)
@@ -198,6 +211,9 @@ fn compare_with_model(night: Night, orders: [Order], meddlings: [Meddling]) {
       diaries[room].note(tick + 1, models[room], events)
       expect model_of(shift.house.lines[room]) == models[room]
       expect happenings.filter(it => it.room == room).map(it => it.event) == events
+
+      note_bunching(edit bunched[room], tick + 1, models[room], shift.logs[room].changes.has(tick))
+      if bunched[room].size >= 30 { expect shift.mood(room) is :chaos | :dry }
     }
   }
 

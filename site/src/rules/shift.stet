@@ -91,6 +91,8 @@ pub fn Shift.mood(self, room: Size) -> Mood {
     :settling | :rhythm | :chaos => people >= 2
   }
 
+  claim if @logs[room].is_steadily_bunched(@tick) { result is not :settling | :rhythm }
+
   @logs[room].judge(@tick, @house.lines[room].walkers.size)
 }
 

@@ -122,3 +122,15 @@ test "a bucket that's dropped into a nearly full room loses the night, even if a
   _ = shift.advance()
   expect shift.ending is some(:overflowed(0)) and shift.peak() == 103_560
 }
+
+test "Greta behind Pip is settling at 6.0 s and in chaos from 6.2 s, on the badge and the chart" {
+  var shift = Shift(:room_after_room)
+  while shift.ending is none {
+    _ = shift.advance()
+    if shift.tick == 300 { expect shift.mood(0) == :settling }
+    if shift.tick >= 310 { expect shift.mood(0) == :chaos }
+    if shift.tick % 5 == 0 { expect shift.logs[0].samples.last()?.mood == shift.mood(0) }
+  }
+
+  expect shift.seconds() == 30 and shift.logs[0].verdict() == :chaos
+}
