@@ -9,7 +9,7 @@ import { withPage } from "./support/chromium.mjs";
 // lines are out of order on purpose, so that there are bumps, falls and an overflow to compare.
 const plays = [
   { night: "first_drip", ends: "overflowed", orders: [] },
-  { night: "first_drip", ends: "saved", orders: [[9, 0, "Yusuf Bruno"], [50, "bench", "Yusuf"]] },
+  { night: "first_drip", ends: "saved", orders: [[5, 0, "Yusuf Bruno"], [50, "bench", "Yusuf"]] },
   { night: "room_after_room", ends: "saved", orders: [
     [0, 0, "Otto Bruno"], [12, 0, "Greta Bruno"], [20, 1, "Yusuf Bruno"], [44, 1, "Otto Pip"],
     [55, 1, "Yusuf Greta Bruno"],

@@ -13,18 +13,18 @@ test "the best result outlasts a worse one and a reload" {
   tab.reload()
   tab.set_frame_rate(5)
   tab.click("Start")
-  wait(17s)
+  wait(5s)
   tab.click("Pause")
   sort_first_night(tab)
   tab.click("Double speed")
   tab.click("Resume")
-  wait(25s)
+  wait(30s)
   expect tab.texts(css(".report .stars")) == ["★★☆"]
   expect tab.has_text(css(".summary"), "Keep it to 50 L for a third star.")
 
   tab.reload()
   expect tab.texts(css(".night-stars")) == ["★★★", "☆☆☆", "☆☆☆", "☆☆☆", "☆☆☆"]
-  expect tab.texts(css(".best")) == ["Your best: 24 L"]
+  expect tab.texts(css(".best")) == ["Your best: 47 L"]
 }
 
 test "a night that's lost earns nothing" {

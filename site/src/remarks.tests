@@ -121,7 +121,7 @@ test "a line that's put in order, and then gets some work done, is never told to
 }
 
 test "more hands are asked for just when the room overflowed and there were some to be had" {
-  second = each(0..38)
+  second = each(0..=35)
   line: List<Bather> = each([:nana, :yusuf, :bruno], [:nana, :bruno], [:yusuf], [])
   var shift = Shift(:first_drip)
   while shift.seconds() < second { _ = shift.advance() }

@@ -16,7 +16,7 @@ test "a line that's in order saves the first night, and the report says where it
   // 2423. That's a bucket every three seconds, once the first has come through.
   expect tab.has_text(css(".remark"), "about 1.6 m and 4.6 m from the flood")
   expect tab.texts(css(".figures div"))
-    == ["Bailed 190 L", "Peak 24 L", "In rhythm 39 s", "Bumps 0", "Falls 0"]
+    == ["Bailed 190 L", "Peak 47 L", "In rhythm 39 s", "Bumps 0", "Falls 0"]
 
   tab.click("Next night")
   expect tab.texts(css(".briefing h2")) == ["Room after Room"] and tab.count(css(".report")) == 0
@@ -26,10 +26,10 @@ test "left backward, the line overflows, and the report says who was in the way"
   tab = open_game()
   play_to_the_end(tab)
   expect tab.texts(css(".report h2")) == ["The Plunge Pool overflowed"]
-  expect tab.texts(css(".summary")) == ["You held out for 38 of 60 seconds."]
+  expect tab.texts(css(".summary")) == ["You held out for 35 of 60 seconds."]
   expect tab.texts(css(".report .mood")) == ["Fell into chaos"]
   expect tab.has_text(css(".remark"), "Bruno can't get past Nana")
-  expect tab.texts(css(".figures dd"))[3..] == ["10", "6"]
+  expect tab.texts(css(".figures dd"))[3..] == ["10", "5"]
   expect tab.texts(css(".choices button")).has("Try again") and not tab.is_visible("Next night")
 
   tab.press("space")
@@ -65,7 +65,7 @@ test "the report can be closed and opened again, and a night that's over stays a
   play_to_the_end(tab)
   tab.press("escape")
   wait(2s)
-  expect tab.count(css(".report")) == 0 and tab.texts(role(:timer)) == ["0:22"]
+  expect tab.count(css(".report")) == 0 and tab.texts(role(:timer)) == ["0:25"]
   expect tab.attribute(css(".room .tags"), "inert") is not none
   tab.click("Report")
   expect tab.count(css(".report")) == 1
@@ -89,7 +89,7 @@ test "a room that has everyone in it already isn't said to need more hands" {
   tab = open_game()
   tab.click("Double speed")
   tab.click("Start")
-  wait(17200ms)
+  wait(14200ms)
   tab.click("Pause")
   sort_first_night(tab)
   tab.click("Resume")

@@ -47,7 +47,7 @@ test "the chart has a dot at the time and place of each handover, and turns gree
 test "the chart of a backward line turns red as the water climbs, and is wiped by starting over" {
   tab = open_game()
   tab.click("Start")
-  wait(36s)
+  wait(35s)
   tab.click("Pause")
   expect color_at(tab, 20.0, 55.0) == "#ff8570"
 

@@ -18,7 +18,7 @@ test "the bathers are drawn in their order, evenly along the walk" {
 
 test "the strip and the picture agree about the flood" {
   tab = open_game()
-  expect tab.texts(css(".pipe")) == ["Leaking 3.5 L/s"]
+  expect tab.texts(css(".pipe")) == ["Leaking 3.9 L/s"]
   expect color_in(tab, "Plunge Pool", 500.0, -30.0) != water
   tab.click("Start")
   wait(20s)

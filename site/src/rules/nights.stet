@@ -49,7 +49,7 @@ pub fn Night.volunteers(self) -> List<Volunteer> {
 pub fn Night.rooms(self) -> List<RoomPlan> {
   match self {
     :first_drip => [
-      RoomPlan { room: :plunge, bursts: [burst(0, 60, 3500)], first_line: [:bruno, :yusuf, :nana] },
+      RoomPlan { room: :plunge, bursts: [burst(0, 60, 3900)], first_line: [:bruno, :yusuf, :nana] },
     ]
     :room_after_room => [
       RoomPlan { room: :plunge, bursts: [burst(0, 40, 3600)], first_line: [:greta, :pip] },

@@ -71,10 +71,25 @@ test "every night is lost if the player does nothing" {
   expect brim <= shift.peak() < brim + 5000
 }
 
-test "the later the first night's line is put in order, the fewer stars it earns" {
-  stars = [0, 15, 24].map(
-    second => play(:first_drip, [order(second, 0, [:nana, :yusuf, :bruno])]).stars()
+test "only the exact order earns three stars on the first night" {
+  (line, stars, seconds, liters) = each(
+    ([Bather.nana, :yusuf, :bruno], 3, 60, 47),
+    ([Bather.nana, :bruno, :yusuf], 2, 60, 53),
+    ([Bather.yusuf, :nana, :bruno], 2, 60, 55),
+    ([Bather.bruno, :nana, :yusuf], 1, 60, 78),
+    ([Bather.yusuf, :bruno, :nana], 0, 35, 101),
+    ([Bather.bruno, :yusuf, :nana], 0, 35, 101),
   )
+
+  var shift = Shift(:first_drip)
+  shift.line_up([line])
+  while shift.ending is none { _ = shift.advance() }
+  expect (shift.stars(), shift.seconds(), shift.peak().ceil_div(1000)) == (stars, seconds, liters)
+}
+
+test "the later the first night's line is put in order, the fewer stars it earns" {
+  stars =
+    [0, 5, 15].map(second => play(:first_drip, [order(second, 0, [:nana, :yusuf, :bruno])]).stars())
   expect stars == [3, 2, 1]
 }
 
@@ -114,13 +129,13 @@ test "moving someone during the night is noted in the room that they left and th
 test "a bucket that's dropped into a nearly full room loses the night, even if a dip is due" {
   var shift = Shift(:first_drip)
   shift.line_up([[:nana, :bruno]])
-  for _ in 0..2928 { _ = shift.advance() }
+  for _ in 0..2234 { _ = shift.advance() }
   expect shift.ending is none and shift.move(:bruno, :bench, 0)
-  expect shift.house.lines[0].flood == 103_560
+  expect shift.house.lines[0].flood == 102_852
 
   // Nana would take 10 liters out in this tick.
   _ = shift.advance()
-  expect shift.ending is some(:overflowed(0)) and shift.peak() == 103_560
+  expect shift.ending is some(:overflowed(0)) and shift.peak() == 102_852
 }
 
 test "Greta behind Pip is settling at 6.0 s and in chaos from 6.2 s, on the badge and the chart" {
