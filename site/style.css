@@ -68,9 +68,11 @@ body { background: var(--night) }
 .room.in-danger { box-shadow: 0 0 0 2px var(--alarm), 0 0 22px var(--alarm) }
 .room > canvas { flex: 1 1 0; width: 100%; min-height: 0; border-radius: var(--radius) var(--radius) 0 0 }
 .strip { display: grid; grid-template-columns: 1fr auto; align-items: center; padding: 4px 0 }
-.strip hgroup { grid-area: 1 / 1; max-width: 10.5rem; gap: 0; margin-left: 12px }
+/* There's always a line's space for the surge, so that nothing else moves when it's over. */
+.strip hgroup { display: grid; grid-area: 1 / 1; align-content: center; max-width: 10.5rem; min-height: 50px; gap: 0; margin-left: 12px }
 .strip h2 { margin: 0; font-size: 1.1rem; line-height: 1.15 }
-.pipe { margin: 0; color: var(--faint); font-size: 0.8rem; font-variant-numeric: tabular-nums }
+.pipe { margin: 0; color: var(--faint); font-size: 0.8rem; font-variant-numeric: tabular-nums; line-height: 1.15 }
+.surge { display: block; color: var(--water) }
 .readout { display: flex; grid-area: 1 / 2; align-items: center; gap: 8px; margin-right: 12px }
 .flood { min-width: 3.4rem; color: var(--water); font-size: 1.2rem; font-weight: 700; text-align: right; white-space: nowrap }
 .flood.high { color: var(--brass) }
@@ -247,7 +249,7 @@ dialog.help { width: min(40rem, 100vw - 24px); max-width: none; font-size: 0.92r
   .room { --picture: 31vw; container-type: normal; flex: none; max-height: none }
   .room > canvas { flex: none; height: var(--picture) }
   .strip { row-gap: 4px; padding: 6px 0 }
-  .room .tags { grid-row: 2; height: auto; margin-top: calc(-1 * var(--picture) - 48px); padding: calc(var(--picture) + 48px) 8px 0 }
+  .room .tags { grid-row: 2; height: auto; margin-top: calc(-1 * var(--picture) - 60px); padding: calc(var(--picture) + 60px) 8px 0 }
 }
 
 @media (max-width: 600px) {

@@ -58,7 +58,8 @@ test "another night can be chosen in the middle of one, even one with fewer room
   wait(2s)
   choose_night(tab, 2)
   wait(1s)
-  expect tab.texts(css(".pipe")) == ["Leaking 3.6 L/s for 40 s", "Bursts in 20 s, at 3.6 L/s"]
+  expect tab.texts(css(".pipe"))
+    == ["Leaking 3.6 L/s for 40 s +20 L surge", "Bursts in 20 s, at 3.6 L/s +20 L surge"]
   expect tab.texts(role(:timer)) == ["1:20"] and tab.is_visible("Start")
 }
 
@@ -121,5 +122,5 @@ test "on a phone, a tag can be dropped on the bench even though that covers a ro
 test "a leak's rate counts the drips on the walkway" {
   tab = open_game()
   choose_night(tab, 3)
-  expect tab.texts(css(".pipe"))[0] == "Leaking 3.3 L/s"
+  expect tab.texts(css(".pipe"))[0] == "Leaking 3.3 L/s +20 L surge"
 }

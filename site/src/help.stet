@@ -25,6 +25,9 @@ pub view Help() {
         <li>
           "A carrier who runs into a slower one spills. Wet tiles slow everyone, and a long wet stretch brings a carrier down."
         </li>
+        <li>
+          "When a pipe bursts, a surge lets in an extra 20 L over its first two seconds, on top of its rate."
+        </li>
         <li>"Someone who's moved drops their water, and the line has to settle again."</li>
         <li>
           "Last until closing time with no room overflowing. The lower the water stays, the more stars you earn."

@@ -16,6 +16,7 @@ test "the shortcuts do what the help says" {
   expect tab.texts(role(:timer)) == ["1:00"]
   tab.press("?")
   expect tab.count(css(".help")) == 1
+  expect tab.has_text(css(".help"), "a surge lets in an extra 20 L")
 }
 
 test "the night waits while the help is open" {

@@ -4,7 +4,7 @@ import ./game
 import ./grabbing
 import ./lineup
 import ./paint/scene
-import ./rules/shift { three_star_mark, two_star_mark }
+import ./rules/shift { three_star_mark, two_star_mark, whole_surge }
 import ./wording
 
 pub view RoomCard(room: Size) {
@@ -31,7 +31,12 @@ pub view RoomCard(room: Size) {
     <div class="strip">
       <hgroup>
         <h2>{@title}</h2>
-        <p class="pipe">{wording.pipe_news(game.shift.pipe(room))}</p>
+        <p class="pipe">
+          {wording.pipe_news(game.shift.pipe(room))}
+          if game.shift.is_surge_due(room) {
+            " " <span class="surge">"+{wording.liters(whole_surge)} surge"</span>
+          }
+        </p>
       </hgroup>
       <lineup.Tags spot={:room(room)} label="{@title} line, from the flood to the drain"/>
       <div class="readout">

@@ -18,7 +18,7 @@ test "the bathers are drawn in their order, evenly along the walk" {
 
 test "the strip and the picture agree about the flood" {
   tab = open_game()
-  expect tab.texts(css(".pipe")) == ["Leaking 3.9 L/s"]
+  expect tab.texts(css(".pipe")) == ["Leaking 3.9 L/s +20 L surge"]
   expect color_in(tab, "Plunge Pool", 500.0, -30.0) != water
   tab.click("Start")
   wait(20s)
@@ -132,4 +132,18 @@ test "steady bunching is called chaos, until the line is put right" {
   tab.click("Resume")
   wait(18200ms)
   expect tab.texts(css(".clock")) == ["0:52"] and tab.texts(css(".mood"))[0] == "In rhythm"
+}
+
+test "a room mentions the surge until its burst is two seconds old" {
+  tab = open_game()
+  choose_night(tab, 2)
+  expect tab.count(css(".pipe"), showing: "+20 L surge") == 2
+  tab.click("Start")
+  wait(3400ms)
+  expect tab.texts(css(".pipe"))
+    == ["Leaking 3.6 L/s for 37 s", "Bursts in 17 s, at 3.6 L/s +20 L surge"]
+  wait(18s)
+  expect tab.texts(css(".pipe")) == ["Leaking 3.6 L/s for 19 s", "Leaking 3.6 L/s +20 L surge"]
+  wait(2s)
+  expect tab.texts(css(".pipe")) == ["Leaking 3.6 L/s for 17 s", "Leaking 3.6 L/s"]
 }

@@ -15,6 +15,7 @@ pub const three_star_mark = 50_000
 // A pipe lets go of an extra 20 liters in the two seconds after it bursts.
 const surge_ticks = 2 * ticks_per_second
 const surge_per_tick = 200
+pub const whole_surge = surge_ticks * surge_per_tick
 pub const drip_per_tick = 4
 
 pub type Ending = saved | overflowed(room: Size)
@@ -206,13 +207,15 @@ fn burst_at(plan: RoomPlan, tick: Size) -> Burst? {
   plan.bursts.first_where(burst => burst.from <= tick / ticks_per_second < burst.until)
 }
 
+fn surge_end(burst: Burst) -> Int { burst.from * ticks_per_second + surge_ticks }
+
 fn let_water_in(edit house: House, room: Size, plan: RoomPlan, tick: Size) {
   proved require room < house.lines.size
   claim promises.only_took_water(old house.lines[room], house.lines[room], plan.drips)
   claim is_same_but_for(room, old house, house) and house.crew == old house.crew
 
   burst = burst_at(plan, tick) else return
-  surge = if tick < burst.from * ticks_per_second + surge_ticks { surge_per_tick } else { 0 }
+  surge = if tick < surge_end(burst) { surge_per_tick } else { 0 }
   house.leak(room, burst.flow / ticks_per_second + surge)
   for at in plan.drips { house.drip(room, at, drip_per_tick) }
 }
@@ -226,6 +229,12 @@ pub fn Shift.pipe(self, room: Size) -> Pipe {
 
   next = plan.bursts.first_where(burst => burst.from > @seconds()) else return :mended
   :sound(bursts_in: next.from - @seconds(), flow: whole_flow(plan, next))
+}
+
+// Whether the burst that `pipe` tells of has any of its surge still to come.
+pub fn Shift.is_surge_due(self, room: Size) -> Bool {
+  @plans[room].bursts.first_where(burst => @seconds() < burst.until) is some(next)
+    and @tick < surge_end(next)
 }
 
 // This counts the drips too, and is in milliliters a second.

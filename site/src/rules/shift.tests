@@ -109,6 +109,18 @@ test "a pipe says when it'll burst and when it'll be mended" {
     and shift.pipe(1) == :sound(bursts_in: 15, flow: 3600)
 }
 
+test "a pipe that bursts twice has its second surge due from when it's first mended" {
+  var shift = Shift(:three_pipes)
+  while shift.ending is none {
+    // The Steam Room's leaks from 0 to 40 s, and again from 75 s.
+    expect shift.is_surge_due(0) == (shift.tick < 100 or 2000 <= shift.tick < 3850)
+    obey(edit shift, winning_orders(:three_pipes))
+    _ = shift.advance()
+  }
+
+  expect shift.pipe(1) == :mended and not shift.is_surge_due(1)
+}
+
 test "a latecomer can't help until they've arrived" {
   var shift = Shift(:wet_floor)
   shift.line_up([[:nana, :mabel, :dara], []])
