@@ -181,6 +181,11 @@ dialog.report[open] { display: block }
 .figures dt { color: var(--faint); font-weight: 400 }
 .figures dd { margin: 0; font-weight: 700 }
 
+/* The question before a night is left */
+
+.question { display: contents }
+.question dialog { color: var(--cream); background: var(--panel) }
+
 /* The help */
 
 dialog.help { width: min(40rem, 100vw - 24px); max-width: none; font-size: 0.92rem }

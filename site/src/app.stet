@@ -1,3 +1,4 @@
+import widgets/dialog
 import widgets/tabs
 import widgets/tooltips
 import ./bench { Bench }
@@ -17,6 +18,10 @@ import ./rules/shift { Shift }
 claim never uses Shift.advance except [game.let_pass]
 claim never uses game.let_pass except [clock.keep_time]
 
+// A night is replaced only by the action that asks first, and is given up only after a yes.
+claim never uses game.begin except [game.leave_for]
+claim before game.give_up() { dialog.confirm returned true }
+
 view Page() {
   <div class="bathhouse dark" on.keydown={keys.press(event)} on.keydown.escape={grabbing.let_go()}>
     <header class="masthead">
@@ -29,6 +34,10 @@ view Page() {
     </main>
     if game.shows_report { <Report/> }
     <Help/>
+    // A tag that's still in the air swallows the press of Escape, so its release answers too.
+    <div class="question" on.keyup={if event.key == "Escape" { game.keep_playing() }}>
+      <dialog.ConfirmDialog/>
+    </div>
     <grabbing.Dangling/>
     <tooltips.Tooltips/>
   </div>

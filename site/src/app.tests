@@ -45,6 +45,7 @@ test "starting over brings back the opening line-up, and not the later changes" 
   wait(4s)
   drag_tag(tab, "Bruno", "The bench")
   tab.click("Start over")
+  tab.click("Leave")
   wait(2s)
   expect names_in(tab, "Plunge Pool") == ["Nana", "Bruno", "Yusuf"]
   expect tab.texts(role(:timer)) == ["1:00"] and tab.texts(css(".flood")) == ["0 L"]
@@ -57,6 +58,7 @@ test "another night can be chosen in the middle of one, even one with fewer room
   tab.click("Start")
   wait(2s)
   choose_night(tab, 2)
+  tab.click("Leave")
   wait(1s)
   expect tab.texts(css(".pipe"))
     == ["Leaking 3.6 L/s for 40 s +20 L surge", "Bursts in 20 s, at 3.6 L/s +20 L surge"]

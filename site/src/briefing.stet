@@ -16,6 +16,14 @@ table story(night: Night) -> Str {
 }
 
 pub view NightTabs() {
+  // The question gives the focus back to the tab that was tried, even if the night was kept.
+  task focus_the_selected_tab {
+    run while not game.is_asking
+
+    _ = await Window.next_frame()
+    Window.focus_match("[role=tablist]:focus-within [aria-selected=true]", 0)
+  }
+
   <tabs.Tabs
     id="nights"
     aria-label="Nights"

@@ -11,7 +11,8 @@ const longest_frame_ms = 250.0
 // line.
 live is_holding = lineup.is_holding or grabbing.is_pressed
 
-pub live is_ticking = game.phase == :running and not @is_holding and not help.is_open
+pub live is_ticking =
+  game.phase == :running and not @is_holding and not help.is_open and not game.is_asking
 
 task keep_time {
   run while @is_ticking

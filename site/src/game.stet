@@ -1,4 +1,5 @@
 // The night that's being played.
+import widgets/dialog
 import ./records
 import ./rules/house { Move }
 import ./rules/nights { Night }
@@ -23,17 +24,42 @@ pub var tick_fraction = 0.0
 var opening: List<List<Bather>> = []
 
 pub fn choose(night: Night) {
-  if night != @shift.night { begin(Shift(night)) }
+  if night != @shift.night { leave_for(Shift(night)) }
 }
 
 pub fn start_over() {
   if @phase == :lining_up { return }
   var fresh = Shift(@shift.night)
   fresh.line_up(@opening)
+  leave_for(fresh)
+}
+
+action leave_for(fresh: Shift) {
+  skip if running
+
+  if @phase is :running | :paused {
+    may_leave = await dialog.confirm(
+      "Leave this night?",
+      accept: "Leave",
+      decline: "Keep playing",
+      is_destructive: true,
+    )
+    if not may_leave { return }
+    give_up()
+  }
+
   begin(fresh)
 }
 
+pub live is_asking = leave_for.running
+
+pub fn keep_playing() { leave_for.stop() }
+
+fn give_up() { @phase = :closed }
+
 fn begin(take fresh: Shift) {
+  if @phase is :running | :paused { panic("a night in progress has to be given up first") }
+
   @shift = fresh
   @phase = :lining_up
   @tick_fraction = 0.0
@@ -53,6 +79,8 @@ pub fn start_or_pause() {
 }
 
 pub fn move(wanted: Move) {
+  // A key can bring up the question in the middle of a drag, which then moves nobody.
+  if @is_asking { return }
   if @shift.move(wanted.bather, wanted.to, wanted.place) { close_if_over() }
 }
 

@@ -13,6 +13,7 @@ test "the shortcuts do what the help says" {
   tab.press("m")
   expect tab.attribute("Sound", "aria-pressed") == "false"
   tab.press("r")
+  tab.click("Leave")
   expect tab.texts(role(:timer)) == ["1:00"]
   tab.press("?")
   expect tab.count(css(".help")) == 1

@@ -54,6 +54,7 @@ test "the chart of a backward line turns red as the water climbs, and is wiped b
   // The water's strip is 30 pixels for 100 liters, so this is 60 liters up it.
   expect color_at(tab, 10.0, 36.0) == paper and color_at(tab, 34.0, 36.0) == "#2f8fbd"
   tab.click("Start over")
+  tab.click("Leave")
   wait(400ms)
   expect color_at(tab, 20.0, 55.0) == paper
 }
