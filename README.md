@@ -20,6 +20,14 @@ a third. Press `?` for the rest, and for the keys.
 It's written in Stet, whose pages are experimental, and has been tried only in Chromium. The tools
 need Node 22.15 or later.
 
+## Open questions for the owner
+
+- **Should a leaking pipe mention its second burst's surge?** Nights 4 and 5 each have a pipe that
+  bursts twice. Its line tells of one burst at a time, so the second surge is mentioned only once the
+  first leak is mended.
+- **Should "All dry" outrank steady bunching?** It does, as it outranks bumps. That can matter only
+  from 3 to 5 seconds after a wait for water, with under 20 L in the room.
+
 ## What the owner has settled
 
 - **Steady bunching is chaos.** That's 3 seconds or more, in all, of the last 15, counted in the
@@ -70,7 +78,12 @@ site/src/rules/promises.stet has the exact words.
   it. Every room starts dry, and its peak is never less than a flood that it has had.
 
 It's also proved that a figure in liters is rounded to the same side of 50, 75 and 100 L as the water
-is, and that a room's mood fits the number of people who are in it now.
+is, and that a room's mood fits the number of people who are in it now. A line whose chart
+marks steady bunching is proved never to have the mood of settling or rhythm at that moment, whether
+for its badge or for the chart.
+
+The page is proved to give a night up only after a yes to its question. That no night is replaced
+while it's still running or paused is checked on every call.
 
 The proofs stop at the rules' values, and at the Stet source. They don't cover what the page passes
 in or draws, or the JavaScript that a browser runs. They're about calls that return: indexes and
@@ -87,7 +100,11 @@ as the pace's formula, the 60 cm and how long each job takes, and tests pin thos
 - Where people stand before the start, their order on the bench, when latecomers arrive, and that no
   night lists anyone twice.
 - The verdicts of rhythm and chaos, the advice, the stars and the saved records.
-- That every night can be won with three stars, and is lost if you do nothing.
+- That every night can be won with three stars, and is lost if you do nothing. Night 1 is played in
+  all six orders, and two plays of each other night are pinned tick by tick.
+- That every way of leaving a night asks, and that being asked changes nothing.
+- That a room's tags cover neither its figures nor its picture, on ten screens from 360 px wide and
+  with up to ten in a line. And that a sideways phone, at 844 × 390, shows a whole room.
 - All that the page shows and does, including how many ticks a frame is worth. Page tests move people
   by dragging, by taps and by the keys, and read back the figures and the pixels of rooms and charts.
 - That a night in a browser plays out exactly as it does outside one. The scripts in test/ run the
@@ -108,10 +125,14 @@ And it failed its own check on a swap of two walkers' buckets in place, which a 
   room, the night is lost there and then, even in a pause.
 - Spilled water runs back into the flood as the floor dries. Nothing is random.
 - A line is *in rhythm* when each pair's last three handovers are within a meter and nobody has
-  bumped for 15 seconds. It's in *chaos* after two bumps in that time, or when a swing of 1.5 m or
-  more isn't dying down. It's judged afresh whenever it changes or has to wait for water.
+  bumped for 15 seconds. It's in *chaos* after two bumps or steady bunching in that time, or when a
+  swing of 1.5 m or more isn't dying down. It's judged afresh whenever it changes or has to wait for
+  water.
 - If a room ends the night dry or deserted, the report gives the last rhythm or chaos that it saw.
   Chaos is forgiven once the line has been changed and has passed on three buckets.
+- Someone who's dropped while the page is asking "Leave this night?" stays where they were.
+- A sideways phone shows one room at a time. The bench is beside it, and the story, the tip and the
+  star marks scroll under the bench.
 
 ## The code
 
