@@ -100,7 +100,7 @@ body { background: var(--night) }
 .room .sortable-row, .room .tags.is-offered { pointer-events: auto }
 
 /* In a low window, a second row of tags mustn't squeeze the picture away. */
-.room:has(.sortable-row:nth-of-type(4)) { min-height: 200px }
+.room:where(:has(.sortable-row:nth-of-type(4))) { min-height: 200px }
 
 /* A long line has room only for faces. */
 .room .tags:has(.sortable-row:nth-of-type(6)) .name { margin-left: -11px; font-size: 0 }
