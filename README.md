@@ -22,25 +22,40 @@ need Node 22.15 or later.
 
 ## Open questions for the owner
 
-- **Should a leaking pipe mention its second burst's surge?** Nights 4 and 5 each have a pipe that
-  bursts twice. Its line tells of one burst at a time, so the second surge is mentioned only once the
-  first leak is mended.
-- **Should "All dry" outrank steady bunching?** It does, as it outranks bumps. That can matter only
-  from 3 to 5 seconds after a wait for water, with under 20 L in the room.
+- **Should a copy of Night 3 be ready to save?** Its Moon Bath leaks 2.75 L/s, which isn't in tenths.
+  Night 3 has to play as before and nothing may be silently corrected, so the copy says 2.75, and
+  Save refuses it until the player picks a rate.
+
+## Nights of your own
+
+The sixth tab, "Your nights", is a shelf of up to 20 nights that are kept in this browser, oldest
+first. Each can be played, edited, deleted or sent as a link. A new one starts as a copy of one of
+the five. These are its limits, and Save says beside a field which one it breaks.
+
+- A name has 1 to 30 characters, once trimmed. Closing time is from 30 to 180 whole seconds.
+- There are one to four rooms, each once. A room has drips over up to two of its 16 tiles.
+- A room has one to three bursts, of 0.5 to 12.0 L/s in tenths. Each lasts at least 5 seconds, ends
+  by closing time, and is at least 5 seconds clear of the room's others.
+- Each regular comes at most once, before closing time, and someone comes at 0. They all start on
+  the bench.
+
+Each kept night has its own best, which is cleared by saving a change to anything but its name. A
+link holds the whole night and no best. Opening one lines its night up, and leaves the shelf alone
+until "Keep this night" is pressed. If the shelf already has that very night, that one opens instead.
 
 ## What the owner has settled
 
 - **Steady bunching is chaos.** That's 3 seconds or more, in all, of the last 15, counted in the
   tenths of a second that the chart marks. A tenth counts once, however many people are bunched, and
   only if it came after the line last changed or waited for water. Such a line is never called
-  settling or in rhythm.
-- **Leaving a night asks first.** While one is running or paused, choosing another or starting over
-  asks "Leave this night?". Time stands still, the shortcuts do nothing, and being asked changes
-  nothing in the night. **Reloading or closing the page loses the night,** without asking. Only the
-  best results and the sound setting are kept.
+  settling or in rhythm. "All dry" outranks bunching, as it does bumps.
+- **Leaving a night asks first.** While one is running or paused, choosing another, starting over,
+  opening a link or going to the shelf or the editor asks "Leave this night?". Time stands still, the
+  shortcuts do nothing, and being asked changes nothing in the night. **Reloading or closing the page
+  loses the night,** without asking. Only the shelf, the best results and the sound setting are kept.
 - **Night 1 demands the exact order for three stars,** so its pipe leaks 3.9 L/s.
 - **The page mentions the surge.** A room's line about its pipe says "+20 L surge" while a burst is
-  still to come, and until that burst's first two seconds are over.
+  still to come, and until that burst's first two seconds are over. It tells of one burst at a time.
 
 ## The rules, and what's proved
 
