@@ -6,7 +6,7 @@ import ./game
 import ./remarks
 import ./rhythm_chart { ChartKey, RhythmChart }
 import ./rules/pace { ticks_per_second }
-import ./rules/shift { Shift, three_star_mark, two_star_mark }
+import ./rules/shift { Shift, brim, three_star_mark, two_star_mark }
 import ./wording
 
 pub view Report() {
@@ -23,8 +23,14 @@ pub view Report() {
       <Choices is_saved={@stars > 0}/>
     </header>
     <ChartKey/>
-    for room in 0..game.shift.plans.size { <LineReport room={room}/> }
+    for room in overflowed_first(game.shift) { <LineReport room={room}/> }
   </dialog.Dialog>
+}
+
+fn overflowed_first(shift: Shift) -> List<Int> {
+  List
+    .filled_by(shift.plans.size, room => room)
+    .sorted_by(room => shift.house.lines[room].flood < brim)
 }
 
 fn title(shift: Shift) -> Text {

@@ -1,5 +1,5 @@
 import test_tabs { css, role, wait }
-import ./helpers { choose_night, drag_tag, hex, open_game, play_to_the_end, sort_first_night }
+import ./helpers { choose_night, drag_tag, hex, open_game, play_to_the_end, send, sort_first_night }
 
 with test_tabs
 
@@ -48,16 +48,16 @@ test "each room gets its own chart and verdict, and the one that overflowed is n
   // The second pipe bursts at 20 s with 20 L, and then takes 22 s to let in the other 80.
   expect tab.texts(css(".report h2")) == ["The Steam Room overflowed"]
   expect tab.texts(css(".summary")) == ["You held out for 42 of 80 seconds."]
-  expect tab.texts(css(".report h3")) == ["Plunge Pool", "Steam Room"]
-  expect tab.texts(css(".figures"))[1] == "Bailed 0 L Peak 101 L In rhythm 0 s Bumps 0 Falls 0"
-  expect tab.texts(css(".remark"))[1] == "Nobody came. The room needed more hands."
+  expect tab.texts(css(".report h3")) == ["Steam Room", "Plunge Pool"]
+  expect tab.texts(css(".figures"))[0] == "Bailed 0 L Peak 101 L In rhythm 0 s Bumps 0 Falls 0"
+  expect tab.texts(css(".remark"))[0] == "Nobody came. The room needed more hands."
 
-  // The charts end where the night did. Near there, only the second has water as high as 80 L.
+  // The charts end where the night did. Near there, only the first has water as high as 80 L.
   (first, second) =
     (css(".line-report:first-of-type .chart"), css(".line-report:last-of-type .chart"))
   box = tab.bounding_box(first)
-  expect hex(tab.color_at(first, box.width - 45.0, box.height - 42.0)) == "#0b2229"
-  expect hex(tab.color_at(second, box.width - 45.0, box.height - 42.0)) == "#2f8fbd"
+  expect hex(tab.color_at(first, box.width - 45.0, box.height - 42.0)) == "#2f8fbd"
+  expect hex(tab.color_at(second, box.width - 45.0, box.height - 42.0)) == "#0b2229"
 }
 
 test "the report can be closed and opened again, and a night that's over stays as it ended" {
@@ -105,4 +105,16 @@ test "a line that only ever bunched is reported as chaos" {
   play_to_the_end(tab)
   expect tab.texts(css(".summary")) == ["You held out for 30 of 80 seconds."]
   expect tab.texts(css(".report .mood"))[0] == "Fell into chaos"
+}
+
+test "the room that overflowed is listed first, and the others keep their order" {
+  set_time_limit(120s)
+  tab = open_game()
+  choose_night(tab, 5)
+  send(tab, ["Pip", "Mabel", "Kenji", "Dara"], "Plunge Pool")
+  send(tab, ["Nana", "Otto", "Greta"], "Steam Room")
+  play_to_the_end(tab)
+  expect tab.texts(css(".report h2")) == ["The Cedar Sauna overflowed"]
+  expect tab.texts(css(".summary")) == ["You held out for 58 of 120 seconds."]
+  expect tab.texts(css(".report h3")) == ["Cedar Sauna", "Plunge Pool", "Steam Room", "Moon Bath"]
 }

@@ -25,5 +25,6 @@ test "the last night can be won by moving people from room to room as the pipes 
 
   expect tab.texts(css(".report h2")) == ["The bathhouse is saved"]
   expect tab.texts(css(".report .stars")) == ["★★★"]
+  expect tab.texts(css(".report h3")) == ["Plunge Pool", "Steam Room", "Cedar Sauna", "Moon Bath"]
   expect tab.count(css(".report .chart")) == 4 and not tab.is_visible("Next night")
 }
