@@ -44,7 +44,8 @@ body { background: var(--night) }
 .clock.stopped { color: var(--faint) }
 .start { min-width: 7rem }
 .bathhouse > main { flex: 1; min-height: 0 }
-.night, .floor-plan { height: 100%; padding: 0 }
+.night, .stage, .floor-plan { height: 100%; padding: 0 }
+.stage { outline: none }
 .floor-plan { display: flex; gap: 12px }
 .masthead [role="tablist"] { border: 0; box-shadow: none }
 .masthead [role="tab"] { flex-direction: column; gap: 0; line-height: 1.2 }

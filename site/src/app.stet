@@ -30,7 +30,10 @@ view Page() {
       <Controls/>
     </header>
     <main>
-      <tabs.Panel id="nights" class="night"><FloorPlan key={game.shift.night.name}/></tabs.Panel>
+      <tabs.Panel id="nights" class="night">
+        // This takes the focus after a click or a drag, so the panel gets its frame only by Tab.
+        <div class="stage" tabindex="-1"><FloorPlan key={game.shift.night.name}/></div>
+      </tabs.Panel>
     </main>
     if game.shows_report { <Report/> }
     <Help/>

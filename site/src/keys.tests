@@ -1,5 +1,5 @@
 import test_tabs { css, role, wait }
-import ./helpers { choose_night, names_in, open_game }
+import ./helpers { choose_night, drag_tag, names_in, open_game, picture }
 
 with test_tabs
 
@@ -47,4 +47,19 @@ test "changing night with a tag in the air doesn't leave the clock stopped" {
   tab.press("p")
   wait(2500ms)
   expect tab.texts(role(:timer)) == ["1:18"]
+}
+
+test "the play area is framed when it's tabbed to, and not by a key that follows the mouse" {
+  tab = open_game()
+  frame = css(".night:focus-visible")
+  if each(true, false) {
+    drag_tag(tab, "Nana", "The bench")
+  } else {
+    tab.click(picture("Plunge Pool"))
+  }
+
+  tab.press("p")
+  expect tab.is_visible("Pause") and tab.count(frame) == 0
+  tab.press_in("Pause", "tab")
+  expect tab.count(frame) == 1
 }
