@@ -118,7 +118,7 @@ as the pace's formula, the 60 cm and how long each job takes, and tests pin thos
 - That every night can be won with three stars, and is lost if you do nothing. Night 1 is played in
   all six orders, and two plays of each other night are pinned tick by tick.
 - That every way of leaving a night asks, and that being asked changes nothing.
-- That a room's tags cover neither its figures nor its picture, on ten screens from 360 px wide and
+- That a room's tags cover neither its figures nor its picture, on twelve screens from 360 px wide and
   with up to ten in a line. And that a sideways phone, at 844 × 390, shows a whole room.
 - All that the page shows and does, including how many ticks a frame is worth. Page tests move people
   by dragging, by taps and by the keys, and read back the figures and the pixels of rooms and charts.

@@ -201,6 +201,10 @@ dialog.help { width: min(40rem, 100vw - 24px); max-width: none; font-size: 0.92r
   .rooms.four .room { min-height: 240px }
   .four .strip { row-gap: 4px }
   .four .room .tags { grid-row: 2; padding-inline: 8px }
+  .four .room .tags:has(.sortable-row:nth-of-type(5)) .name { margin-left: -11px; font-size: 0 }
+}
+
+@media (1061px <= width < 1240px) {
   .four .room .tags:has(.sortable-row:nth-of-type(4)) .name { margin-left: -11px; font-size: 0 }
 }
 

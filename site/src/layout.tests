@@ -24,10 +24,25 @@ test "six or eight tags leave the Plunge Pool's figures and picture clear" {
   expect_tags_to_cover_nothing(tab)
 }
 
+test "at 1280 by 800, a line of four on the last night keeps its names, in one row" {
+  set_time_limit(120s)
+  tab = open_game()
+  choose_night(tab, 5)
+  send(
+    tab,
+    each(["Pip", "Mabel", "Kenji", "Dara"], ["Nana", "Mabel", "Kenji", "Greta"]),
+    "Plunge Pool",
+  )
+  tab.press("p")
+  names = tab.bounding_boxes(css("#room-0 .name"))
+  expect names.size == 4 and names.all(name => name.width > 15.0 and name.y == names[0].y)
+  expect_tags_to_cover_nothing(tab)
+}
+
 // Phones both ways up, each side of each width at which the layout changes, and low windows.
 const screens = [
   (360, 740), (568, 320), (600, 800), (601, 800), (844, 390), (1060, 800), (1061, 800), (1061, 450),
-  (1366, 650), (1720, 800),
+  (1239, 800), (1240, 450), (1366, 650), (1720, 800),
 ]
 
 fn expect_readable_rooms_on_every_screen(tab: BrowserTab) {
