@@ -32,7 +32,7 @@ view Page() {
     <main>
       <tabs.Panel id="nights" class="night">
         // This takes the focus after a click or a drag, so the panel gets its frame only by Tab.
-        <div class="stage" tabindex="-1"><FloorPlan key={game.shift.night.name}/></div>
+        <div class="stage" tabindex="-1"><FloorPlan key={game.shift.night}/></div>
       </tabs.Panel>
     </main>
     if game.shows_report { <Report/> }
@@ -63,7 +63,7 @@ view FloorPlan() {
           <h2>
             "The line so far " <small>"In rhythm, the handovers fall into level rows."</small>
           </h2>
-          <RhythmChart room={0} seconds={game.shift.night.seconds}/>
+          <RhythmChart room={0} seconds={game.shift.night.seconds()}/>
           <ChartKey/>
         </section>
       }

@@ -3,16 +3,17 @@ import widgets/tabs
 import ./game
 import ./records
 import ./remarks
-import ./rules/nights { Night }
+import ./rules/nights { Classic, Night }
 import ./rules/shift { brim, three_star_mark, two_star_mark }
 import ./wording
 
 table story(night: Night) -> Str {
-  :first_drip      => "A pipe has burst, and three regulars have grabbed buckets. They'll find their own handover points, but only in the right order. Who should be at the flood, and who at the drain?"
-  :room_after_room => "The plumber is on the way to the first pipe, but a second is groaning. Be ready to send people across. Anyone you pull out drops their water where they stand."
-  :wet_floor       => "These pipes drip on the walkway too. Wet tiles slow everyone, and one more spill beside them will send a carrier flying. Two more helpers are still getting out of the tub."
-  :three_pipes     => "Three rooms, and never enough hands. Watch when each pipe will burst and be mended. People of very different strengths settle down together soonest."
-  :great_thaw      => "Every pipe in the building has thawed on the same night, and all ten regulars are here. Pause whenever you need to think."
+  :classic(:first_drip)      => "A pipe has burst, and three regulars have grabbed buckets. They'll find their own handover points, but only in the right order. Who should be at the flood, and who at the drain?"
+  :classic(:room_after_room) => "The plumber is on the way to the first pipe, but a second is groaning. Be ready to send people across. Anyone you pull out drops their water where they stand."
+  :classic(:wet_floor)       => "These pipes drip on the walkway too. Wet tiles slow everyone, and one more spill beside them will send a carrier flying. Two more helpers are still getting out of the tub."
+  :classic(:three_pipes)     => "Three rooms, and never enough hands. Watch when each pipe will burst and be mended. People of very different strengths settle down together soonest."
+  :classic(:great_thaw)      => "Every pipe in the building has thawed on the same night, and all ten regulars are here. Pause whenever you need to think."
+  :own(_)                    => "Everyone starts on the bench tonight, and nobody has promised that it can be won."
 }
 
 pub view NightTabs() {
@@ -27,11 +28,12 @@ pub view NightTabs() {
   <tabs.Tabs
     id="nights"
     aria-label="Nights"
-    items={Night.all}
+    items={Classic.all.map(night => Night.classic(night))}
     selected={game.shift.night}
     on.select={game.choose(value)}
   >
-    view label(night) {
+    view label(tab) {
+      :classic(night) = tab else return
       <span class="night-name">"Night {night.number()}"</span>
       <span class="night-stars" role="img" aria-label="{records.stars(night)} of 3 stars">
         {wording.stars(records.stars(night))}
@@ -42,7 +44,7 @@ pub view NightTabs() {
 
 pub view Briefing() {
   <section class="briefing">
-    <h2>{game.shift.night.title}</h2>
+    <h2>{game.shift.night.title()}</h2>
     <p>{story(game.shift.night)}</p>
     <p class="tip" role="status">{remarks.tip(game.shift)}</p>
   </section>
@@ -59,7 +61,7 @@ pub view Goal() {
     <p class="rule-of-thumb">
       "Each bather bails from about 0.5 to 1.5 L/s, by strength. In rhythm, that adds up."
     </p>
-    if records.lowest_peak(game.shift.night) is some(peak) {
+    if game.shift.night is :classic(night) and records.lowest_peak(night) is some(peak) {
       <p class="best">"Your best: {wording.liters(peak)}"</p>
     }
   </section>

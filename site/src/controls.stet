@@ -9,7 +9,7 @@ import ./wording
 pub view Controls() {
   <div class="controls">
     <span class="clock" class.stopped={not clock.is_ticking} role="timer" aria-label="Time left">
-      {wording.clock(game.shift.night.seconds - game.shift.seconds())}
+      {wording.clock(game.shift.night.seconds() - game.shift.seconds())}
     </span>
     <Tool label="How to play" on.click={help.open()}>
       <Icon name={icons.circle_question_mark}/>

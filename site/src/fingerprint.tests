@@ -1,12 +1,12 @@
 import ./rules/bathers { Bather }
 import ./rules/house { Spot }
-import ./rules/nights { Night }
+import ./rules/nights { Classic }
 import ./rules/pace { ticks_per_second }
 import ./rules/shift { obey, winning_orders }
 
 // Plays a night to its end, with each move at its second. test/built_page.mjs calls this too.
-pub fn replay(night: Night, moves: [(Int, Bather, Spot, Size)]) -> Int {
-  var shift = Shift(night)
+pub fn replay(night: Classic, moves: [(Int, Bather, Spot, Size)]) -> Int {
+  var shift = Shift(:classic(night))
   while shift.ending is none {
     for (second, bather, to, place) in moves {
       if second * ticks_per_second == shift.tick { _ = shift.move(bather, to, place) }
@@ -30,8 +30,8 @@ test "a night has the same fingerprint each time, and another if anything was do
 }
 
 // Stands for every step, every drop and the stars, and leaves out what's said about the lines.
-fn course_of(night: Night, turned_backward_at: Int?) -> Int {
-  var shift = Shift(night), mixed = 0
+fn course_of(night: Classic, turned_backward_at: Int?) -> Int {
+  var shift = Shift(:classic(night)), mixed = 0
   orders = winning_orders(night)
   while shift.ending is none {
     obey(edit shift, orders)
@@ -50,7 +50,7 @@ fn course_of(night: Night, turned_backward_at: Int?) -> Int {
 }
 
 test "on nights 2 to 5, the same moves give the same walking, water and stars as they always have" {
-  nights = [Night.room_after_room, :wet_floor, :three_pipes, :great_thaw]
+  nights = [Classic.room_after_room, :wet_floor, :three_pipes, :great_thaw]
   expect nights.map(night => course_of(night, none))
     == [538_430_605, 748_887_224, 676_841_080, 89_847_467]
   expect nights.map(night => course_of(night, 10))

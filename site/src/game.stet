@@ -12,7 +12,7 @@ const tick_ms = 1000.0 / F64(ticks_per_second)
 
 pub type Phase = lining_up | running | paused | closed
 
-pub var shift = Shift(:first_drip)
+pub var shift = Shift(:classic(:first_drip))
 pub var phase = Phase.lining_up
 pub var is_fast = false
 pub var shows_report = false

@@ -1,7 +1,7 @@
-// The player's best result for each night, which is kept in the browser.
+// The player's best result for each of the five nights, which is kept in the browser.
 import json { Json }
 import storage
-import ./rules/nights { Night }
+import ./rules/nights { Classic }
 import ./rules/shift { Shift, stars_for }
 
 // The lowest that the water has peaked on a night that was saved, by the night's name.
@@ -10,12 +10,13 @@ Records is Json
 
 live saved = storage.slot("records", Records {})
 
-pub fn lowest_peak(night: Night) -> Int? { @saved.value.lowest_peaks.get(night.name) }
+pub fn lowest_peak(night: Classic) -> Int? { @saved.value.lowest_peaks.get(night.name) }
 
-pub fn stars(night: Night) -> Int { stars_for(lowest_peak(night) else return 0) }
+pub fn stars(night: Classic) -> Int { stars_for(lowest_peak(night) else return 0) }
 
 pub fn enter(shift: Shift) {
   if shift.stars() == 0 { return }
-  (name, peak) = (shift.night.name, shift.peak())
+  :classic(night) = shift.night else return
+  (name, peak) = (night.name, shift.peak())
   @saved.change(it => it.lowest_peaks[name] = min(it.lowest_peaks.get(name) else peak, peak))
 }

@@ -1,8 +1,8 @@
-import ./rules/nights { Night }
+import ./rules/nights { Classic }
 import ./rules/shift { obey, winning_orders }
 
 fn remark_on(line: List<Bather>, seconds: Int) -> Text {
-  var shift = Shift(:first_drip)
+  var shift = Shift(:classic(:first_drip))
   shift.line_up([line])
   while shift.seconds() < seconds and shift.ending is none { _ = shift.advance() }
   on_line(shift.logs[0])
@@ -22,8 +22,8 @@ test "a line that's in order is never told to change it" {
   expect remark_on([], 12) == "Nobody came."
 }
 
-fn tip_at(night: Night, lines: [List<Bather>], seconds: Int) -> Text {
-  var shift = Shift(night)
+fn tip_at(night: Classic, lines: [List<Bather>], seconds: Int) -> Text {
+  var shift = Shift(:classic(night))
   shift.line_up(lines)
   while shift.seconds() < seconds and shift.ending is none { _ = shift.advance() }
   tip(shift)
@@ -41,14 +41,14 @@ test "the attendant points out whatever is most urgent" {
 }
 
 test "a room that's emptied while it's in chaos is said at once to have nobody there" {
-  var shift = Shift(:first_drip)
+  var shift = Shift(:classic(:first_drip))
   while shift.seconds() < 20 { _ = shift.advance() }
   for bather in [Bather.nana, :yusuf, :bruno] { _ = shift.move(bather, :bench, 0) }
   expect tip(shift) == "The Plunge Pool is flooding, and nobody's there!"
 }
 
 test "a room that overflowed after its people left isn't reported as dry" {
-  var shift = Shift(:room_after_room)
+  var shift = Shift(:classic(:room_after_room))
   shift.line_up([[:pip, :otto, :greta, :bruno], [:yusuf]])
   while shift.seconds() < 10 { _ = shift.advance() }
   _ = shift.move(:yusuf, :room(0), 2)
@@ -62,12 +62,12 @@ test "a room that overflowed after its people left isn't reported as dry" {
 type Second = Int where 0 <= it < 60
 
 test "a room is reported as dry only if it ended so, whenever its people were taken away" (
-  night: Night,
+  night: Classic,
   pick: u8,
   second: Second,
 ) {
   set_time_limit(120s)
-  var shift = Shift(night)
+  var shift = Shift(:classic(night))
   room = pick % shift.plans.size
   orders = winning_orders(night).filter(order => order.room != room or order.second <= second)
   while shift.ending is none {
@@ -85,7 +85,7 @@ test "a room is reported as dry only if it ended so, whenever its people were ta
 }
 
 test "a line that was put right, and then bailed its room dry, isn't blamed for its old order" {
-  var shift = Shift(:room_after_room)
+  var shift = Shift(:classic(:room_after_room))
   shift.line_up([[:greta, :yusuf], [:pip, :otto, :bruno]])
   while shift.seconds() < 35 { _ = shift.advance() }
   expect shift.mood(0) == :chaos and shift.move(:yusuf, :room(0), 0)
@@ -96,12 +96,12 @@ test "a line that was put right, and then bailed its room dry, isn't blamed for 
 }
 
 test "a line that's put in order, and then gets some work done, is never told to change it" (
-  night: Night,
+  night: Classic,
   pick: u8,
   second: Second,
 ) {
   set_time_limit(120s)
-  var shift = Shift(night), buckets = 0
+  var shift = Shift(:classic(night)), buckets = 0
   room = pick % shift.plans.size
   orders = winning_orders(night)
   while shift.ending is none {
@@ -123,7 +123,7 @@ test "a line that's put in order, and then gets some work done, is never told to
 test "more hands are asked for just when the room overflowed and there were some to be had" {
   second = each(0..=35)
   line: List<Bather> = each([:nana, :yusuf, :bruno], [:nana, :bruno], [:yusuf], [])
-  var shift = Shift(:first_drip)
+  var shift = Shift(:classic(:first_drip))
   while shift.seconds() < second { _ = shift.advance() }
   for bather in shift.lines()[0] {
     if not line.has(bather) { _ = shift.move(bather, :bench, 0) }

@@ -43,7 +43,7 @@ fn title(shift: Shift) -> Text {
 fn summary(shift: Shift) -> Text {
   peak = "The water peaked at {wording.liters(shift.peak())}."
   match shift.stars() {
-    0 => "You held out for {shift.seconds()} of {shift.night.seconds} seconds."
+    0 => "You held out for {shift.seconds()} of {shift.night.seconds()} seconds."
     1 => "{peak} Keep it to {wording.liters(two_star_mark)} for a second star."
     2 => "{peak} Keep it to {wording.liters(three_star_mark)} for a third star."
     else => "{peak} It never passed the three-star mark."
@@ -51,12 +51,12 @@ fn summary(shift: Shift) -> Text {
 }
 
 view Choices(is_saved: Bool) {
-  live next = if is_saved { game.shift.night.next() } else { none }
+  live next = if is_saved and game.shift.night is :classic(night) { night.next() } else { none }
 
   <div class="choices">
     <button class.primary={@next is none} on.click={game.start_over()}>"Try again"</button>
     if @next is some(next) {
-      <button class="primary" on.click={game.choose(next)}>"Next night"</button>
+      <button class="primary" on.click={game.choose(:classic(next))}>"Next night"</button>
     }
     <button class="ghost icon" aria-label="Close" on.click={game.show_report(false)}>
       <Icon name={icons.x}/>

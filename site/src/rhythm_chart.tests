@@ -24,7 +24,7 @@ test "the chart has a dot at the time and place of each handover, and turns gree
   wait(36s)
   tab.click("Pause")
 
-  var shift = Shift(:first_drip)
+  var shift = Shift(:classic(:first_drip))
   shift.line_up([[:nana, :yusuf, :bruno]])
   while shift.seconds() < 35 { _ = shift.advance() }
   expect shift.logs[0].handovers.size > 15

@@ -41,7 +41,7 @@ test "a backward line is called chaos, and leaves puddles on the walkway" {
   expect tab.texts(css(".mood")) == ["Chaos"]
 
   // The rules say which tiles are wet. Those near someone's feet may be hidden.
-  var shift = Shift(:first_drip)
+  var shift = Shift(:classic(:first_drip))
   while shift.seconds() < 20 { _ = shift.advance() }
   line = shift.house.lines[0]
   clear = List

@@ -16,6 +16,9 @@ pub type Floor { pub readonly puddles: List<Int> }
   claim @puddles.size == tile_count
   claim every puddle in @puddles { 0 <= puddle <= deepest_puddle }
 
+// For a player, the tile at the flood is number 1.
+pub fn middle_of(number: Int) -> Int { number * tile_length - tile_length / 2 }
+
 // The very end of the walk belongs to the last tile.
 pub spec fn is_on_tile(at: Int, tile: Int) -> Bool {
   tile * tile_length <= at < (tile + 1) * tile_length

@@ -3,9 +3,10 @@
 // logged. It shares no function or constant with the rules, so a change of tuning has to be made
 // here too.
 import ./bathers { Bather }
+import ./design { Course, Design, Plumbing, Tile, burst, full_house, twin_taps }
 import ./line { Event, Line }
 import ./logbook { Footprint, Handover, Logbook, Mishap }
-import ./nights { Night, RoomPlan }
+import ./nights { Classic, Night, Room, RoomPlan, Volunteer }
 import ./shift { Order, Shift, obey, winning_orders }
 import ./walker { Activity, Walker }
 
@@ -222,14 +223,67 @@ fn compare_with_model(night: Night, orders: [Order], meddlings: [Meddling]) {
 }
 
 test "every tick of every night agrees with the model, whether it's played well or not at all" {
-  night = each(Night.first_drip, :room_after_room, :wet_floor, :three_pipes, :great_thaw)
-  compare_with_model(night, if each(true, false) { winning_orders(night) } else { [] }, [])
+  night = each(Classic.first_drip, :room_after_room, :wet_floor, :three_pipes, :great_thaw)
+  compare_with_model(
+    :classic(night),
+    if each(true, false) { winning_orders(night) } else { [] },
+    [],
+  )
 }
 
 test "so does every tick of a night in which people are moved at any moment" (
-  night: Night,
+  night: Classic,
   meddlings: List<Meddling>,
 ) {
   set_time_limit(120s)
-  compare_with_model(night, winning_orders(night), meddlings)
+  compare_with_model(:classic(night), winning_orders(night), meddlings)
+}
+
+test "so does every tick of a player's own night, up to the largest" {
+  set_time_limit(120s)
+  night = each(twin_taps(), full_house(500), full_house(1000), full_house(12_000))
+  orders = [
+    Order { second: 0, room: 0, bathers: [:pip, :mabel, :dara] },
+    Order { second: 0, room: 1, bathers: [:nana, :ines, :bruno] },
+    Order { second: 0, room: 2, bathers: [:otto, :kenji] },
+    Order { second: 0, room: 3, bathers: [:yusuf, :greta] },
+  ]
+
+  compare_with_model(:own(night), orders[..night.course.rooms.size], [])
+}
+
+type Tenths = Int where 5 <= it <= 120
+type Second = Int where 0 <= it <= 25
+data DrawnRoom { start: Second, length: Second, tenths: Tenths, drip: Tile? }
+
+test "and of one that's drawn at random, with moves at any moment" (
+  first: DrawnRoom,
+  others: List<DrawnRoom>,
+  bruno_arrives: Second,
+  meddlings: List<Meddling>,
+) {
+  set_time_limit(120s)
+  drawn = [first] + others
+  rooms = List.filled_by(min(drawn.size, 4), i => {
+    (from, until) = (drawn[i].start, drawn[i].start + 5 + drawn[i].length)
+    var plumbing = Plumbing {
+      room: Room.all[i],
+      bursts: [burst(from, until, drawn[i].tenths * 100)],
+    }
+
+    if until <= 50 {
+      plumbing.bursts.push(burst(until + 5, 60, drawn[0].tenths * 100))
+    }
+
+    if drawn[i].drip is some(tile) { plumbing.drips.push(tile) }
+    plumbing
+  })
+
+  volunteers = Bather.all.map(bather => Volunteer {
+    bather,
+    arrives: if bather == :bruno { bruno_arrives } else { 0 },
+  })
+
+  night = Design { name: "Drawn", course: Course { seconds: 60, rooms, volunteers } }
+  compare_with_model(:own(night), [Order { second: 0, room: 0, bathers: Bather.all }], meddlings)
 }

@@ -1,5 +1,7 @@
-// The five nights: which pipes burst when, and who's there to help. Times are in seconds.
+// A night: which pipes burst when, and who's there to help. Times are in seconds.
 import ./bathers { Bather }
+import ./design { Design }
+import ./floor { middle_of }
 
 pub table Room | title: Str {
   plunge       | "Plunge Pool"
@@ -22,7 +24,42 @@ pub data RoomPlan {
 
 pub data Volunteer { bather: Bather, arrives: Int = 0 }
 
-pub table Night   | title: Str        | seconds: Int {
+pub type Night = classic(Classic) | own(Design)
+
+pub fn Night.title(self) -> Text {
+  match self {
+    :classic(classic) => classic.title
+    :own(design) => design.name
+  }
+}
+
+pub fn Night.seconds(self) -> Int {
+  match self {
+    :classic(classic) => classic.seconds
+    :own(design) => design.course.seconds
+  }
+}
+
+pub fn Night.volunteers(self) -> List<Volunteer> {
+  match self {
+    :classic(classic) => classic.volunteers()
+    :own(design) => design.course.volunteers
+  }
+}
+
+pub fn Night.rooms(self) -> List<RoomPlan> {
+  match self {
+    :classic(classic) => classic.rooms()
+    :own(design) => design.course.rooms.map(it => RoomPlan {
+      room: it.room,
+      bursts: it.bursts,
+      drips: it.drips.map(tile => middle_of(tile)),
+    })
+  }
+}
+
+// The five nights that come with the game.
+pub table Classic | title: Str        | seconds: Int {
   first_drip      | "The First Drip"  | 60
   room_after_room | "Room after Room" | 80
   wet_floor       | "Mind the Floor"  | 90
@@ -30,11 +67,11 @@ pub table Night   | title: Str        | seconds: Int {
   great_thaw      | "The Great Thaw"  | 120
 }
 
-pub fn Night.number(self) -> Int { Int(self) + 1 }
+pub fn Classic.number(self) -> Int { Int(self) + 1 }
 
-pub fn Night.next(self) -> Night? { Night.all.get(Int(self) + 1) }
+pub fn Classic.next(self) -> Classic? { Classic.all.get(Int(self) + 1) }
 
-pub fn Night.volunteers(self) -> List<Volunteer> {
+pub fn Classic.volunteers(self) -> List<Volunteer> {
   match self {
     :first_drip => on_time([:nana, :yusuf, :bruno])
     :room_after_room => on_time([:pip, :otto, :yusuf, :greta, :bruno])
@@ -46,7 +83,7 @@ pub fn Night.volunteers(self) -> List<Volunteer> {
   }
 }
 
-pub fn Night.rooms(self) -> List<RoomPlan> {
+pub fn Classic.rooms(self) -> List<RoomPlan> {
   match self {
     :first_drip => [
       RoomPlan { room: :plunge, bursts: [burst(0, 60, 3900)], first_line: [:bruno, :yusuf, :nana] },

@@ -100,7 +100,9 @@ pub fn Shift.mood(self, room: Size) -> Mood {
 pub fn Shift.seconds(self) -> Int { @tick / ticks_per_second }
 
 pub fn Shift.latecomers(self) -> List<Volunteer> {
-  @night.volunteers().filter(volunteer => volunteer.arrives > @seconds())
+  @night.volunteers()
+    .filter(volunteer => volunteer.arrives > @seconds())
+    .sorted_by(volunteer => volunteer.arrives)
 }
 
 pub fn Shift.has_arrived(self, bather: Bather) -> Bool {
@@ -167,8 +169,8 @@ pub fn Shift.advance(edit self) -> List<Happening> {
   claim if old @ending is none {
     match @ending {
       some(:overflowed(room)) => room < @plans.size and @house.lines[room].flood >= brim
-      some(:saved) => is_under_the_brim(@house) and @tick >= @night.seconds * ticks_per_second
-      none => is_under_the_brim(@house) and @tick < @night.seconds * ticks_per_second
+      some(:saved) => is_under_the_brim(@house) and @tick >= @night.seconds() * ticks_per_second
+      none => is_under_the_brim(@house) and @tick < @night.seconds() * ticks_per_second
     }
   }
 
@@ -191,7 +193,7 @@ pub fn Shift.advance(edit self) -> List<Happening> {
 
   @tick += 1
   @ending = overflow_in(@house)
-  if @ending is none and @tick >= @night.seconds * ticks_per_second { @ending = :saved }
+  if @ending is none and @tick >= @night.seconds() * ticks_per_second { @ending = :saved }
   happenings
 }
 
@@ -223,7 +225,7 @@ fn let_water_in(edit house: House, room: Size, plan: RoomPlan, tick: Size) {
 pub fn Shift.pipe(self, room: Size) -> Pipe {
   plan = @plans[room]
   if burst_at(plan, @tick) is some(burst) {
-    mended_in: Int? = if burst.until < @night.seconds { burst.until - @seconds() } else { none }
+    mended_in: Int? = if burst.until < @night.seconds() { burst.until - @seconds() } else { none }
     return :burst(flow: whole_flow(plan, burst), mended_in: mended_in)
   }
 

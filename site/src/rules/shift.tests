@@ -1,3 +1,6 @@
+import ./design { Design, full_house, twin_taps }
+import ./nights { Classic }
+
 // At this second, these people join this room's line, each behind anyone who's stronger.
 pub data Order { second: Int, room: Size, bathers: List<Bather> }
 
@@ -13,8 +16,8 @@ pub fn obey(edit shift: Shift, orders: [Order]) {
   }
 }
 
-fn play(night: Night, orders: [Order]) -> Shift {
-  var shift = Shift(night)
+fn play(night: Classic, orders: [Order]) -> Shift {
+  var shift = Shift(:classic(night))
   while shift.ending is none {
     obey(edit shift, orders)
     _ = shift.advance()
@@ -23,7 +26,7 @@ fn play(night: Night, orders: [Order]) -> Shift {
   shift
 }
 
-pub fn winning_orders(night: Night) -> List<Order> {
+pub fn winning_orders(night: Classic) -> List<Order> {
   match night {
     :first_drip => [order(0, 0, [:nana, :yusuf, :bruno])]
     :room_after_room => [
@@ -59,13 +62,13 @@ pub fn winning_orders(night: Night) -> List<Order> {
 }
 
 test "every night can be won with three stars" {
-  night = each(Night.first_drip, :room_after_room, :wet_floor, :three_pipes, :great_thaw)
+  night = each(Classic.first_drip, :room_after_room, :wet_floor, :three_pipes, :great_thaw)
   shift = play(night, winning_orders(night))
   expect shift.ending is some(:saved) and shift.stars() == 3 and shift.seconds() == night.seconds
 }
 
 test "every night is lost if the player does nothing" {
-  night = each(Night.first_drip, :room_after_room, :wet_floor, :three_pipes, :great_thaw)
+  night = each(Classic.first_drip, :room_after_room, :wet_floor, :three_pipes, :great_thaw)
   shift = play(night, [])
   expect shift.ending == some(:overflowed(0)) and shift.stars() == 0
   expect brim <= shift.peak() < brim + 5000
@@ -81,7 +84,7 @@ test "only the exact order earns three stars on the first night" {
     ([Bather.bruno, :yusuf, :nana], 0, 35, 101),
   )
 
-  var shift = Shift(:first_drip)
+  var shift = Shift(:classic(:first_drip))
   shift.line_up([line])
   while shift.ending is none { _ = shift.advance() }
   expect (shift.stars(), shift.seconds(), shift.peak().ceil_div(1000)) == (stars, seconds, liters)
@@ -103,14 +106,14 @@ test "a pipe lets in its surge, its flow and its drips, and only while it's burs
 }
 
 test "a pipe says when it'll burst and when it'll be mended" {
-  var shift = Shift(:room_after_room)
+  var shift = Shift(:classic(:room_after_room))
   for _ in 0..5 * ticks_per_second { _ = shift.advance() }
   expect shift.pipe(0) == :burst(flow: 3600, mended_in: 35)
     and shift.pipe(1) == :sound(bursts_in: 15, flow: 3600)
 }
 
 test "a pipe that bursts twice has its second surge due from when it's first mended" {
-  var shift = Shift(:three_pipes)
+  var shift = Shift(:classic(:three_pipes))
   while shift.ending is none {
     // The Steam Room's leaks from 0 to 40 s, and again from 75 s.
     expect shift.is_surge_due(0) == (shift.tick < 100 or 2000 <= shift.tick < 3850)
@@ -122,7 +125,7 @@ test "a pipe that bursts twice has its second surge due from when it's first men
 }
 
 test "a latecomer can't help until they've arrived" {
-  var shift = Shift(:wet_floor)
+  var shift = Shift(:classic(:wet_floor))
   shift.line_up([[:nana, :mabel, :dara], []])
   for _ in 0..20 * ticks_per_second - 1 { _ = shift.advance() }
   expect shift.resting() == [:ines] and not shift.move(:otto, :room(1), 0)
@@ -131,7 +134,7 @@ test "a latecomer can't help until they've arrived" {
 }
 
 test "moving someone during the night is noted in the room that they left and the one they joined" {
-  var shift = Shift(:three_pipes)
+  var shift = Shift(:classic(:three_pipes))
   _ = shift.move(:pip, :room(0), 0)
   _ = shift.advance()
   _ = shift.move(:pip, :room(2), 0)
@@ -139,7 +142,7 @@ test "moving someone during the night is noted in the room that they left and th
 }
 
 test "a bucket that's dropped into a nearly full room loses the night, even if a dip is due" {
-  var shift = Shift(:first_drip)
+  var shift = Shift(:classic(:first_drip))
   shift.line_up([[:nana, :bruno]])
   for _ in 0..2234 { _ = shift.advance() }
   expect shift.ending is none and shift.move(:bruno, :bench, 0)
@@ -151,7 +154,7 @@ test "a bucket that's dropped into a nearly full room loses the night, even if a
 }
 
 test "Greta behind Pip is settling at 6.0 s and in chaos from 6.2 s, on the badge and the chart" {
-  var shift = Shift(:room_after_room)
+  var shift = Shift(:classic(:room_after_room))
   while shift.ending is none {
     _ = shift.advance()
     if shift.tick == 300 { expect shift.mood(0) == :settling }
@@ -160,4 +163,38 @@ test "Greta behind Pip is settling at 6.0 s and in chaos from 6.2 s, on the badg
   }
 
   expect shift.seconds() == 30 and shift.logs[0].verdict() == :chaos
+}
+
+fn play_own(design: Design, lines: [List<Bather>]) -> Shift {
+  var shift = Shift(:own(design))
+  shift.line_up(lines)
+  while shift.ending is none { _ = shift.advance() }
+  shift
+}
+
+test "a player's own night starts with everyone on the bench, and drips on the middles of tiles" {
+  shift = Shift(:own(twin_taps()))
+  expect shift.lines() == [[]] and shift.resting() == [:pip, :mabel, :dara]
+  expect shift.plans[0].drips == [3750] and shift.pipe(0) == :burst(flow: 3200, mended_in: 20)
+  expect Shift(:own(full_house(1000))).plans[3].drips == [250, 7750]
+}
+
+test "Twin Taps is saved by a line in order, and lost by a backward one" {
+  saved = play_own(twin_taps(), [[:pip, :mabel, :dara]])
+  expect (saved.house.lines[0].bailed, saved.peak().ceil_div(1000), saved.stars())
+    == (160_000, 52, 2)
+  lost = play_own(twin_taps(), [[:dara, :mabel, :pip]])
+  expect (lost.seconds(), lost.logs[0].bumps.size, lost.logs[0].slips.size) == (37, 8, 4)
+}
+
+test "the largest night is saved at 1.0 L/s, and lost in 6 seconds at 12.0" {
+  saved = play_own(full_house(1000), [
+    [:pip, :yusuf, :dara],
+    [:nana, :ines, :bruno],
+    [:otto, :kenji],
+    [:mabel, :greta],
+  ])
+  expect saved.house.lines.all(line => line.bailed == 280_000) and saved.peak().ceil_div(1000) == 18
+  lost = play_own(full_house(12_000), [])
+  expect lost.ending is some(:overflowed(0)) and lost.seconds() == 6
 }
