@@ -48,7 +48,11 @@ body { background: var(--night) }
 .stage { outline: none }
 .floor-plan { display: flex; gap: 12px }
 .masthead [role="tablist"] { border: 0; box-shadow: none }
-.masthead [role="tab"] { flex-direction: column; gap: 0; line-height: 1.2 }
+.masthead [role="tab"] { position: relative; flex-direction: column; gap: 0; line-height: 1.2 }
+/* Two lines, like the other tabs, so that all six fit a phone. */
+.shelf-name { width: min-content; white-space: normal }
+/* The name hears a press anywhere on its tab. */
+.shelf-name::after { content: ""; position: absolute; inset: 0 }
 .night-stars { color: var(--brass); font-size: 0.72rem }
 
 /* The rooms */
@@ -182,10 +186,69 @@ dialog.report[open] { display: block }
 .figures dt { color: var(--faint); font-weight: 400 }
 .figures dd { margin: 0; font-weight: 700 }
 
-/* The question before a night is left */
+/* The shelf */
+
+.sheet { height: 100%; max-width: 60rem; margin: auto; padding: 16px 20px; border-radius: var(--radius); background: var(--panel); overflow-y: auto }
+.sheet > header { display: flex; flex-wrap: wrap; align-items: center; justify-content: space-between; gap: 8px; margin-bottom: 12px }
+.sheet h2 { margin: 0; font-size: 1.4rem }
+.sheet h3 { margin: 0; font-size: 1.1rem }
+.own-name { overflow-wrap: anywhere; white-space: pre-wrap }
+.problem, .briefing .problem, .report .problem { margin: 6px 0; color: var(--alarm); font-size: 0.85rem; font-weight: 400 }
+.shelf li { display: flex; flex-wrap: wrap; align-items: center; gap: 6px 12px }
+.shelf li > hgroup { flex: 1 1 14rem; gap: 0; min-width: 0 }
+.shelf li > .row { --gap: 4px; flex: none }
+.shelf .stars { margin-right: 4px; color: var(--brass) }
+
+/* The editor */
+
+.editor form { display: grid; gap: 18px; max-width: none; min-width: 0 }
+.editor section { display: grid; gap: 10px; outline: none }
+.editor label { gap: 2px; min-width: 0; font-size: 0.85rem }
+.editor :is(input:not([type="checkbox"]), select) { width: 100%; min-width: 0 }
+.editor .problem { margin: 0 }
+.editor footer { flex-wrap: wrap }
+.editor footer .problem { flex-basis: 100% }
+.basics { display: grid; gap: 8px }
+.basics #closing-time { max-width: 8rem }
+.editor .room-fields { gap: 8px; padding: 10px; border-radius: var(--radius); background: var(--night) }
+.room-fields > header { display: flex; align-items: center; justify-content: space-between }
+.room-fields > button { justify-self: start }
+.room-fields small { color: var(--faint) }
+.burst { display: grid; grid-template-columns: 1fr 1fr 1fr auto; align-items: end; gap: 6px }
+.drips { display: grid; grid-template-columns: 1fr 1fr; gap: 6px }
+.regulars { display: grid; grid-template-columns: repeat(auto-fill, minmax(15.5rem, 1fr)); align-items: start; gap: 6px }
+.regular { display: grid; grid-template-columns: 1fr auto; align-items: center; min-height: 44px; padding: 3px 10px; border-radius: var(--radius); background: var(--night) }
+.regular label { display: flex; align-items: center; gap: 8px }
+.regular .arrives input { width: 4rem }
+.regular .problem { grid-column: 1 / 3 }
+
+/* The timeline stays in sight, beside the form or else above it. */
+
+.timeline { position: sticky; top: 0; z-index: 2; display: grid; grid-template-columns: auto 1fr; align-items: center; gap: 3px 12px; margin: 0 0 12px; padding: 8px 14px 8px 10px; border-radius: var(--radius); color: var(--faint); background: var(--night); box-shadow: 0 0 0 1px var(--border); font-size: 0.75rem; line-height: 18px }
+.lane { position: relative; height: 18px; border-radius: 4px; background: var(--panel) }
+.lane:has(.bar) { overflow: hidden }
+.lane > span { position: absolute; height: 100%; color: var(--night); font-size: 0.7rem; font-weight: 700; text-align: center }
+.bar { overflow: hidden; border-radius: 4px; background: var(--water) }
+.arrival { width: 18px; border-radius: 50%; background: var(--brass); box-shadow: 0 0 0 1px var(--night); translate: -50% }
+.axis { display: flex; grid-column: 2; justify-content: space-between }
+.timeline figcaption { display: flex; flex-wrap: wrap; grid-column: 1 / 3; gap: 0 10px; margin: 0; font-size: inherit }
+.timeline b { color: var(--brass) }
+
+@media (width >= 560px) {
+  .editor { display: grid; grid-template: auto 1fr / minmax(17rem, 3fr) 2fr; align-items: start; max-width: 72rem; column-gap: 16px }
+  .editor > header { grid-column: 1 }
+  .editor form { grid-area: 2 / 1 }
+  .timeline { grid-area: 1 / 2 / 3 }
+}
+
+@media (width < 560px) {
+  :root:has(.editor) { scroll-padding: 15rem 0 4rem }
+}
+
+/* The question before a night is left or deleted */
 
 .question { display: contents }
-.question dialog { color: var(--cream); background: var(--panel) }
+.question dialog { color: var(--cream); background: var(--panel); overflow-wrap: anywhere }
 
 /* The help */
 
@@ -237,15 +300,24 @@ dialog.help { width: min(40rem, 100vw - 24px); max-width: none; font-size: 0.92r
   .masthead [role="tablist"] { gap: 8px }
 }
 
+@media (560px <= width < 640px) and (height <= 500px) {
+  .masthead { gap: 0 6px }
+  .masthead [role="tablist"] { gap: 6px }
+  .masthead [role="tab"] { font-size: 0.75rem }
+  .clock { margin-right: 0 }
+}
+
 /* On any other narrow screen the page scrolls, with the controls held at the top and the bench at the bottom. */
 
 @media (width < 560px), (width <= 1060px) and (height > 500px) {
   .bathhouse { height: auto; min-height: 100dvh; padding: 8px 8px 0 }
   .masthead { display: contents }
   .masthead h1 { font-size: 1.35rem; text-align: center }
-  .masthead [role="tablist"] { justify-content: center }
+  .masthead [role="tablist"] { justify-content: center; gap: min(2.5vw, 20px) }
   .controls { position: sticky; top: 0; z-index: 3; gap: 2px; margin: -6px -8px; padding: 6px 8px; background: var(--night) }
   .clock { margin-right: auto }
+  .controls:not(:has(.clock)) { position: static; justify-content: end }
+  .sheet { margin-bottom: 8px; padding: 12px; overflow: visible }
   .floor-plan { flex-direction: column; gap: 8px }
   .sidebar { display: contents }
   .briefing { order: -1 }

@@ -5,13 +5,17 @@ import ./bench { Bench }
 import ./briefing { Briefing, Goal, NightTabs }
 import ./clock
 import ./controls { Controls }
+import ./editor
 import ./game
 import ./grabbing
 import ./help { Help }
 import ./keys
+import ./own_nights
+import ./shelf_screen { ShelfScreen }
 import ./report { Report }
 import ./rhythm_chart { ChartKey, RhythmChart }
 import ./room_card { RoomCard }
+import ./rules/shelf { Shelf }
 import ./rules/shift { Shift }
 
 // Only the screen's frames make time pass, so no handler can slip in an extra tick.
@@ -21,6 +25,10 @@ claim never uses game.let_pass except [clock.keep_time]
 // A night is replaced only by the action that asks first, and is given up only after a yes.
 claim never uses game.begin except [game.leave_for]
 claim before game.give_up() { dialog.confirm returned true }
+
+// Nor does a night go from the shelf without a yes.
+claim never uses Shelf.remove except [own_nights.remove]
+claim before own_nights.remove(_) { dialog.confirm returned true }
 
 view Page() {
   <div class="bathhouse dark" on.keydown={keys.press(event)} on.keydown.escape={grabbing.let_go()}>
@@ -32,7 +40,15 @@ view Page() {
     <main>
       <tabs.Panel id="nights" class="night">
         // This takes the focus after a click or a drag, so the panel gets its frame only by Tab.
-        <div class="stage" tabindex="-1"><FloorPlan key={game.shift.night}/></div>
+        <div class="stage" tabindex="-1">
+          if not game.is_at_shelf {
+            <FloorPlan key={game.shift.night}/>
+          } else if editor.is_open {
+            <editor.Editor/>
+          } else {
+            <ShelfScreen/>
+          }
+        </div>
       </tabs.Panel>
     </main>
     if game.shows_report { <Report/> }

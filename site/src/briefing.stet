@@ -5,6 +5,7 @@ import ./records
 import ./remarks
 import ./rules/nights { Classic, Night }
 import ./rules/shift { brim, three_star_mark, two_star_mark }
+import ./own_nights
 import ./wording
 
 table story(night: Night) -> Str {
@@ -16,7 +17,11 @@ table story(night: Night) -> Str {
   :own(_)                    => "Everyone starts on the bench tonight, and nobody has promised that it can be won."
 }
 
+type Tab = classic(Classic) | shelf
+
 pub view NightTabs() {
+  live selected = if not game.is_at_shelf and game.shift.night is :classic(night) { Tab.classic(night) } else { Tab.shelf }
+
   // The question gives the focus back to the tab that was tried, even if the night was kept.
   task focus_the_selected_tab {
     run while not game.is_asking
@@ -28,24 +33,39 @@ pub view NightTabs() {
   <tabs.Tabs
     id="nights"
     aria-label="Nights"
-    items={Classic.all.map(night => Night.classic(night))}
-    selected={game.shift.night}
-    on.select={game.choose(value)}
+    items={Classic.all.map(night => Tab.classic(night)) + [Tab.shelf]}
+    selected={@selected}
+    on.select={if value is :classic(night) { game.choose(night) } else { game.go_to_shelf() }}
+    // The shelf's tab is already selected while a player's own night is on, and Tabs then sends no
+    // `on.select` for it.
+    on.keydown={
+      if @selected != :shelf or event.key is not "Enter" | " " { return }
+      event.prevent_default()
+      game.go_to_shelf()
+    }
   >
     view label(tab) {
-      :classic(night) = tab else return
-      <span class="night-name">"Night {night.number()}"</span>
-      <span class="night-stars" role="img" aria-label="{records.stars(night)} of 3 stars">
-        {wording.stars(records.stars(night))}
-      </span>
+      match tab {
+        :classic(night) => {
+          <span class="night-name">"Night {night.number()}"</span>
+          <span class="night-stars" role="img" aria-label="{records.stars(night)} of 3 stars">
+            {wording.stars(records.stars(night))}
+          </span>
+        }
+        :shelf => <span class="night-name shelf-name" role="presentation" on.click={game.go_to_shelf()}>"Your nights"</span>
+      }
     }
   </tabs.Tabs>
 }
 
 pub view Briefing() {
   <section class="briefing">
-    <h2>{game.shift.night.title()}</h2>
+    <h2 class="own-name">{game.shift.night.title()}</h2>
     <p>{story(game.shift.night)}</p>
+    if game.shift.night is :own(_) {
+      <own_nights.SaveFailure/>
+      <p><button class="link" on.click={game.go_to_shelf()}>"Go to the shelf"</button></p>
+    }
     <p class="tip" role="status">{remarks.tip(game.shift)}</p>
   </section>
 }
@@ -61,7 +81,7 @@ pub view Goal() {
     <p class="rule-of-thumb">
       "Each bather bails from about 0.5 to 1.5 L/s, by strength. In rhythm, that adds up."
     </p>
-    if game.shift.night is :classic(night) and records.lowest_peak(night) is some(peak) {
+    if game.best is some(peak) {
       <p class="best">"Your best: {wording.liters(peak)}"</p>
     }
   </section>

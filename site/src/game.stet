@@ -1,8 +1,11 @@
 // The night that's being played.
 import widgets/dialog
+import ./own_nights
 import ./records
+import ./rules/design { Design }
+import ./rules/shelf { Peak }
 import ./rules/house { Move }
-import ./rules/nights { Night }
+import ./rules/nights { Classic, Night }
 import ./rules/pace { ticks_per_second }
 import ./rules/shift { Shift }
 import ./sound
@@ -12,6 +15,10 @@ const tick_ms = 1000.0 / F64(ticks_per_second)
 
 pub type Phase = lining_up | running | paused | closed
 
+// A player's own night comes with its id on the shelf, if it has one.
+type Destination = floor(Shift, Text?) | shelf
+
+pub var is_at_shelf = false
 pub var shift = Shift(:classic(:first_drip))
 pub var phase = Phase.lining_up
 pub var is_fast = false
@@ -23,18 +30,31 @@ pub var tick_fraction = 0.0
 // How the player lined people up for this attempt, which is where the next one begins.
 var opening: List<List<Bather>> = []
 
-pub fn choose(night: Night) {
-  if night != @shift.night { leave_for(Shift(night)) }
+var kept_as: Text? = none
+
+pub live best: Int? = match @shift.night {
+  :classic(night) => records.lowest_peak(night)
+  :own(design) => if @kept_as is some(id) { own_nights.shelf.best(id, design.course).map(peak => Int(peak)) } else { none }
 }
+
+pub fn is_showing(night: Night) -> Bool { not @is_at_shelf and @shift.night == night }
+
+pub fn choose(night: Classic) {
+  if not is_showing(:classic(night)) { leave_for(:floor(Shift(:classic(night)), none)) }
+}
+
+pub fn play(design: Design, id: Str) { leave_for(:floor(Shift(:own(design)), id)) }
+
+pub fn go_to_shelf() { leave_for(:shelf) }
 
 pub fn start_over() {
   if @phase == :lining_up { return }
   var fresh = Shift(@shift.night)
   fresh.line_up(@opening)
-  leave_for(fresh)
+  leave_for(:floor(fresh, @kept_as))
 }
 
-action leave_for(fresh: Shift) {
+action leave_for(destination: Destination) {
   skip if running
 
   if @phase is :running | :paused {
@@ -48,7 +68,7 @@ action leave_for(fresh: Shift) {
     give_up()
   }
 
-  begin(fresh)
+  begin(destination)
 }
 
 pub live is_asking = leave_for.running
@@ -57,13 +77,16 @@ pub fn keep_playing() { leave_for.stop() }
 
 fn give_up() { @phase = :closed }
 
-fn begin(take fresh: Shift) {
+fn begin(take destination: Destination) {
   if @phase is :running | :paused { panic("a night in progress has to be given up first") }
 
+  @shows_report = false
+  @is_at_shelf = destination is :shelf
+  :floor(fresh, id) = destination else return
   @shift = fresh
+  @kept_as = id
   @phase = :lining_up
   @tick_fraction = 0.0
-  @shows_report = false
 }
 
 pub fn toggle_speed() { @is_fast = not @is_fast }
@@ -98,7 +121,14 @@ fn close_if_over() {
   if @shift.ending is none { return }
   @phase = :closed
   @shows_report = true
-  records.enter(@shift)
+  if @shift.stars() > 0 { enter(Peak(@shift.peak())) }
+}
+
+fn enter(peak: Peak) {
+  match @shift.night {
+    :classic(night) => records.enter(night, peak)
+    :own(design) => if @kept_as is some(id) { own_nights.enter(id, design.course, peak) }
+  }
 }
 
 pub fn show_report(is_shown: Bool) { @shows_report = is_shown }

@@ -1,3 +1,6 @@
+import json
+import ./rules/design { Design }
+import ./rules/shelf { Peak, Shelf }
 import test_tabs { BoundingBox, BrowserTab, TestColor, becomes_true, css, open_tab, wait }
 
 // Few frames make a long night quick to test, and the rules play out the same at any rate.
@@ -94,4 +97,36 @@ pub fn is_inside(inner: BoundingBox, outer: BoundingBox) -> Bool {
     and inner.y > outer.y - 1.0
     and inner.x + inner.width < outer.x + outer.width + 1.0
     and inner.y + inner.height < outer.y + outer.height + 1.0
+}
+
+pub fn go_to_shelf(tab: BrowserTab) {
+  tab.click(css(".shelf-name"))
+  wait(200ms)
+}
+
+// Opens the shelf in a browser that has kept these nights, with these bests.
+pub fn open_shelf(nights: [(Design, Peak?)]) -> BrowserTab {
+  var shelf = Shelf()
+  for i, (design, best) in nights {
+    expect shelf.save("night-{i}", design)
+    if best is some(peak) { shelf.enter("night-{i}", design.course, peak) }
+  }
+
+  tab = open_game()
+  tab.store(:local, "shelf", json.encode(shelf))
+  go_to_shelf(tab)
+  tab
+}
+
+pub fn copy_night(tab: BrowserTab, number: Int) {
+  tab.click("New night")
+  tab.click(css("[role=menuitem]", showing: "Night {number}"))
+}
+
+// Each row of the shelf, as its name, its stars and its best.
+pub fn shelved(tab: BrowserTab) -> List<Text> { tab.texts(css(".shelf li hgroup")) }
+
+// The nights "N1", "N2" and so on, whose bests are 1 L, 2 L and so on.
+pub fn numbered(design: Design, count: Size) -> List<(Design, Peak?)> {
+  List.filled_by(count, i => (Design { ..design, name: "N{i + 1}" }, Peak.of((i + 1) * 1000)))
 }

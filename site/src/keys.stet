@@ -17,7 +17,7 @@ pub const commands: List<Command<Action>> = [
 var listener = shortcuts.Listener()
 
 pub fn press(key: KeyEvent) {
-  if game.is_asking { return }
+  if game.is_asking or game.is_at_shelf { return }
   chosen = @listener.press(key, commands) else return
   match chosen {
     :start_or_pause => game.start_or_pause()

@@ -45,6 +45,17 @@ const screens = [
   (1239, 800), (1240, 450), (1366, 650), (1720, 800),
 ]
 
+test "all six tabs show on every screen, and push the controls down on none where five didn't" {
+  tab = open_game()
+  for (width, height) in screens[..] + [(320, 640), (590, 320), (640, 360), (820, 390)] {
+    tab.resize(width, height)
+    expect not tab.overflows_horizontally(css("html, [role=tablist]"))
+    if width > 1060 or (width >= 590 and height <= 500) {
+      expect tab.bounding_box(css(".masthead")).height < 50.0
+    }
+  }
+}
+
 fn expect_readable_rooms_on_every_screen(tab: BrowserTab) {
   for (width, height) in screens {
     tab.resize(width, height)

@@ -39,7 +39,14 @@ test "a night that was interrupted by the question ends exactly as it would have
 
 test "every way of leaving a night asks, whether it's running or paused" {
   set_time_limit(300s)
-  (way, night) = each(("click", 3), ("tap", 3), ("right", 2), ("end", 5), ("button", 1), ("r", 1))
+  (way, reached) = each(
+    ("click", "Night 3"),
+    ("tap", "Night 3"),
+    ("right", "Night 2"),
+    ("end", "Your nights"),
+    ("button", "Night 1"),
+    ("r", "Night 1"),
+  )
   is_paused = each(false, true)
   tab = open_game()
   tab.click("Start")
@@ -57,7 +64,7 @@ test "every way of leaving a night asks, whether it's running or paused" {
 
   try_to_leave(tab, way)
   tab.click("Leave")
-  expect readings(tab)[0] == "Night {night}" and tab.is_visible("Start")
+  expect readings(tab)[0] == reached and tab.is_visible("Start") == (reached != "Your nights")
 }
 
 fn try_to_leave(tab: BrowserTab, way: Str) {

@@ -2,7 +2,7 @@
 import json { Json }
 import storage
 import ./rules/nights { Classic }
-import ./rules/shift { Shift, stars_for }
+import ./rules/shift { stars_for }
 
 // The lowest that the water has peaked on a night that was saved, by the night's name.
 data Records { lowest_peaks: Map<Text, Int> = Map() }
@@ -14,9 +14,7 @@ pub fn lowest_peak(night: Classic) -> Int? { @saved.value.lowest_peaks.get(night
 
 pub fn stars(night: Classic) -> Int { stars_for(lowest_peak(night) else return 0) }
 
-pub fn enter(shift: Shift) {
-  if shift.stars() == 0 { return }
-  :classic(night) = shift.night else return
-  (name, peak) = (night.name, shift.peak())
+pub fn enter(night: Classic, peak: Int) {
+  name = night.name
   @saved.change(it => it.lowest_peaks[name] = min(it.lowest_peaks.get(name) else peak, peak))
 }

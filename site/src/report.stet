@@ -56,7 +56,7 @@ view Choices(is_saved: Bool) {
   <div class="choices">
     <button class.primary={@next is none} on.click={game.start_over()}>"Try again"</button>
     if @next is some(next) {
-      <button class="primary" on.click={game.choose(:classic(next))}>"Next night"</button>
+      <button class="primary" on.click={game.choose(next)}>"Next night"</button>
     }
     <button class="ghost icon" aria-label="Close" on.click={game.show_report(false)}>
       <Icon name={icons.x}/>

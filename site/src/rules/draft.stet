@@ -150,7 +150,7 @@ pub fn Draft.problems(self) -> List<Problem> {
   }
 
   // Either of the two may be the mistake, so closing time is marked as well as what runs past it.
-  if @closing_time() is not none and @earliest_fit() > closing {
+  if @closing_time() is not none and closing < @earliest_fit() <= latest_closing {
     note(
       edit found,
       :closing,

@@ -1,0 +1,30 @@
+// The shelf of the player's own nights, which is kept in the browser.
+import storage
+import ./rules/design { Course, Design }
+import ./rules/shelf { Peak, Shelf, read_shelf }
+
+live saved = storage.slot("shelf", Shelf(), from_text: read_shelf, shows_notice: false)
+
+// If the browser won't save, this still has every change until the page is closed.
+pub live shelf = @saved.value
+
+// Returns false if the night is new and the shelf is full.
+pub fn save(id: Str, design: Design) -> Bool { @saved.change(it => it.save(id, design)) }
+
+pub fn enter(id: Str, course: Course, peak: Peak) { @saved.change(it => it.enter(id, course, peak)) }
+
+pub fn remove(id: Str) { @saved.change(it => it.remove(id)) }
+
+pub view SaveFailure() {
+  if @saved.has_failed {
+    <p class="problem" role="alert">
+      "This browser won't save your nights. You can play them until the page is closed, and a link will still hold one."
+    </p>
+  }
+}
+
+pub view Fullness() {
+  if @shelf.is_full() {
+    <p class="problem" role="status">"The shelf is full. Delete a night to make room for another."</p>
+  }
+}
