@@ -198,6 +198,11 @@ dialog.report[open] { display: block }
 .shelf li > hgroup { flex: 1 1 14rem; gap: 0; min-width: 0 }
 .shelf li > .row { --gap: 4px; flex: none }
 .shelf .stars { margin-right: 4px; color: var(--brass) }
+.shelf li > .shared { flex: 1 1 100%; min-width: 0 }
+.shared p { margin: 0 0 4px; color: var(--faint); font-size: 0.85rem }
+.shared input { width: 100% }
+.keeping { display: flex; flex-wrap: wrap; align-items: center; gap: 4px 12px; margin: 8px 0; color: var(--faint) }
+.broken-link { margin: 0; padding: 4px 12px; border-radius: var(--radius); color: var(--night); background: var(--alarm); font-weight: 600; text-align: center }
 
 /* The editor */
 

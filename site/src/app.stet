@@ -10,6 +10,7 @@ import ./game
 import ./grabbing
 import ./help { Help }
 import ./keys
+import ./links { BrokenLink }
 import ./own_nights
 import ./shelf_screen { ShelfScreen }
 import ./report { Report }
@@ -37,6 +38,7 @@ view Page() {
       <NightTabs/>
       <Controls/>
     </header>
+    <BrokenLink/>
     <main>
       <tabs.Panel id="nights" class="night">
         // This takes the focus after a click or a drag, so the panel gets its frame only by Tab.

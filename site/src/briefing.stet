@@ -5,7 +5,7 @@ import ./records
 import ./remarks
 import ./rules/nights { Classic, Night }
 import ./rules/shift { brim, three_star_mark, two_star_mark }
-import ./own_nights
+import ./keeping { Keeping }
 import ./wording
 
 table story(night: Night) -> Str {
@@ -63,9 +63,9 @@ pub view Briefing() {
     <h2 class="own-name">{game.shift.night.title()}</h2>
     <p>{story(game.shift.night)}</p>
     if game.shift.night is :own(_) {
-      <own_nights.SaveFailure/>
       <p><button class="link" on.click={game.go_to_shelf()}>"Go to the shelf"</button></p>
     }
+    <Keeping/>
     <p class="tip" role="status">{remarks.tip(game.shift)}</p>
   </section>
 }

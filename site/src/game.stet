@@ -30,11 +30,16 @@ pub var tick_fraction = 0.0
 // How the player lined people up for this attempt, which is where the next one begins.
 var opening: List<List<Bather>> = []
 
+// Where a player's own night was taken from, and its best here, which counts if it isn't kept.
 var kept_as: Text? = none
+var best_here: Peak? = none
+
+pub live is_kept = @shift.night is :own(design) and @kept_as is some(id) and own_nights.shelf.holds(id, design.course)
+pub live is_from_link = @shift.night is :own(_) and @kept_as is none
 
 pub live best: Int? = match @shift.night {
   :classic(night) => records.lowest_peak(night)
-  :own(design) => if @kept_as is some(id) { own_nights.shelf.best(id, design.course).map(peak => Int(peak)) } else { none }
+  :own(design) => if @is_kept and @kept_as is some(id) { own_nights.shelf.best(id, design.course) } else { @best_here }
 }
 
 pub fn is_showing(night: Night) -> Bool { not @is_at_shelf and @shift.night == night }
@@ -44,6 +49,17 @@ pub fn choose(night: Classic) {
 }
 
 pub fn play(design: Design, id: Str) { leave_for(:floor(Shift(:own(design)), id)) }
+
+// This is for a link, which takes the place of any question that's being asked.
+pub fn open(night: Night) {
+  keep_playing()
+  id = if night is :own(design) { own_nights.shelf.find(design) } else { none }
+  leave_for(:floor(Shift(night), id))
+}
+
+pub fn keep() {
+  if @shift.night is :own(design) { @kept_as = own_nights.keep(design, @best_here) }
+}
 
 pub fn go_to_shelf() { leave_for(:shelf) }
 
@@ -83,6 +99,7 @@ fn begin(take destination: Destination) {
   @shows_report = false
   @is_at_shelf = destination is :shelf
   :floor(fresh, id) = destination else return
+  if fresh.night != @shift.night or id != @kept_as { @best_here = none }
   @shift = fresh
   @kept_as = id
   @phase = :lining_up
@@ -125,6 +142,7 @@ fn close_if_over() {
 }
 
 fn enter(peak: Peak) {
+  @best_here = min(@best_here else peak, peak)
   match @shift.night {
     :classic(night) => records.enter(night, peak)
     :own(design) => if @kept_as is some(id) { own_nights.enter(id, design.course, peak) }

@@ -1,7 +1,8 @@
 // The shelf of the player's own nights, which is kept in the browser.
+import page
 import storage
 import ./rules/design { Course, Design }
-import ./rules/shelf { Peak, Shelf, read_shelf }
+import ./rules/shelf { Peak, Shelf, keep_on, read_shelf }
 
 live saved = storage.slot("shelf", Shelf(), from_text: read_shelf, shows_notice: false)
 
@@ -10,6 +11,12 @@ pub live shelf = @saved.value
 
 // Returns false if the night is new and the shelf is full.
 pub fn save(id: Str, design: Design) -> Bool { @saved.change(it => it.save(id, design)) }
+
+// Returns the night's id, or none if the shelf is full.
+pub fn keep(design: Design, best: Peak?) -> Text? {
+  new_id = page.uuid()
+  @saved.change(it => keep_on(edit it, new_id, design, best))
+}
 
 pub fn enter(id: Str, course: Course, peak: Peak) { @saved.change(it => it.enter(id, course, peak)) }
 

@@ -3,6 +3,7 @@ import icons { Icon }
 import widgets/dialog
 import ./fingerprint { fingerprint }
 import ./game
+import ./keeping { Keeping }
 import ./remarks
 import ./rhythm_chart { ChartKey, RhythmChart }
 import ./rules/pace { ticks_per_second }
@@ -22,6 +23,7 @@ pub view Report() {
       </hgroup>
       <Choices is_saved={@stars > 0}/>
     </header>
+    <Keeping/>
     <ChartKey/>
     for room in overflowed_first(game.shift) { <LineReport room={room}/> }
   </dialog.Dialog>

@@ -1,10 +1,13 @@
 // The list of the player's own nights.
+import browser
 import page
 import widgets/dialog
 import widgets/menus
 import ./editor
+import ./rules/design { Design }
 import ./rules/nights { Classic }
 import ./game
+import ./links
 import ./own_nights
 import ./rules/shelf { Kept, capacity }
 import ./rules/shift { stars_for }
@@ -33,6 +36,13 @@ pub view ShelfScreen() {
     </header>
     <own_nights.Fullness/>
     <own_nights.SaveFailure/>
+    // The player may have come here to make room for it.
+    if game.is_from_link and not own_nights.shelf.is_full() {
+      <p class="keeping">
+        "The night that you opened from a link isn't kept yet."
+        <button on.click={game.keep()}>"Keep this night"</button>
+      </p>
+    }
     if own_nights.shelf.nights.is_empty() {
       <p class="empty">"The shelf is empty. Make a night of your own, and send it to a friend."</p>
     } else {
@@ -43,9 +53,21 @@ pub view ShelfScreen() {
   </section>
 }
 
+data Shared { design: Design, link: Text, was_copied: Bool }
+
 view Row(id: Str, kept: Kept) {
   live name = kept.design.name
   live stars = kept.best.map(peak => stars_for(peak)) else 0
+
+  // The link is shown for as long as it's this night's.
+  var shared: Shared? = none
+
+  action copy_link() {
+    skip if running
+
+    link = links.link_to(kept.design)
+    @shared = Shared { design: kept.design, link, was_copied: await Clipboard.write(link) }
+  }
 
   <li>
     <hgroup>
@@ -64,11 +86,35 @@ view Row(id: Str, kept: Kept) {
       <button class="ghost" aria-label="Edit {@name}" on.click={editor.open(:own(kept.design), id)}>
         "Edit"
       </button>
+      <button class="ghost" aria-label="Copy link to {@name}" on.click={copy_link()}>
+        "Copy link"
+      </button>
       <button class="ghost" aria-label="Delete {@name}" on.click={ask_to_delete(id, @name)}>
         "Delete"
       </button>
     </div>
+    if @shared is some(shared) and shared.design == kept.design {
+      <div class="shared">
+        <p role="status">
+          if shared.was_copied {
+            "Copied. Anyone who opens this link can play the night."
+          } else {
+            "This browser wouldn't copy it, so copy the link from here."
+          }
+        </p>
+        <input
+          readonly
+          aria-label="Link to {@name}"
+          value={shared.link}
+          on.click={select_all(event.handle)}
+        />
+      </div>
+    }
   </li>
+}
+
+fn select_all(press: EventHandle) {
+  if browser.event_of(press)?.target?.as<HTMLInputElement>() is some(field) { field.select() }
 }
 
 action ask_to_delete(id: Text, name: Text) {

@@ -113,6 +113,24 @@ pub fn Shelf.remove(edit self, id: Str) {
   @nights.retain((other, _) => other != id)
 }
 
+// Keeps a night that came by link, with any best that it has earned, and returns its id. A night
+// that's there already isn't added again.
+pub fn keep_on(edit shelf: Shelf, new_id: Str, design: Design, best: Peak?) -> Text? {
+  claim (result is none)
+    == (old shelf.find(design) is none and not old shelf.nights.has(new_id) and old shelf.is_full())
+  claim match result {
+    some(id) => shelf.nights.get(id)?.design == design and is_same_but_for(id, old shelf, shelf)
+    none => identical(shelf, old shelf)
+  }
+
+  claim if old shelf.find(design) is some(id) { result == id }
+
+  id = shelf.find(design) else Text(new_id)
+  if not shelf.save(id, design) { return none }
+  if best is some(peak) { shelf.enter(id, design.course, peak) }
+  id
+}
+
 spec fn is_same_but_for(id: Str, before: Shelf, after: Shelf) -> Bool {
   every other: Text {
     other == id or after.nights.get(other) == before.nights.get(other)

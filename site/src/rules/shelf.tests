@@ -34,3 +34,14 @@ test "a stored night that breaks a limit is left out, and its neighbors stay" {
     expect shelf.map(it => bests(it)) == [("b", 7), ("a", none)]
   }
 }
+
+test "keeping a night twice keeps it once, with the better of its bests" {
+  var shelf = Shelf()
+  expect keep_on(edit shelf, "a", twin_taps(), 60_000) == "a"
+  for best in [Peak.of(52_000), Peak.of(70_000), none] {
+    expect keep_on(edit shelf, "b", twin_taps(), best) == "a"
+  }
+
+  expect keep_on(edit shelf, "c", Design { ..twin_taps(), name: "Other" }, none) == "c"
+  expect bests(shelf) == [("a", 52_000), ("c", none)]
+}
