@@ -138,6 +138,11 @@ view RoomFields(room: Room, place: Size) {
     Window.focus(id_of(:start(room, @count - 1)))
   }
 
+  fn remove_burst(index: Int) {
+    _ = @draft.rooms[place].bursts.remove(index)
+    Window.focus("add-burst-{room.name}")
+  }
+
   <section id={id_of(:bursts(room))} class="room-fields" tabindex="-1" aria-label={room.title}>
     <header>
       <h3>{room.title}</h3>
@@ -156,7 +161,7 @@ view RoomFields(room: Room, place: Size) {
         index={i}
         burst={edit @draft.rooms[place].bursts[i]}
         can_remove={@count > 1}
-        on.remove={_ = @draft.rooms[place].bursts.remove(i)}
+        on.remove={remove_burst(i)}
       />
     }
     <Why field={:bursts(room)}/>
@@ -164,6 +169,7 @@ view RoomFields(room: Room, place: Size) {
       <button
         type="button"
         class="small"
+        id="add-burst-{room.name}"
         aria-label="Add a burst to the {room.title}"
         on.click={add_burst()}
       >

@@ -243,3 +243,24 @@ test "the largest night can be made on a phone, either way up, with no sideways 
   expect stored_designs(tab) == [full_house(1000)]
   expect not tab.overflows_horizontally(css("html, .shelf"))
 }
+
+test "removing a room or a burst leaves the others as they were, and a room is added last" {
+  tab = open_shelf([])
+  copy_night(tab, 5)
+  tab.click("Remove the Steam Room")
+  tab.press_in("Remove Plunge Pool burst 1", "enter")
+  expect tab.is_focused("Add a burst to the Plunge Pool")
+  tab.click("Add the Steam Room")
+  type_burst(tab, "Steam Room burst 1", "1", "6", "2")
+  tab.click("Save")
+  expect stored_designs(tab)[0].course.rooms
+      .map(it => (it.room.title, it.bursts[0].from, it.drips.size))
+    == [("Plunge Pool", 95, 0), ("Cedar Sauna", 30, 0), ("Moon Bath", 55, 1), ("Steam Room", 1, 0)]
+}
+
+test "nothing that's pressed or typed at random breaks the editor" {
+  set_time_limit(120s)
+  tab = open_shelf([(twin_taps(), 52_000)])
+  copy_night(tab, 5)
+  tab.run_random_steps(60)
+}

@@ -80,7 +80,7 @@ view Row(id: Str, kept: Kept) {
       </p>
     </hgroup>
     <div class="row">
-      <button id="play-{id}" aria-label="Play {@name}" on.click={game.play(kept.design, id)}>
+      <button id="play-{id}" aria-label="Play {@name}" on.click={play(kept.design, id)}>
         "Play"
       </button>
       <button class="ghost" aria-label="Edit {@name}" on.click={editor.open(:own(kept.design), id)}>
@@ -111,6 +111,13 @@ view Row(id: Str, kept: Kept) {
       </div>
     }
   </li>
+}
+
+fn play(design: Design, id: Str) {
+  game.play(design, id)
+
+  // On a phone it's the page that scrolls, and a long shelf has taken it far down.
+  Window.scroll("html", 0, 0)
 }
 
 fn select_all(press: EventHandle) {

@@ -2,7 +2,7 @@ import test_tabs { css, role, wait }
 import ./helpers {
   choose_night, go_to_shelf, names_in, numbered, open_game, open_shelf, run, send, shelved,
 }
-import ./rules/design { twin_taps }
+import ./rules/design { full_house, twin_taps }
 
 with test_tabs
 
@@ -98,4 +98,22 @@ test "a stored night that breaks a limit isn't offered, and the others are" {
   tab.reload()
   go_to_shelf(tab)
   expect tab.has_text(css(".shelf"), "The shelf is empty")
+}
+
+test "a night from the foot of a long shelf opens at its top, on a phone" {
+  tab = open_shelf(numbered(full_house(1000), 20))
+  tab.resize(360, 800)
+  tab.tap("Play N20")
+  wait(400ms)
+  expect tab.bounding_box(css(".briefing h2")).y > 100.0
+}
+
+test "going to the shelf with a tag in the air doesn't leave the clock stopped" {
+  tab = open_game()
+  tab.press_in("Move Nana", "space")
+  go_to_shelf(tab)
+  choose_night(tab, 1)
+  tab.press("p")
+  wait(2500ms)
+  expect tab.texts(role(:timer)) == ["0:58"]
 }
