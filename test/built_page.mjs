@@ -5,6 +5,15 @@ import assert from "node:assert/strict";
 import { execFileSync } from "node:child_process";
 import { withPage } from "./support/chromium.mjs";
 
+// The largest night that a player can make. Its link is written here, as an older page might have.
+const bursts = [[0, 55], [60, 115], [120, 180]].map(([from, until]) => ({ from, until, flow: 1000 }));
+const largest = { name: "Inès & <b>50%", course: {
+  seconds: 180,
+  rooms: ["moon", "sauna", "steam", "plunge"].map((room) => ({ room, bursts, drips: [1, 16] })),
+  volunteers: "pip nana otto mabel yusuf ines kenji greta dara bruno".split(" ").map((bather) => ({ bather, arrives: 0 })),
+} };
+const link = `night=${Buffer.from(JSON.stringify(largest)).toString("base64url")}`;
+
 // At each second, these people are dragged in turn to the drain end of a room, or to the bench. Some
 // lines are out of order on purpose, so that there are bumps, falls and an overflow to compare.
 const plays = [
@@ -25,6 +34,10 @@ const plays = [
     [0, 0, "Pip Mabel Kenji Dara"], [0, 1, "Nana Inès Greta"], [0, 2, "Otto"], [30, 2, "Yusuf"],
     [49, 3, "Pip Mabel Dara"], [49, 2, "Kenji"], [60, 3, "Bruno"], [95, 0, "Nana Inès Greta"],
     [105, 3, "Pip"],
+  ] },
+  { night: link, ends: "saved", orders: [
+    [0, 0, "Pip Yusuf Dara"], [0, 1, "Nana Inès Bruno"], [0, 2, "Otto Kenji"], [0, 3, "Mabel Greta"],
+    [100, 1, "Nana"],
   ] },
 ];
 const nights = [...new Set(plays.map((play) => play.night))];
@@ -66,14 +79,18 @@ async function drag(page, name, to) {
 }
 
 async function playInPage(page, { night, orders }) {
-  const seconds = await page.run(async (index) => {
+  const seconds = await page.run(async (index, link) => {
     [...document.querySelectorAll(".choices button")].find((it) => it.textContent === "Try again")?.click();
     await showFrame(250);
-    document.querySelectorAll("[role=tab]")[index].click();
+    if (link) {
+      await new Promise((done) => (addEventListener("hashchange", done), (location.hash = link)));
+    } else {
+      document.querySelectorAll("[role=tab]")[index].click();
+    }
     await showFrame(250);
     const [minutes, seconds] = document.querySelector("[role=timer]").textContent.split(":");
     return minutes * 60 + +seconds;
-  }, nights.indexOf(night));
+  }, nights.indexOf(night), night === link && link);
 
   let now = 0;
   for (const [second, to, names] of orders) {
@@ -93,7 +110,7 @@ function replayCall({ night, orders }) {
     const bather = name.toLowerCase().replace("è", "e");
     return `(${second}, :${bather}, ${to === "bench" ? ":bench" : `:room(${to})`}, 99)`;
   }));
-  return `replay(:${night}, [${moves.join(", ")}])`;
+  return `replay(${night === link ? `linked("${link}")` : `:classic(:${night})`}, [${moves.join(", ")}])`;
 }
 
 const said = execFileSync("stet", ["eval", "site/src/fingerprint.stet"], {
@@ -109,4 +126,19 @@ await withPage(process.env.SITE, async (page) => {
     const wanted = { ends: play.ends, fingerprint: expected[i] };
     assert.deepEqual({ night: play.night, ...(await playInPage(page, play)) }, { night: play.night, ...wanted });
   }
+
+  // The last night came by link. Once it's kept, edited and saved, its link is the same one.
+  const shelf = await page.run(async () => {
+    for (const label of ["Keep this night", "Try again", "Go to the shelf", "Edit", "Save", "Copy link"]) {
+      [...document.querySelectorAll("button")].findLast((it) => it.textContent === label).click();
+      await showFrame(250);
+    }
+    while (!document.querySelector(".shared input")) await showFrame(250);
+    return {
+      row: document.querySelector(".shelf li hgroup").textContent,
+      link: document.querySelector(".shared input").value.split("#")[1],
+    };
+  });
+  assert.match(shelf.row, /^Inès & <b>50%★★★ Best: \d+ L$/);
+  assert.equal(shelf.link, link);
 });

@@ -1,12 +1,13 @@
 import ./rules/bathers { Bather }
 import ./rules/house { Spot }
-import ./rules/nights { Classic }
+import ./rules/link
+import ./rules/nights { Classic, Night }
 import ./rules/pace { ticks_per_second }
 import ./rules/shift { obey, winning_orders }
 
 // Plays a night to its end, with each move at its second. test/built_page.mjs calls this too.
-pub fn replay(night: Classic, moves: [(Int, Bather, Spot, Size)]) -> Int {
-  var shift = Shift(:classic(night))
+pub fn replay(night: Night, moves: [(Int, Bather, Spot, Size)]) -> Int {
+  var shift = Shift(night)
   while shift.ending is none {
     for (second, bather, to, place) in moves {
       if second * ticks_per_second == shift.tick { _ = shift.move(bather, to, place) }
@@ -18,15 +19,19 @@ pub fn replay(night: Classic, moves: [(Int, Bather, Spot, Size)]) -> Int {
   fingerprint(shift)
 }
 
+pub fn linked(fragment: Str) -> Night {
+  :own(link.night_in(fragment) else panic("that's no night"))
+}
+
 test "a night has the same fingerprint each time, and another if anything was done differently" {
   prints = [
-    replay(:first_drip, []),
-    replay(:first_drip, [(10, :nana, :room(0), 0)]),
-    replay(:first_drip, [(11, :nana, :room(0), 0)]),
-    replay(:first_drip, [(10, :nana, :room(0), 1)]),
+    replay(:classic(:first_drip), []),
+    replay(:classic(:first_drip), [(10, :nana, :room(0), 0)]),
+    replay(:classic(:first_drip), [(11, :nana, :room(0), 0)]),
+    replay(:classic(:first_drip), [(10, :nana, :room(0), 1)]),
   ]
 
-  expect Set.of(prints).size == 4 and prints[0] == replay(:first_drip, [])
+  expect Set.of(prints).size == 4 and prints[0] == replay(:classic(:first_drip), [])
 }
 
 // Stands for every step, every drop and the stars, and leaves out what's said about the lines.

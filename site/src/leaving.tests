@@ -30,7 +30,7 @@ test "a night that was interrupted by the question ends exactly as it would have
   expect tab.attribute("Sound", "aria-pressed") == "true"
   expect tab.attribute("Double speed", "aria-pressed") == "false"
   wait(51s)
-  undisturbed = replay(:first_drip, [(0, :nana, :room(0), 0), (0, :bruno, :room(0), 2)])
+  undisturbed = replay(:classic(:first_drip), [(0, :nana, :room(0), 0), (0, :bruno, :room(0), 2)])
   expect tab.attribute(css(".report > header"), "data-fingerprint") == "{undisturbed}"
   expect tab.has_text(css(".summary"), "peaked at 47 L")
   tab.click("Try again")
