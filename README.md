@@ -4,7 +4,8 @@ A game in a web page. Pipes are bursting in a bathhouse, and bathers of very dif
 offer to bail. Each carries a full bucket forward until someone takes it, and then walks back for
 the next. Put them in the right order and they find their own handover points. Put a slow one in the
 wrong place and they bunch up, spill and fall over. There are five nights, and each ends with a
-chart of every line settling into rhythm or chaos.
+chart of every line settling into rhythm or chaos. You can also make nights of your own, and send
+them to a friend as links.
 
 Drag a bather, or their name tag, to any place in any line or to the bench, and press Start. You can
 also tap a tag's handle, and then its new place. Time stands still while you hold someone. Last until
@@ -100,6 +101,20 @@ for its badge or for the chart.
 The page is proved to give a night up only after a yes to its question. That no night is replaced
 while it's still running or paused is checked on every call.
 
+All of that holds on a player's own night too, since the same two functions play it. And for those:
+
+- **None that breaks a limit is played.** The limits are part of such a night's type, and are checked
+  each time that one is made, whether by the editor, from a link or from storage. It's proved that
+  any which passes gives the rules a closing time, rooms, bursts, drips and arrivals within the limits.
+- **A link gives exactly its night.** What's written after the # is proved to read back as the night
+  that it was written for. Getting it into and out of an address is only tested.
+- **A best stays with the night that earned it.** The shelf is proved to record a result, and to give
+  a best, only if the night under that id has the very course that was played. Saving keeps the best
+  just when nothing but the name has changed. Saving, playing or deleting one night changes no other,
+  and a new night is refused just when there are 20. Which night and peak the page passes in, and
+  the best of a link that isn't kept yet, are only tested.
+- **Delete asks first.** The page is proved to call for a deletion only after a yes.
+
 The proofs stop at the rules' values, and at the Stet source. They don't cover what the page passes
 in or draws, or the JavaScript that a browser runs. They're about calls that return: indexes and
 sums that the compiler can't prove safe are checked at run time. They take the tuning as given, such
@@ -110,21 +125,24 @@ as the pace's formula, the 60 cm and how long each job takes, and tests pin thos
 - That lines get anywhere: they keep bailing in any order, the right order settles at the points
   that arithmetic predicts, and a backward line bails much less.
 - How much leaks and spills, where a spill lands, just when someone falls, and that the chart is told
-  what really happened. Every tick of every night is compared with a plain model, in model.tests,
-  also with moves at generated moments.
-- Where people stand before the start, their order on the bench, when latecomers arrive, and that no
-  night lists anyone twice.
+  what really happened. Every tick of the five nights, and of some own ones, is compared with a
+  plain model, in model.tests, also with moves at generated moments.
+- Where people stand before the start, their order on the bench, when latecomers arrive, and that none
+  of the five lists anyone twice.
 - The verdicts of rhythm and chaos, the advice, the stars and the saved records.
-- That every night can be won with three stars, and is lost if you do nothing. Night 1 is played in
-  all six orders, and two plays of each other night are pinned tick by tick.
+- That each of the five can be won with three stars, and is lost if you do nothing. Night 1 is played
+  in all six orders, and two plays of each other night are pinned tick by tick.
 - That every way of leaving a night asks, and that being asked changes nothing.
+- That Save accepts all that keeps the limits, marks the right field otherwise, and saves what was
+  typed. Also the timeline, the shelf's order, damaged or full storage, and two tabs on one shelf.
 - That a room's tags cover neither its figures nor its picture, on twelve screens from 360 px wide and
   with up to ten in a line. And that a sideways phone, at 844 × 390, shows a whole room.
 - All that the page shows and does, including how many ticks a frame is worth. Page tests move people
   by dragging, by taps and by the keys, and read back the figures and the pixels of rooms and charts.
 - That a night in a browser plays out exactly as it does outside one. The scripts in test/ run the
-  rules' tests as JavaScript, and play all five nights in the built site, in Chromium. Each night's
-  fingerprint, which covers its logs and its last state, has to match the native one.
+  rules' tests as JavaScript, and play all five nights and the largest own one in the built site, in
+  Chromium. Each night's fingerprint, which covers its logs and its last state, has to match the
+  native one.
 
 The poses and the scenery were only looked at, and nobody has listened to the sound.
 
@@ -148,15 +166,34 @@ And it failed its own check on a swap of two walkers' buckets in place, which a 
 - Someone who's dropped while the page is asking "Leave this night?" stays where they were.
 - A sideways phone shows one room at a time. The bench is beside it, and the story, the tip and the
   star marks scroll under the bench.
+- A name's characters are Unicode code points, so an emoji that's made of several counts as several.
+  A rate may be typed with a comma, as in 3,5. A room's two drips are over different tiles.
+- The order in which bursts or drips were entered makes no difference to a night, so the editor shows
+  them sorted the next time. The order of its rooms does.
+- What's typed in the editor waits there until Save, Cancel or a reload, even if another night is
+  played meanwhile. No shortcut works on the shelf or in the editor.
+- A link stays in the address while its night is on, so a reload opens it again. A link's night that
+  isn't kept yet can also be kept from the shelf, after making room, until another night is opened.
+- A stored night that's damaged or breaks a limit is left off the shelf, and the others stay. If the
+  browser won't save, the shelf lasts until the page is closed.
+- A night that another tab changes or deletes while it's being played is no longer that kept night.
+  It can be kept afresh.
 
 ## The code
 
 - site/src/rules has no vars or views. Read it in the order pace, floor, walker, line, house,
-  logbook, nights and shift. promises.stet never runs, and says what the claims hold those to.
+  logbook, nights and shift. promises.stet never runs, and says what the claims hold those to. A
+  player's own night is in design, draft, link and shelf. Links and browsers hold a Design's JSON, so
+  its layout has to stay readable.
 - site/src/paint draws on the canvases, and only reads the rules' values.
 - In site/src, game.stet has the state, clock.stet runs it, and app.stet puts the views together.
+  own_nights.stet keeps the shelf, and links.stet follows the address.
 
 The tags are extra/sortable, and bathers are lifted out of the picture with its `dragging`. The page
-also uses Stet's look, icons, dialog, tabs, tooltips and shortcuts. It leaves out extra/data_table,
-because each line's five figures head its chart and aren't a table, and toasts, because they'd cover
-a room at just the moment that it needs watching.
+also uses Stet's look, icons, dialog, menus, tabs, tooltips and shortcuts. It leaves out:
+
+- extra/data_table, because each line's five figures head its chart and aren't a table, and the shelf
+  is a short list whose order is fixed.
+- toasts, because they'd cover a room at just the moment that it needs watching, and a copied link
+  has to stay beside its night.
+- range_slider, because a burst's times are typed, and a wrong one has to be kept and explained.
