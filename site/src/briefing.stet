@@ -20,7 +20,11 @@ table story(night: Night) -> Str {
 type Tab = classic(Classic) | shelf
 
 pub view NightTabs() {
-  live selected = if not game.is_at_shelf and game.shift.night is :classic(night) { Tab.classic(night) } else { Tab.shelf }
+  live selected = if not game.is_at_shelf and game.shift.night is :classic(night) {
+    Tab.classic(night)
+  } else {
+    Tab.shelf
+  }
 
   // The question gives the focus back to the tab that was tried, even if the night was kept.
   task focus_the_selected_tab {
@@ -52,7 +56,13 @@ pub view NightTabs() {
             {wording.stars(records.stars(night))}
           </span>
         }
-        :shelf => <span class="night-name shelf-name" role="presentation" on.click={game.go_to_shelf()}>"Your nights"</span>
+        :shelf => <span
+          class="night-name shelf-name"
+          role="presentation"
+          on.click={game.go_to_shelf()}
+        >
+          "Your nights"
+        </span>
       }
     }
   </tabs.Tabs>

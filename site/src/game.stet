@@ -34,12 +34,19 @@ var opening: List<List<Bather>> = []
 var kept_as: Text? = none
 var best_here: Peak? = none
 
-pub live is_kept = @shift.night is :own(design) and @kept_as is some(id) and own_nights.shelf.holds(id, design.course)
+pub live is_kept = @shift.night is :own(design)
+  and @kept_as is some(id)
+  and own_nights.shelf.holds(id, design.course)
+
 pub live is_from_link = @shift.night is :own(_) and @kept_as is none
 
 pub live best: Int? = match @shift.night {
   :classic(night) => records.lowest_peak(night)
-  :own(design) => if @is_kept and @kept_as is some(id) { own_nights.shelf.best(id, design.course) } else { @best_here }
+  :own(design) => if @is_kept and @kept_as is some(id) {
+    own_nights.shelf.best(id, design.course)
+  } else {
+    @best_here
+  }
 }
 
 pub fn is_showing(night: Night) -> Bool { not @is_at_shelf and @shift.night == night }

@@ -1,7 +1,7 @@
 import json
+import test_tabs { BoundingBox, BrowserTab, TestColor, becomes_true, css, open_tab, wait }
 import ./rules/design { Design }
 import ./rules/shelf { Peak, Shelf }
-import test_tabs { BoundingBox, BrowserTab, TestColor, becomes_true, css, open_tab, wait }
 
 // Few frames make a long night quick to test, and the rules play out the same at any rate.
 pub fn open_game() -> BrowserTab {

@@ -18,7 +18,9 @@ pub fn keep(design: Design, best: Peak?) -> Text? {
   @saved.change(it => keep_on(edit it, new_id, design, best))
 }
 
-pub fn enter(id: Str, course: Course, peak: Peak) { @saved.change(it => it.enter(id, course, peak)) }
+pub fn enter(id: Str, course: Course, peak: Peak) {
+  @saved.change(it => it.enter(id, course, peak))
+}
 
 pub fn remove(id: Str) { @saved.change(it => it.remove(id)) }
 
@@ -32,6 +34,8 @@ pub view SaveFailure() {
 
 pub view Fullness() {
   if @shelf.is_full() {
-    <p class="problem" role="status">"The shelf is full. Delete a night to make room for another."</p>
+    <p class="problem" role="status">
+      "The shelf is full. Delete a night to make room for another."
+    </p>
   }
 }

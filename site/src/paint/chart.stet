@@ -87,6 +87,7 @@ fn paint_axes(pen: Pen, plot: Plot) {
   words(pen, "drain", left - 6.0, plot.y_of(walk_length) + 2.0, 11.0, faint, align: :right)
   words(pen, "flood", left - 6.0, plot.y_of(0) - 2.0, 11.0, faint, align: :right)
   words(pen, "water", left - 6.0, plot.flood_y(brim / 2), 11.0, faint, align: :right)
+
   // On a phone, a long night's labels would run into each other.
   step = if plot.seconds > 120 { 30 } else { 20 }
   for second in 0..plot.seconds by step {

@@ -122,20 +122,26 @@ pub proof fn own_night_keeps_its_limits(design: Design) {
   claim 30 <= night.seconds() <= 180 and 1 <= night.rooms().size
   claim every room: Room { night.rooms().count(plan => plan.room == room) <= 1 }
   claim every plan in night.rooms() {
-    1 <= plan.bursts.size <= 3 and plan.drips.size <= 2
+    1 <= plan.bursts.size <= 3
+      and plan.drips.size <= 2
       and (every at in plan.drips { 0 < at < 8000 and at % 500 == 250 })
       and (every burst in plan.bursts {
-        0 <= burst.from and burst.from + 5 <= burst.until <= night.seconds()
-          and 500 <= burst.flow <= 12_000 and burst.flow % 100 == 0
+        0 <= burst.from
+          and burst.from + 5 <= burst.until <= night.seconds()
+          and 500 <= burst.flow <= 12_000
+          and burst.flow % 100 == 0
       })
       and every later in 0..plan.bursts.size {
         every earlier in 0..later { plan.bursts[earlier].until + 5 <= plan.bursts[later].from }
       }
   }
+
   claim every plan in night.rooms() { plan.first_line.is_empty() }
   claim every volunteer in night.volunteers() { 0 <= volunteer.arrives < night.seconds() }
   claim any volunteer in night.volunteers() { volunteer.arrives == 0 }
   claim every later in 0..night.volunteers().size {
-    every earlier in 0..later { night.volunteers()[earlier].bather != night.volunteers()[later].bather }
+    every earlier in 0..later {
+      night.volunteers()[earlier].bather != night.volunteers()[later].bather
+    }
   }
 }
