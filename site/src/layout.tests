@@ -1,5 +1,6 @@
 import test_tabs { BrowserTab, css, wait }
-import ./helpers { choose_night, drag_tag, is_inside, names_in, open_game, run, send }
+import ./helpers { choose_night, drag_tag, is_inside, names_in, open_game, open_shelf, run, send }
+import ./rules/design { full_house }
 
 with test_tabs
 
@@ -103,4 +104,16 @@ test "nor on the last night, up to a line of all ten" {
   }
 
   expect names_in(tab, "Moon Bath").size == 10
+}
+
+test "nor on a player's own night, where all ten can be in a line with fewer rooms" {
+  set_time_limit(300s)
+  var night = full_house(1000)
+  night.course.rooms.truncate(each(1, 2, 3))
+  tab = open_shelf([(night, none)])
+  tab.click("Play Full House")
+  run(tab, 1)
+  for name in names_in(tab, "The bench") { drag_tag(tab, name, "Moon Bath") }
+  expect names_in(tab, "Moon Bath").size == 10
+  expect_readable_rooms_on_every_screen(tab)
 }
