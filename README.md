@@ -10,7 +10,7 @@ them to a friend as links.
 Drag a bather, or their name tag, to any place in any line or to the bench, and press Start. You can
 also tap a tag's handle, and then its new place. Time stands still while you hold someone. Last until
 closing time with no room reaching 100 L. Keeping every room to 75 L earns a second star, and to 50 L
-a third. Press `?` for the rest, and for the keys.
+a third. Undo takes back a slip. Press `?` for the rest, and for the keys.
 
     stet run --watch    # serves it at http://127.0.0.1:8080
     stet test           # the page tests need Chromium
@@ -23,9 +23,26 @@ need Node 22.15 or later.
 
 ## Open questions for the owner
 
-- **Should a copy of Night 3 be ready to save?** Its Moon Bath leaks 2.75 L/s, which isn't in tenths.
-  Night 3 has to play as before and nothing may be silently corrected, so the copy says 2.75, and
-  Save refuses it until the player picks a rate.
+- **What should Undo give back if the water has gone?** Someone else may have dipped it out of a low
+  flood meanwhile. Water is never created, so the person gets just what that tile and the flood still
+  hold, which may be a part of a bucket or nothing.
+
+## Taking back a slip
+
+Undo, or the key U, takes back the latest move, once. It works while lining up, running or paused,
+until three seconds of the night have passed since the move. Pressing Start or beginning another
+attempt leaves nothing to undo. It does nothing while someone is held, or the page is asking "Leave
+this night?".
+
+The person goes back to the bench, or to their old place in their old line. That's a move like any
+other: they drop what they've picked up since, they take the usual moment to join, and the line is
+judged afresh. The clock and everyone else stay as they are. After the start, there are two
+differences.
+
+- They stand on the very spot that they left, unless a neighbor is now past it or under 60 cm from
+  it. Then they step in as after any move.
+- They get back the water that they dropped, off the tile where it fell as far as that goes, and the
+  rest out of that room's flood.
 
 ## Nights of your own
 
@@ -57,6 +74,8 @@ until "Keep this night" is pressed. If the shelf already has that very night, th
 - **Night 1 demands the exact order for three stars,** so its pipe leaks 3.9 L/s.
 - **The page mentions the surge.** A room's line about its pipe says "+20 L surge" while a burst is
   still to come, and until that burst's first two seconds are over. It tells of one burst at a time.
+- **A copy of Night 3 is ready to save.** Its Moon Bath opens at 2.8 L/s, with "Rounded from 2.75"
+  beside that rate. Night 3 itself still leaks 2.75.
 
 ## The rules, and what's proved
 
@@ -156,6 +175,10 @@ And it failed its own check on a swap of two walkers' buckets in place, which a 
 - Someone who's moved drops their water where they stand, takes their bucket along, and steps in
   halfway between their new neighbors, who shuffle along if they have to. If that water fills the
   room, the night is lost there and then, even in a pause.
+- The bench always shows people from the slowest, so putting someone from the bench back on it is no
+  move, and leaves the move before it to be undone. Resume leaves it too.
+- Undo doesn't lower a peak that the slip raised, or bring back a night that it lost. An undo can lose
+  the night by what's dropped, which is judged once the old water is back in the bucket.
 - Spilled water runs back into the flood as the floor dries. Nothing is random.
 - A line is *in rhythm* when each pair's last three handovers are within a meter and nobody has
   bumped for 15 seconds. It's in *chaos* after two bumps or steady bunching in that time, or when a
@@ -170,6 +193,7 @@ And it failed its own check on a swap of two walkers' buckets in place, which a 
   A rate may be typed with a comma, as in 3,5. A room's two drips are over different tiles.
 - The order in which bursts or drips were entered makes no difference to a night, so the editor shows
   them sorted the next time. The order of its rooms does.
+- "Rounded from 2.75" shows only while that rate is still 2.8, and isn't saved with the night.
 - What's typed in the editor waits there until Save, Cancel or a reload, even if another night is
   played meanwhile. No shortcut works on the shelf or in the editor.
 - A link stays in the address while its night is on, so a reload opens it again. A link's night that
