@@ -220,6 +220,7 @@ dialog.report[open] { display: block }
 .room-fields > button { justify-self: start }
 .room-fields small { color: var(--faint) }
 .burst { display: grid; grid-template-columns: 1fr 1fr 1fr auto; align-items: end; gap: 6px }
+.burst .rounded { grid-column: 3 / 5 }
 .drips { display: grid; grid-template-columns: 1fr 1fr; gap: 6px }
 .regulars { display: grid; grid-template-columns: repeat(auto-fill, minmax(15.5rem, 1fr)); align-items: start; gap: 6px }
 .regular { display: grid; grid-template-columns: 1fr auto; align-items: center; min-height: 44px; padding: 3px 10px; border-radius: var(--radius); background: var(--night) }

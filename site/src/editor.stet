@@ -239,6 +239,12 @@ view BurstFields(room: Room, index: Int, edit burst: BurstDraft, can_remove: Boo
     >
       <Icon name={icons.x}/>
     </button>
+    // A rate that has this note has no problem, so the two never share the id that describes it.
+    if @burst.rounded_from() is some(flow) {
+      <small id="why-{id_of(:rate(room, index))}" class="rounded">
+        "Rounded from {(F64(flow) / 1000.0).to_fixed(2)}"
+      </small>
+    }
   </div>
   <Why field={:start(room, index)}/>
   <Why field={:end(room, index)}/>

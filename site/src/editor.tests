@@ -159,6 +159,7 @@ test "what's typed waits through a visit to another night, which is left only af
   tab = open_shelf([])
   copy_night(tab, 3)
   tab.type("Name", "Half done")
+  tab.type("Moon Bath burst 1 rate", "2.75")
   choose_night(tab, 1)
   tab.click("Start")
   go_to_shelf(tab)
@@ -166,6 +167,35 @@ test "what's typed waits through a visit to another night, which is left only af
   tab.click("Save")
   expect tab.value("Name") == "Half done" and tab.is_focused("Moon Bath burst 1 rate")
   expect tab.value("Moon Bath burst 1 rate") == "2.75" and stored_designs(tab).is_empty()
+}
+
+test "a copy of Night 3 says that its rate was rounded, and is ready to save" {
+  tab = open_shelf([])
+  copy_night(tab, 3)
+  rate = "Moon Bath burst 1 rate"
+  expect tab.value(rate) == "2.8" and tab.texts(css(".rounded")) == ["Rounded from 2.75"]
+  expect tab.attribute(rate, "aria-describedby") == tab.attribute(css(".rounded"), "id")
+  tab.click("Save")
+  tab.click("Play Mind the Floor")
+  expect tab.texts(css(".pipe"))[1] == "Bursts in 15 s, at 3.2 L/s +20 L surge"
+  go_to_shelf(tab)
+  tab.click("Edit Mind the Floor")
+  expect tab.value(rate) == "2.8" and tab.count(css(".rounded")) == 0
+}
+
+test "the note goes with the rate that it's about" {
+  tab = open_shelf([])
+  copy_night(tab, 3)
+  for (typed, notes) in [("2.7", 0), ("fast", 0), ("2,8", 1)] {
+    tab.type("Moon Bath burst 1 rate", typed)
+    expect tab.count(css(".rounded")) == notes
+  }
+
+  tab.click("Add a burst to the Moon Bath")
+  type_burst(tab, "Moon Bath burst 2", "0", "5", "2.8")
+  expect tab.count(css(".rounded")) == 1
+  tab.click("Remove Moon Bath burst 1")
+  expect tab.count(css(".rounded")) == 0
 }
 
 test "a full shelf takes no new night, even one that was begun before another tab filled it" {

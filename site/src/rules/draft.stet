@@ -8,7 +8,13 @@ import ./design {
 import ./floor { tile_length }
 import ./nights { Burst, Night, Room, RoomPlan, Volunteer }
 
-pub data BurstDraft { from: Text = "", until: Text = "", rate: Text = "" }
+pub data BurstDraft {
+  from: Text = "",
+  until: Text = "",
+  rate: Text = "",
+  // The flow that it was copied from, if that wasn't in tenths of a liter.
+  unrounded: Int? = none,
+}
 
 pub data RoomDraft {
   key room: Room,
@@ -58,16 +64,21 @@ fn room_draft(plan: RoomPlan) -> RoomDraft {
     bursts: plan.bursts.map(it => BurstDraft {
       from: "{it.from}",
       until: "{it.until}",
-      rate: rate_text(it.flow),
+      rate: "{Tenths.units(nearest_tenths(it.flow))}",
+      unrounded: if it.flow % 100 == 0 { none } else { it.flow },
     }),
     first_drip: tiles.get(0).map(tile => Tile(tile)),
     second_drip: tiles.get(1).map(tile => Tile(tile)),
   }
 }
 
-// One of Night 3's pipes leaks 2.75 L/s, and a copy mustn't round that unasked.
-fn rate_text(flow: Int) -> Text {
-  (F64(flow) / 1000.0).to_fixed(if flow % 100 == 0 { 1 } else { 2 })
+// One of Night 3's pipes leaks 2.75 L/s, which a player's own night can't.
+fn nearest_tenths(flow: Int) -> Int { (flow + 50) / 100 }
+
+// The flow that this rate was rounded from, unless the player has chosen another rate.
+pub fn BurstDraft.rounded_from(self) -> Int? {
+  flow = try @unrounded
+  if (try flow_in(@rate)) == nearest_tenths(flow) * 100 { flow } else { none }
 }
 
 // A whole second that some night could have.

@@ -27,10 +27,17 @@ test "a copy of one of the five has its rooms, pipes and crew, and nobody lined 
   expect night.volunteers() == classic.volunteers().sorted_by(it => it.bather.strength)
 }
 
-test "a copy of Night 3 keeps its 2.75 L/s, which has to be changed" {
-  draft = Draft.of(:classic(:wet_floor))
-  expect draft.rooms[1].bursts[0].rate == "2.75"
-  expect draft.problems().map(problem => problem.field) == [:rate(:moon, 0)]
+test "a copy of Night 3 has its 2.75 L/s rounded to 2.8, and nothing else changed" {
+  night = Night.own(Draft.of(:classic(:wet_floor)).finish() else panic("refused"))
+  var rooms = Classic.wet_floor.rooms()
+  expect rooms[1].bursts[0].flow == 2750
+  rooms[1].bursts[0].flow = 2800
+  expect night.rooms() == rooms
+}
+
+test "no other rate of the five is said to be rounded" {
+  bursts = Classic.all.flat_map(night => Draft.of(:classic(night)).rooms.flat_map(it => it.bursts))
+  expect bursts.filter_map(it => it.rounded_from()) == [2750]
 }
 
 test "the order of bursts and drips, and the spelling of a number, make no other night" {
