@@ -70,6 +70,16 @@ pub fn Floor.splash(edit self, at: Position, water: Int) -> Int {
   water - kept
 }
 
+// Takes this much water off the tile, or all that's on it, and returns how much that was.
+pub fn Floor.mop(edit self, at: Position, most: Int) -> Int {
+  require most >= 0
+
+  tile = tile_under(at)
+  mopped = min(most, @puddles[tile])
+  @puddles[tile] -= mopped
+  mopped
+}
+
 // Lets every puddle trickle away for a tick, and returns the water that ran off.
 pub fn Floor.dry(edit self) -> Int {
   claim result >= 0 and @water() + result == old @water()

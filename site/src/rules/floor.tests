@@ -17,3 +17,10 @@ test "the deepest puddle is gone in fourteen seconds" {
   expect floor.water() == 2
   expect floor.dry() == 2 and floor.dry() == 0
 }
+
+test "mopping takes from just one tile, and no more than is on it" {
+  var floor = Floor()
+  for at in [1200, 1700] { _ = floor.splash(at, 400) }
+  expect floor.mop(1000, 100) == 100 and floor.mop(1499, 5000) == 300
+  expect floor.puddles[2..4] == [0, 400]
+}

@@ -2,12 +2,16 @@
 import ./bathers { Bather }
 import ./floor { Position }
 import ./line { Event, Line, holders, longest_line, places }
+import ./pace { Load }
 import ./promises
 import ./walker { Bucket, Walker }
 
 pub type Spot = bench | room(Int)
 
 pub data Move { bather: Bather, to: Spot, place: Size }
+
+// Where someone was before a move, and the water that they had there.
+pub data Origin { bather: Bather, spot: Spot, place: Size, at: Position, water: Load }
 
 pub type House {
   pub readonly crew: List<Bather>,
@@ -78,17 +82,42 @@ pub fn House.move(edit self, bather: Bather, to: Spot, place: Size) -> Bool {
   others = @people_at(to).size - (if from == to { 1 } else { 0 })
   if from == to and min(place, others) == old_place { return false }
 
-  mover = match from {
-    :bench => @bench.remove(old_place)
-    :room(room) => @lines[room].leave(old_place)
-  }
-
+  mover = lift(edit @bench, edit @lines, from, old_place)
   match to {
     :bench => @bench.insert(min(place, others), mover)
     :room(room) => @lines[room].join(mover, min(place, others))
   }
 
   true
+}
+
+pub fn House.origin_of(self, bather: Bather) -> Origin? {
+  (spot, place) = try @find(bather)
+  walker = match spot {
+    :bench => @bench[place]
+    :room(room) => @lines[room].walkers[place]
+  }
+
+  Origin { bather, spot, place, at: walker.at, water: walker.bucket.water }
+}
+
+// Returns where they were taken from. Nobody else may have changed lines since they left.
+pub fn House.move_back(edit self, origin: Origin) -> Spot {
+  (from, place) = @find(origin.bather) else panic("only one of the crew can have been moved")
+  mover = lift(edit @bench, edit @lines, from, place)
+  match origin.spot {
+    :bench => @bench.insert(origin.place, mover)
+    :room(room) => @lines[room].rejoin(mover, origin.place, origin.at, origin.water)
+  }
+
+  from
+}
+
+fn lift(edit bench: List<Walker>, edit lines: List<Line>, from: Spot, place: Size) -> Walker {
+  match from {
+    :bench => bench.remove(place)
+    :room(room) => lines[room].leave(place)
+  }
 }
 
 pub fn House.spread_out(edit self) {

@@ -26,6 +26,19 @@ test "a stranger can't be moved, and nobody can go to a room that isn't there" {
   expect not house.move(:pip, :room(2), 0) and not house.move(:pip, :room(-1), 0)
 }
 
+test "whoever is moved back has their old place, spot and bucket, from wherever they went" {
+  (bather, to) = (each(Bather.nana, :yusuf, :bruno, :pip), each(Spot.bench, :room(0), :room(1)))
+  var house = busy_house()
+  origin = house.origin_of(bather) else panic("they're one of the crew")
+  if not house.move(bather, to, each(0, 1, 2)) { return }
+  expect house.move_back(origin) == to and house.origin_of(bather) == origin
+  for room, was in busy_house().lines {
+    now = house.lines[room]
+    expect now.walkers.map(w => (w.bather, w.bucket)) == was.walkers.map(w => (w.bather, w.bucket))
+    expect now.flood == was.flood and now.floor == was.floor
+  }
+}
+
 type Few = Int where 0 <= it <= 2
 type Step = move(Bather, to: Few, place: Few) | work(ticks: u8)
 

@@ -1,7 +1,7 @@
 // One room's bucket line, and the water that it's bailing.
 import ./bathers { Bather }
 import ./floor { Floor, Position, is_dripped_on, is_splashed, tile_length, walk_length }
-import ./pace { bucket_size, pace, ticks_per_second }
+import ./pace { Load, bucket_size, pace, ticks_per_second }
 import ./promises { are_same_people }
 import ./walker { Activity, Bucket, Walker, can_hand_over, reach, slippery }
 
@@ -316,6 +316,26 @@ pub fn Line.join(edit self, newcomer: Walker, place: Size) {
   spec behind = if place == 0 { 0 } else { before[place - 1].at }
   spec ahead = if place == before.size { walk_length } else { before[place].at }
   prove if ahead - behind >= 2 * reach { are_in_order(crowded) }
+}
+
+// Someone comes back to where they left the line, if there's still room there, and gets back the
+// water that they dropped. If others have dipped some of it meanwhile, they get what's left.
+pub fn Line.rejoin(edit self, returner: Walker, place: Size, at: Position, dropped: Load) {
+  require place <= @walkers.size < longest_line and not returner.is_carrying()
+
+  is_clear = (place == 0 or @walkers[place - 1].at + reach <= at)
+    and (place == @walkers.size or at + reach <= @walkers[place].at)
+  if is_clear {
+    @walkers.insert(place, Walker { bather: returner.bather, bucket: returner.bucket, at })
+    @walkers[place].begin(:joining)
+  } else {
+    @join(returner, place)
+  }
+
+  mopped = @floor.mop(at, dropped)
+  scooped = min(dropped - mopped, @flood)
+  @flood -= scooped
+  @walkers[place].bucket.water = mopped + scooped
 }
 
 // Someone who's pulled out of the line drops their water where they stand, and keeps the bucket.

@@ -134,6 +134,45 @@ test "someone who leaves with a full bucket wets the floor, and nothing is baile
   expect line.flood + line.floor.water() == 5_000_000
 }
 
+test "someone gets their old spot back just when it's 60 cm clear of both neighbors" {
+  // The others stand at 4000 and 6000.
+  (place, at, spots) = each(
+    (1, 4600, [4000, 4600, 6000]),
+    (1, 5400, [4000, 5400, 6000]),
+    (1, 4599, [4000, 5000, 6000]),
+    (1, 5401, [4000, 5000, 6000]),
+    (1, 3000, [4000, 5000, 6000]),
+    (1, 7000, [4000, 5000, 6000]),
+    (0, 0, [0, 4000, 6000]),
+    (0, 3401, [2000, 4000, 6000]),
+    (2, 8000, [4000, 6000, 8000]),
+    (2, 6599, [4000, 6000, 7000]),
+  )
+
+  var line = line_of([:nana, :bruno])
+  line.rejoin(Walker { bather: :yusuf, bucket: Bucket { number: 2 } }, place, at, 0)
+  expect line.walkers.map(w => w.at) == spots[..]
+  expect line.walkers[place].bather == :yusuf and line.walkers[place].busy_ticks == 30
+}
+
+test "dropped water comes back off its tile, then out of the flood, and from nowhere else" {
+  (dropped, flood, after) = each(
+    (10_000, 20_000, (10_000, 0, 11_000)),
+    (400, 20_000, (400, 600, 20_000)),
+    (10_000, 2500, (3500, 0, 0)),
+    (0, 20_000, (0, 1000, 20_000)),
+  )
+
+  // Bruno now stands on the spot, so Yusuf steps in on another tile, which is wet too.
+  var line = Line()
+  line.join(Walker { bather: :bruno, bucket: Bucket { number: 0 } }, 0)
+  line.leak(flood)
+  for at in [2000, 4000] { line.drip(at, 1000) }
+  line.rejoin(Walker { bather: :yusuf, bucket: Bucket { number: 1 } }, 0, 4000, dropped)
+  expect (Int(line.walkers[0].bucket.water), line.floor.puddles[8], line.flood) == after
+  expect line.walkers[0].at == 2000 and line.floor.puddles[4] == 1000
+}
+
 test "no order of any people jams a line for good" (bathers: List<Bather>) {
   if bathers.is_empty() { return }
   var line = line_of(bathers[..min(bathers.size, longest_line - 1)])
