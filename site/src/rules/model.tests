@@ -1,14 +1,15 @@
 // A plain model of one tick in one room, which every tick of a night is compared with. It covers
 // what the claims leave open: how much leaks and spills, where that lands, who falls, and what's
 // logged. It shares no function or constant with the rules, so a change of tuning has to be made
-// here too.
+// here too. Each undo is compared with it as well.
 import ./bathers { Bather }
 import ./design { Course, Design, Plumbing, Tile, burst, full_house, twin_taps }
+import ./house { Spot }
 import ./line { Event, Line }
 import ./logbook { Footprint, Handover, Logbook, Mishap }
 import ./nights { Classic, Night, Room, RoomPlan, Volunteer }
 import ./shift { Order, Shift, obey, winning_orders }
-import ./walker { Activity, Walker }
+import ./walker { Activity, Bucket, Walker }
 
 data Model { people: List<Walker>, puddles: List<Int>, flood: Int, bailed: Int }
 
@@ -131,6 +132,79 @@ fn Model.tick(edit self) -> List<Event> {
   @flood += @puddles.sum(puddle => min(puddle, 2))
   @puddles = @puddles.map(puddle => max(puddle - 2, 0))
   events
+}
+
+// They take their old spot if it's clear, and otherwise step in halfway, and the others give way.
+fn Model.step_back_in(edit self, i: Size, was: Walker, number: Int) {
+  is_clear = @people[..i].all(other => was.at - other.at >= 600)
+    and @people[i..].all(other => other.at - was.at >= 600)
+  halfway = ((@people[..i].last()?.at else 0) + (@people.get(i)?.at else 8000)) / 2
+  at = if is_clear { was.at } else { halfway }
+  @people.insert(i, Walker { bather: was.bather, bucket: Bucket { number }, at })
+  @occupy(i, :joining, 30)
+  for j in 0..@people.size {
+    nearest = if j == 0 { 0 } else { @people[j - 1].at + 600 }
+    @people[j].at = min(max(@people[j].at, nearest), 8000 - 600 * (@people.size - 1 - j))
+  }
+
+  tile = tile_of(was.at)
+  water = min(was.bucket.water, @puddles[tile] + @flood)
+  @people[i].bucket.water = water
+  @flood -= max(water - @puddles[tile], 0)
+  @puddles[tile] = max(@puddles[tile] - water, 0)
+}
+
+// A move that was made at this tick, when the rooms were like this.
+data Memory { tick: Int, bather: Bather, rooms: List<Model> }
+
+fn take_back(edit rooms: List<Model>, memory: Memory, bench: [Walker]) {
+  var number = bench.first_where(it => it.bather == memory.bather)?.bucket.number
+  for edit room in rooms {
+    i = room.people.find_where(it => it.bather == memory.bather) else continue
+    leaver = room.people.remove(i)
+    room.wet(leaver.at, leaver.bucket.water)
+    number = leaver.bucket.number
+  }
+
+  for room, was in memory.rooms {
+    i = was.people.find_where(it => it.bather == memory.bather) else continue
+    rooms[room].step_back_in(i, was.people[i], number else panic("they were nowhere"))
+  }
+}
+
+fn models_of(shift: Shift) -> List<Model> { shift.house.lines.map(line => model_of(line)) }
+
+fn move_and_remember(
+  edit shift: Shift,
+  edit memory: Memory?,
+  bather: Bather,
+  to: Spot,
+  place: Size,
+) {
+  (rooms, lines) = (models_of(shift), shift.lines())
+  _ = shift.move(bather, to, place)
+  if shift.lines() != lines { memory = Memory { tick: shift.tick, bather, rooms } }
+}
+
+fn compare_undo(edit shift: Shift, memory: Memory?) {
+  before = copy shift
+  was_undone = shift.undo()
+  expect was_undone
+    == (before.ending is none and memory is some(it) and before.tick - it.tick < 150)
+  if not was_undone { expect shift == before }
+  if not was_undone or memory is not some(latest) { return }
+
+  // Before the start, it's as if the move had never been made.
+  var rooms = models_of(before)
+  if shift.tick == 0 {
+    rooms = latest.rooms
+  } else {
+    take_back(edit rooms, latest, before.house.bench)
+  }
+
+  expect models_of(shift) == rooms and shift.tick == before.tick
+  expect (shift.ending is not none) == rooms.any(room => room.flood >= 100_000)
+  expect shift.lines() == latest.rooms.map(room => room.people.map(it => it.bather))
 }
 
 // What the chart and the report should have been told about a room.
@@ -286,4 +360,42 @@ test "and of one that's drawn at random, with moves at any moment" (
 
   night = Design { name: "Drawn", course: Course { seconds: 60, rooms, volunteers } }
   compare_with_model(:own(night), [Order { second: 0, room: 0, bathers: Bather.all }], meddlings)
+}
+
+// Most of the waits are short enough to leave the move before them in time.
+type Wait = Int where 0 <= it <= 160
+type Pick = Int where 0 <= it <= 9
+data Slip { who: Pick, room: Few, place: Few, wait: Wait, undos: Few }
+
+fn compare_slips(night: Classic, from_tick: Int, slips: [Slip]) {
+  var shift = Shift(:classic(night)), memory: Memory? = none
+  obey(edit shift, winning_orders(night))
+  shift.settle_line_up()
+  for _ in 0..from_tick { _ = shift.advance() }
+  for slip in slips {
+    bather = shift.house.crew[slip.who % shift.house.crew.size]
+    to: Spot = if slip.room < shift.plans.size { :room(slip.room) } else { :bench }
+    move_and_remember(edit shift, edit memory, bather, to, slip.place)
+    for _ in 0..slip.wait { _ = shift.advance() }
+    for _ in 0..slip.undos { compare_undo(edit shift, memory.take()) }
+  }
+}
+
+test "every undo agrees with the model, whatever was moved and whenever" (
+  night: Classic,
+  from_tick: Tick,
+  slips: List<Slip>,
+) {
+  set_time_limit(120s)
+  compare_slips(night, from_tick, slips)
+}
+
+test "so does the undo of each slip on Night 2, from an empty room to one that's about to overflow" {
+  set_time_limit(120s)
+  (who, room, place) = (each(0..5), each(0..3), each(0, 4))
+  for from_tick in [0, 130, 700, 1400, 2200, 2600] {
+    for wait in [0, 60, 149] {
+      compare_slips(:room_after_room, from_tick, [Slip { who, room, place, wait, undos: 2 }])
+    }
+  }
 }

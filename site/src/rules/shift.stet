@@ -1,6 +1,6 @@
 // One attempt at a night, from lining up to closing time.
 import ./bathers { Bather }
-import ./house { House, Spot, is_same_but_for }
+import ./house { House, Origin, Spot, is_same_but_for }
 import ./line { Event }
 import ./logbook { Logbook, Mood }
 import ./nights { Burst, Night, RoomPlan, Volunteer }
@@ -18,9 +18,12 @@ const surge_per_tick = 200
 pub const whole_surge = surge_ticks * surge_per_tick
 pub const drip_per_tick = 4
 
+const undo_ticks = 3 * ticks_per_second
+
 pub type Ending = saved | overflowed(room: Size)
 pub type Pipe = sound(bursts_in: Int, flow: Int) | burst(flow: Int, mended_in: Int?) | mended
 pub data Happening { room: Size, event: Event }
+pub data PastMove { origin: Origin, tick: Size }
 
 pub type Shift {
   pub readonly night: Night,
@@ -29,6 +32,8 @@ pub type Shift {
   pub readonly logs: List<Logbook>,
   pub readonly tick: Size = 0,
   pub readonly ending: Ending? = none,
+  // The move that Undo would take back, if it's still in time.
+  pub readonly latest_move: PastMove? = none,
 }
   claim @house.lines.size == @plans.size and @logs.size == @plans.size
   // However the water got there, the night is lost just when a room is full, and no room has ever
@@ -48,10 +53,12 @@ pub type Shift {
   claim every method {
     @night == old @night and @plans == old @plans and @house.crew == old @house.crew
   }
-  // Only advancing takes any time, and once the night has begun, only that and a move change
-  // anything.
+  // Only advancing takes any time, and once the night has begun, only that, a move and an undo
+  // change anything.
   claim every method except [advance] { @tick == old @tick }
-  claim every pub method except [advance, move] { old @tick == 0 or identical(self, old self) }
+  claim every pub method except [advance, move, undo] {
+    old @tick == 0 or identical(self, old self)
+  }
 
 pub fn Shift.new(night: Night) -> Shift {
   claim result.tick == 0 and result.ending is none
@@ -73,6 +80,15 @@ pub fn Shift.line_up(edit self, lines: [List<Bather>]) {
   for room, bathers in lines {
     for place, bather in bathers { _ = @move(bather, :room(room), place) }
   }
+
+  @settle_line_up()
+}
+
+// The moves that made the line-up can no longer be taken back.
+pub fn Shift.settle_line_up(edit self) {
+  require @tick == 0
+
+  @latest_move = none
 }
 
 pub fn Shift.lines(self) -> List<List<Bather>> {
@@ -137,20 +153,47 @@ pub fn Shift.move(edit self, bather: Bather, to: Spot, place: Size) -> Bool {
   }
 
   if @ending is not none or not @has_arrived(bather) { return false }
-  (from, _) = @house.find(bather) else return false
+  origin = @house.origin_of(bather) else return false
   if not @house.move(bather, to, place) { return false }
+  @ending = follow_move(edit @house, edit @logs, @tick, origin.spot, to)
 
-  if @tick == 0 {
-    @house.spread_out()
-  } else {
-    for spot in [from, to] {
-      if spot is :room(room) { @logs[room].note_change(@tick, @house.lines[room]) }
-    }
+  // The bench is shown in order of strength, so to a player a change of seat is no move.
+  if origin.spot != :bench or to != :bench { @latest_move = PastMove { origin, tick: @tick } }
+  true
+}
 
-    @ending = overflow_in(@house)
+pub fn Shift.can_undo(self) -> Bool {
+  @ending is none and @latest_move is some(latest) and @tick - latest.tick < undo_ticks
+}
+
+// Takes back the latest move, unless it's too late.
+pub fn Shift.undo(edit self) -> Bool {
+  if not @can_undo() { return false }
+  latest = @latest_move.take() else return false
+  from = @house.move_back(latest.origin)
+  @ending = follow_move(edit @house, edit @logs, @tick, from, latest.origin.spot)
+  true
+}
+
+// Before the start, people spread out. After it, both lines are judged afresh, and the water that
+// was dropped may have lost the night.
+fn follow_move(
+  edit house: House,
+  edit logs: List<Logbook>,
+  tick: Size,
+  from: Spot,
+  to: Spot,
+) -> Ending? {
+  if tick == 0 {
+    house.spread_out()
+    return none
   }
 
-  true
+  for spot in [from, to] {
+    if spot is :room(room) { logs[room].note_change(tick, house.lines[room]) }
+  }
+
+  overflow_in(house)
 }
 
 pub fn Shift.advance(edit self) -> List<Happening> {

@@ -198,3 +198,141 @@ test "the largest night is saved at 1.0 L/s, and lost in 6 seconds at 12.0" {
   lost = play_own(full_house(12_000), [])
   expect lost.ending is some(:overflowed(0)) and lost.seconds() == 6
 }
+
+fn run_to(edit shift: Shift, tick: Int) {
+  while shift.ending is none and shift.tick < tick { _ = shift.advance() }
+}
+
+// Night 1 in the right order, just after someone has been moved at this second.
+fn slipped(second: Int, bather: Bather, to: Spot) -> Shift {
+  var shift = Shift(:classic(:first_drip))
+  shift.line_up([[:nana, :yusuf, :bruno]])
+  run_to(edit shift, second * ticks_per_second)
+  expect shift.move(bather, to, 0)
+  shift
+}
+
+// Who's at this place in the first room, where they stand, and their water.
+fn standing(shift: Shift, place: Size) -> (Bather, Int, Int) {
+  walker = shift.house.lines[0].walkers[place]
+  (walker.bather, walker.at, walker.bucket.water)
+}
+
+fn water_in(shift: Shift) -> (Int, Int) {
+  (shift.house.lines[0].flood, shift.house.lines[0].floor.water())
+}
+
+fn peak_and_stars(take shift: Shift) -> (Int, Int) {
+  run_to(edit shift, 3000)
+  (shift.peak().ceil_div(1000), shift.stars())
+}
+
+test "before the start, only the latest move is taken back, and only once" {
+  var shift = Shift(:classic(:first_drip))
+  expect not shift.can_undo() and shift.move(:nana, :room(0), 0)
+  before = copy shift.house
+  expect shift.move(:bruno, :room(0), 2) and not shift.move(:yusuf, :room(0), 1)
+  expect shift.undo() and shift.house == before and shift.lines() == [[:nana, :bruno, :yusuf]]
+  expect not shift.undo() and shift.house == before
+  expect shift.move(:bruno, :room(0), 2) and shift.can_undo()
+  shift.settle_line_up()
+  expect not shift.can_undo() and peak_and_stars(shift) == (47, 3)
+}
+
+test "a slip that's undone at once keeps its three stars, and one that's dragged back doesn't" {
+  var shift = slipped(10, :yusuf, :bench)
+  expect water_in(shift) == (17_600, 1400) and shift.house.lines[0].floor.puddles[3] == 1400
+  var dragged = copy shift
+  expect dragged.move(:yusuf, :room(0), 1) and peak_and_stars(dragged) == (53, 2)
+  expect shift.undo() and standing(shift, 1) == (:yusuf, 1790, 10_000)
+  expect water_in(shift) == (9000, 0) and shift.tick == 500 and peak_and_stars(shift) == (48, 3)
+}
+
+test "water that has begun to run off its tile comes back out of the flood" {
+  var shift = slipped(19, :yusuf, :bench)
+  run_to(edit shift, 1000)
+  expect water_in(shift) == (26_700, 1300) and shift.house.lines[0].floor.puddles[4] == 1300
+  expect shift.undo() and standing(shift, 1) == (:yusuf, 2260, 10_000)
+  expect water_in(shift) == (18_000, 0) and shift.logs[0].changes == [950, 1000]
+  expect peak_and_stars(shift).0 == 49
+}
+
+test "someone whose spot a neighbor has come too near steps in halfway" {
+  var shift = slipped(30, :yusuf, :bench)
+  expect shift.latest_move?.origin.at == 3104
+  run_to(edit shift, 1600)
+  expect standing(shift, 0).1 == 2506 and standing(shift, 1).1 == 6368
+  expect shift.undo() and standing(shift, 1) == (:yusuf, 4437, 0) and peak_and_stars(shift).0 == 53
+}
+
+test "a move can be undone at 2.98 seconds, and not at 3" {
+  var shift = slipped(30, :yusuf, :bench)
+  run_to(edit shift, 1649)
+  expect shift.can_undo()
+  run_to(edit shift, 1650)
+  before = copy shift
+  expect not shift.can_undo() and not shift.undo() and shift == before
+}
+
+test "someone who shuffled along for the slip stays where they shuffled to" {
+  var shift = slipped(22, :bruno, :room(0))
+  expect shift.undo() and standing(shift, 2) == (:bruno, 7704, 10_000)
+  expect standing(shift, 0).1 == 600 and water_in(shift).0 == 15_800
+  expect peak_and_stars(shift).0 == 48
+}
+
+test "a bucket that was taken in the wrong room is dropped there" {
+  var shift = Shift(:classic(:room_after_room))
+  shift.line_up([[:pip, :yusuf, :bruno], [:otto, :greta]])
+  run_to(edit shift, 1250)
+  expect shift.move(:bruno, :room(1), 2)
+  run_to(edit shift, 1375)
+  expect shift.house.lines.map(line => line.flood) == [27_850, 27_000]
+  expect shift.undo() and standing(shift, 2) == (:bruno, 4928, 10_000)
+  expect shift.house.lines.map(line => line.flood) == [19_000, 35_600]
+  expect shift.logs.map(log => log.changes) == [[1250, 1375], [1250, 1375]]
+}
+
+test "a change of seat on the bench leaves the move before it to be undone" {
+  var shift = Shift(:classic(:room_after_room))
+  _ = shift.move(:otto, :bench, 2)
+  expect not shift.can_undo() and shift.move(:greta, :bench, 0)
+  expect shift.move(:greta, :bench, 2) and shift.undo() and shift.lines() == [[:greta, :pip], []]
+}
+
+test "a move that lost the night can't be taken back" {
+  var shift = Shift(:classic(:first_drip))
+  shift.line_up([[:nana, :bruno]])
+  run_to(edit shift, 2234)
+  expect shift.move(:bruno, :bench, 0) and not shift.undo() and shift.ending is some(:overflowed(0))
+}
+
+test "an undo can lose the night, by what's dropped in the wrong room" {
+  var shift = Shift(:classic(:room_after_room))
+  shift.line_up([[:pip, :yusuf, :bruno], [:otto]])
+  run_to(edit shift, 2325)
+  expect shift.move(:yusuf, :room(1), 1)
+  run_to(edit shift, 2425)
+  expect shift.house.lines[1].flood == 92_600 and shift.undo()
+  expect shift.ending is some(:overflowed(1)) and shift.peak() == 101_200
+}
+
+test "water that someone else has dipped meanwhile isn't given back as well" {
+  var shift = Shift(:classic(:room_after_room))
+  shift.line_up([[:pip, :yusuf, :bruno], [:otto]])
+  run_to(edit shift, 75)
+  expect standing(shift, 0).2 == 10_000 and shift.move(:pip, :bench, 0)
+  run_to(edit shift, 125)
+  expect water_in(shift) == (7700, 1300) and shift.undo()
+  expect standing(shift, 0).2 == 9000 and water_in(shift) == (0, 0)
+}
+
+test "but not by a bucket that's dropped in the room that the old one is taken from" {
+  var shift = Shift(:classic(:first_drip))
+  shift.line_up([[:nana, :bruno]])
+  run_to(edit shift, 2005)
+  expect shift.move(:nana, :room(0), 1)
+  run_to(edit shift, 2105)
+  expect standing(shift, 1).2 == 10_000 and water_in(shift).0 == 92_990 and shift.undo()
+  expect shift.ending is none and water_in(shift).0 == 92_790 and shift.peak() == 92_990
+}
