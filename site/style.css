@@ -274,6 +274,8 @@ dialog.help { width: min(40rem, 100vw - 24px); max-width: none; font-size: 0.92r
 }
 
 @media (1061px <= width < 1240px) {
+  .masthead { column-gap: 12px }
+  .controls { gap: 2px }
   .four .room .tags:has(.sortable-row:nth-of-type(4)) .name { margin-left: -11px; font-size: 0 }
 }
 
@@ -285,6 +287,7 @@ dialog.help { width: min(40rem, 100vw - 24px); max-width: none; font-size: 0.92r
   .masthead h1 { font-size: 0.95rem; line-height: 1.15 }
   .masthead h1 em { display: block }
   .controls { gap: 2px }
+  .clock { margin-right: 0 }
   .floor-plan { gap: 8px }
 
   .rooms { position: relative; margin: -2px; padding: 2px; overflow: hidden auto; scroll-padding: 2px; scroll-snap-type: y mandatory }
@@ -310,7 +313,6 @@ dialog.help { width: min(40rem, 100vw - 24px); max-width: none; font-size: 0.92r
   .masthead { gap: 0 6px }
   .masthead [role="tablist"] { gap: 6px }
   .masthead [role="tab"] { font-size: 0.75rem }
-  .clock { margin-right: 0 }
 }
 
 /* On any other narrow screen the page scrolls, with the controls held at the top and the bench at the bottom. */
@@ -338,6 +340,14 @@ dialog.help { width: min(40rem, 100vw - 24px); max-width: none; font-size: 0.92r
   .room > canvas { flex: none; height: var(--picture) }
   .strip { row-gap: 4px; padding: 6px 0 }
   .room .tags { grid-row: 2; height: auto; margin-top: calc(-1 * var(--picture) - 60px); padding: calc(var(--picture) + 60px) 8px 0 }
+}
+
+/* On a phone, Start does without its icon, and the other buttons narrow if they have to. */
+
+@media (width < 420px), (560px <= width <= 1060px) and (height <= 500px) {
+  .start { min-width: 4.5rem; padding-inline: 6px }
+  .start svg { display: none }
+  .controls .icon { flex-shrink: 1; min-width: 0 }
 }
 
 @media (max-width: 600px) {

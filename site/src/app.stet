@@ -18,10 +18,14 @@ import ./rhythm_chart { ChartKey, RhythmChart }
 import ./room_card { RoomCard }
 import ./rules/shelf { Shelf }
 import ./rules/shift { Shift }
+import ./undoing
 
 // Only the screen's frames make time pass, so no handler can slip in an extra tick.
 claim never uses Shift.advance except [game.let_pass]
 claim never uses game.let_pass except [clock.keep_time]
+
+// No handler can take a move back without looking at whether someone is being held.
+claim never uses Shift.undo except [undoing.undo]
 
 // A night is replaced only by the action that asks first, and is given up only after a yes.
 claim never uses game.begin except [game.leave_for]

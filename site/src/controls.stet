@@ -4,6 +4,7 @@ import ./clock
 import ./game
 import ./help
 import ./sound
+import ./undoing
 import ./wording
 
 pub view Controls() {
@@ -28,6 +29,9 @@ view TimeLeft() {
 view ClockButtons() {
   <Tool label="Double speed" aria-pressed={game.is_fast} on.click={game.toggle_speed()}>
     <Icon name={icons.fast_forward}/>
+  </Tool>
+  <Tool label="Undo" disabled={not undoing.is_allowed} on.click={undoing.undo()}>
+    <Icon name={icons.undo_2}/>
   </Tool>
   <Tool label="Start over" disabled={game.phase == :lining_up} on.click={game.start_over()}>
     <Icon name={icons.rotate_ccw}/>

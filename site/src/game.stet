@@ -117,7 +117,11 @@ pub fn toggle_speed() { @is_fast = not @is_fast }
 
 pub fn start_or_pause() {
   sound.wake()
-  if @phase == :lining_up { @opening = @shift.lines() }
+  if @phase == :lining_up {
+    @opening = @shift.lines()
+    @shift.settle_line_up()
+  }
+
   @phase = match @phase {
     :lining_up | :paused => :running
     :running => :paused
@@ -129,6 +133,10 @@ pub fn move(wanted: Move) {
   // A key can bring up the question in the middle of a drag, which then moves nobody.
   if @is_asking { return }
   if @shift.move(wanted.bather, wanted.to, wanted.place) { close_if_over() }
+}
+
+pub fn undo() {
+  if @shift.undo() { close_if_over() }
 }
 
 pub fn let_pass(ms: F64) {

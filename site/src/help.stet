@@ -30,6 +30,9 @@ pub view Help() {
         </li>
         <li>"Someone who's moved drops their water, and the line has to settle again."</li>
         <li>
+          "Undo takes back your latest move, once, until three seconds of the night have passed. They get their old place back, and the water that they dropped."
+        </li>
+        <li>
           "Last until closing time with no room overflowing. The lower the water stays, the more stars you earn."
         </li>
       </ul>

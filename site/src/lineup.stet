@@ -18,6 +18,7 @@ live board = sortable.board(
 )
 
 pub live is_holding = @board.holding is not none
+pub live is_pressed = @board.is_pressed
 pub live planned = @board.planned.map(drag => move_of(drag))
 
 fn spot_of(list: Size) -> Spot {

@@ -1,0 +1,218 @@
+import test_tabs { BoundingBox, BrowserTab, css, open_blank_tab, wait }
+import ./helpers {
+  choose_night, drag_tag, is_inside, names_in, open_game, open_shelf, picture, pixel_at, send,
+  sort_first_night, tag, tags_in,
+}
+import ./rules/design { twin_taps }
+
+with test_tabs
+
+fn line_in(tab: BrowserTab) -> Text { names_in(tab, "Plunge Pool").join(" ") }
+
+// Night 1 in the right order, paused at 10 s, with Yusuf just dropped on the bench.
+fn open_slip() -> BrowserTab {
+  tab = open_game()
+  sort_first_night(tab)
+  tab.press("p")
+  wait(10s)
+  tab.press("p")
+  drag_tag(tab, "Yusuf", "The bench")
+  tab
+}
+
+test "while lining up, U takes back the latest move once, and Start leaves nothing to undo" {
+  set_time_limit(120s)
+  tab = open_game()
+  expect line_in(tab) == "Bruno Yusuf Nana" and tab.is_disabled("Undo")
+  sort_first_night(tab)
+  for _ in 0..2 { tab.press_in("Move Yusuf", "space") }
+  wait(10s)
+  expect not tab.is_disabled("Undo")
+  for _ in 0..2 {
+    tab.press("u")
+    expect line_in(tab) == "Nana Bruno Yusuf" and tab.is_disabled("Undo")
+  }
+
+  wait(400ms)
+  drag_tag(tab, "Bruno", "Plunge Pool")
+  tab.click("Start")
+  expect tab.is_disabled("Undo")
+  tab.click("Double speed")
+  wait(31s)
+  expect tab.has_text(css(".summary"), "peaked at 47 L")
+}
+
+test "a slip in a pause is undone a minute later, with its spot and its water" {
+  set_time_limit(120s)
+  tab = open_slip()
+  expect tab.texts(css(".clock, .flood")) == ["0:50", "18 L"]
+  wait(60s)
+  tab.click("Undo")
+  wait(400ms)
+  expect line_in(tab) == "Nana Yusuf Bruno" and tab.is_disabled("Undo")
+  expect tab.texts(css(".clock, .start, .flood")) == ["0:50", "Resume", "9 L"]
+
+  // The keys still work, though the button that had the focus is disabled.
+  for key in ["f", "p"] { tab.press(key) }
+  wait(26s)
+  expect tab.has_text(css(".summary"), "peaked at 48 L")
+  expect tab.texts(css(".report .stars")) == ["★★★"]
+}
+
+test "Undo lasts through Resume, for three of the night's seconds at either speed" {
+  set_time_limit(120s)
+  tab = open_slip()
+  is_fast = each(false, true)
+  if is_fast { tab.press("f") }
+  tab.press("p")
+  wait(if is_fast { 1400ms } else { 2800ms })
+  expect not tab.is_disabled("Undo")
+  wait(200ms)
+  tab.press("u")
+  expect tab.is_disabled("Undo") and line_in(tab) == "Nana Bruno"
+}
+
+test "a move is taken back however it was made, while the night runs on" {
+  set_time_limit(120s)
+  tab = open_game()
+  choose_night(tab, 2)
+  tab.click("Start")
+  wait(400ms)
+  match each("bather", "tag", "tap", "keys") {
+    "bather" => {
+      lift(tab, "bather", "Pip", 4860.0)
+      tab.point_at(picture("Steam Room"), 400.0, 80.0)
+      tab.pointer_up()
+    }
+    "tag" => drag_tag(tab, "Pip", "Steam Room")
+    "tap" => {
+      lift(tab, "tap", "Pip", 0.0)
+      tab.tap(css("#room-1"))
+    }
+    else => for key in ["space", "down", "space"] { tab.press_in("Move Pip", key) }
+  }
+
+  wait(400ms)
+  expect names_in(tab, "Steam Room") == ["Pip"]
+  tab.press("u")
+  expect line_in(tab) == "Greta Pip" and names_in(tab, "Steam Room").is_empty()
+  expect tab.is_visible("Pause")
+}
+
+fn lift(tab: BrowserTab, grip: Str, name: Str, millimeters: F64) {
+  (x, y) = pixel_at(tab, "Plunge Pool", millimeters, 40.0)
+  match grip {
+    "bather" => tab.point_at(picture("Plunge Pool"), x, y)
+    "tag" | "press" => tab.hover(tag(name))
+    "tap" => tab.tap("Move {name}")
+    else => tab.press_in("Move {name}", "space")
+  }
+
+  if grip is "bather" | "tag" | "press" { tab.pointer_down() }
+  if grip is "bather" | "tag" { tab.point_at(tags_in("The bench"), 30.0, 20.0) }
+  wait(400ms)
+}
+
+test "U does nothing while someone is held, in any way" {
+  set_time_limit(120s)
+  grip = each("bather", "tag", "press", "tap", "keys")
+  tab = open_slip()
+  lift(tab, grip, "Bruno", 8000.0)
+  expect tab.is_disabled("Undo")
+  tab.press("u")
+  tab.press("escape")
+  if grip is "bather" | "tag" | "press" { tab.pointer_up() }
+  wait(400ms)
+  expect line_in(tab) == "Nana Bruno"
+  tab.press("u")
+  expect line_in(tab) == "Nana Yusuf Bruno"
+}
+
+test "nor does a tap or a click on the button, while a tag waits to be put down" {
+  set_time_limit(120s)
+  tab = open_slip()
+  lift(tab, each("tap", "keys"), "Bruno", 0.0)
+  is_finger = each(true, false)
+  press_undo(tab, is_finger)
+  expect line_in(tab) == "Nana Bruno"
+  tab.press("escape")
+  press_undo(tab, is_finger)
+  expect line_in(tab) == "Nana Yusuf Bruno"
+}
+
+// This presses where the button is, whether or not it's disabled.
+fn press_undo(tab: BrowserTab, is_finger: Bool) {
+  box = tab.bounding_box(css(".controls"))
+  (x, y) = (tab.bounding_box("Undo").x - box.x + 10.0, box.height / 2.0)
+  if is_finger {
+    tab.finger_down(css(".controls"), x, y)
+    tab.finger_up()
+  } else {
+    tab.point_at(css(".controls"), x, y)
+    tab.pointer_down()
+    wait(200ms)
+    tab.pointer_up()
+  }
+
+  wait(1s)
+}
+
+test "U waits while the page asks about leaving, and another attempt has nothing to undo" {
+  set_time_limit(120s)
+  tab = open_slip()
+  tab.press("r")
+  tab.press("u")
+  tab.click("Keep playing")
+  expect line_in(tab) == "Nana Bruno"
+  tab.press("u")
+  expect line_in(tab) == "Nana Yusuf Bruno"
+
+  wait(400ms)
+  drag_tag(tab, "Nana", "The bench")
+  tab.press("r")
+  tab.click("Leave")
+  tab.press("u")
+  expect line_in(tab) == "Nana Yusuf Bruno" and tab.is_disabled("Undo")
+  wait(400ms)
+  drag_tag(tab, "Nana", "The bench")
+  choose_night(tab, 2)
+  expect tab.is_disabled("Undo")
+}
+
+test "on a player's own night, Undo returns someone to the bench, even after a shuffle there" {
+  tab = open_shelf([(twin_taps(), none)])
+  tab.click("Play Twin Taps")
+  send(tab, ["Mabel"], "Moon Bath")
+  drag_tag(tab, "Pip", "The bench")
+  tab.click("Undo")
+  expect names_in(tab, "The bench") == ["Pip", "Mabel", "Dara"]
+}
+
+test "How to play lists Undo and its key" {
+  tab = open_game()
+  tab.press("?")
+  expect tab.has_text(css(".help"), "Undo takes back your latest move")
+  expect tab.texts(css(".help :is(dt, dd)"))[4..6] == ["Undo", "U"]
+}
+
+test "the clock, Undo and Pause are in sight on a phone, either way up, with a finger or a mouse" {
+  set_time_limit(120s)
+  tab = open_blank_tab()
+  if each(true, false) { tab.add_touch_screen() }
+  tab.visit("/")
+  tab.set_frame_rate(5)
+  choose_night(tab, 5)
+  tab.click("Start")
+  for (width, height) in [(360, 800), (844, 390), (320, 640), (568, 320)] {
+    tab.resize(width, height)
+    window = BoundingBox { x: 0.0, y: 0.0, width: F64(width), height: F64(height) }
+    boxes = tab.bounding_boxes(css(".clock, .controls button"))
+    expect boxes.size == 7 and tab.is_visible("Undo") and tab.is_visible("Pause")
+    for i, box in boxes {
+      expect is_inside(box, window) and box.width >= 32.0
+      expect not boxes[..i].any(other => other.overlaps(box))
+    }
+
+    expect not tab.overflows_horizontally(css("html, .controls, .start"))
+  }
+}
