@@ -40,6 +40,22 @@ pub spec fn is_splashed(before: Floor, after: Floor, at: Int, water: Int) -> Boo
   }
 }
 
+// The same splash, after which as much as there is of `taken` comes off the tile at `taken_at`.
+pub spec fn is_splashed_and_mopped(
+  before: Floor,
+  after: Floor,
+  at: Int,
+  water: Int,
+  taken_at: Int,
+  taken: Int,
+) -> Bool {
+  every tile, was in before.puddles {
+    splashed = if is_on_tile(at, tile) { min(was + water, deepest_puddle) } else { was }
+    after.puddles[tile]
+      == if is_on_tile(taken_at, tile) { max(splashed - taken, 0) } else { splashed }
+  }
+}
+
 pub fn Floor.new() -> Floor {
   claim result.water() == 0
 
@@ -73,6 +89,8 @@ pub fn Floor.splash(edit self, at: Position, water: Int) -> Int {
 // Takes this much water off the tile, or all that's on it, and returns how much that was.
 pub fn Floor.mop(edit self, at: Position, most: Int) -> Int {
   require most >= 0
+  claim 0 <= result <= most and @water() + result == old @water()
+  claim is_splashed_and_mopped(old self, self, at, 0, at, most)
 
   tile = tile_under(at)
   mopped = min(most, @puddles[tile])

@@ -92,6 +92,11 @@ pub fn House.move(edit self, bather: Bather, to: Spot, place: Size) -> Bool {
 }
 
 pub fn House.origin_of(self, bather: Bather) -> Origin? {
+  claim match result {
+    some(origin) => promises.is_origin(self, bather, origin)
+    none => @find(bather) is none
+  }
+
   (spot, place) = try @find(bather)
   walker = match spot {
     :bench => @bench[place]
@@ -103,6 +108,9 @@ pub fn House.origin_of(self, bather: Bather) -> Origin? {
 
 // Returns where they were taken from. Nobody else may have changed lines since they left.
 pub fn House.move_back(edit self, origin: Origin) -> Spot {
+  claim promises.is_one_undo(old self, self, origin)
+  claim (old self).find(origin.bather) is some((spot, _)) and result == spot
+
   (from, place) = @find(origin.bather) else panic("only one of the crew can have been moved")
   mover = lift(edit @bench, edit @lines, from, place)
   match origin.spot {

@@ -1,6 +1,8 @@
 // One room's bucket line, and the water that it's bailing.
 import ./bathers { Bather }
-import ./floor { Floor, Position, is_dripped_on, is_splashed, tile_length, walk_length }
+import ./floor {
+  Floor, Position, is_dripped_on, is_splashed, is_splashed_and_mopped, tile_length, walk_length,
+}
 import ./pace { Load, bucket_size, pace, ticks_per_second }
 import ./promises { are_same_people }
 import ./walker { Activity, Bucket, Walker, can_hand_over, reach, slippery }
@@ -287,7 +289,14 @@ pub fn entry_point(walkers: [Walker], place: Size) -> Position {
 
 pub fn Line.join(edit self, newcomer: Walker, place: Size) {
   require place <= @walkers.size < longest_line and not newcomer.is_carrying()
-  claim promises.stepped_in(old @walkers, @walkers, newcomer.bather, newcomer.bucket.number, place)
+  claim promises.stepped_in(
+    old @walkers,
+    @walkers,
+    newcomer.bather,
+    newcomer.bucket.number,
+    0,
+    place,
+  )
   claim @leaked == old @leaked and @floor == old @floor
   claim every bather: Bather {
     places(@walkers, bather) == places(old @walkers, bather) + places([newcomer], bather)
@@ -322,6 +331,23 @@ pub fn Line.join(edit self, newcomer: Walker, place: Size) {
 // water that they dropped. If others have dipped some of it meanwhile, they get what's left.
 pub fn Line.rejoin(edit self, returner: Walker, place: Size, at: Position, dropped: Load) {
   require place <= @walkers.size < longest_line and not returner.is_carrying()
+  claim promises.came_back(
+    old @walkers,
+    self,
+    returner.bather,
+    returner.bucket.number,
+    place,
+    at,
+    dropped,
+  )
+  claim @leaked == old @leaked and is_splashed_and_mopped(old @floor, @floor, at, 0, at, dropped)
+  claim every bather: Bather {
+    places(@walkers, bather) == places(old @walkers, bather) + places([returner], bather)
+  }
+
+  claim every number: Int {
+    holders(@walkers, number) == holders(old @walkers, number) + holders([returner], number)
+  }
 
   is_clear = (place == 0 or @walkers[place - 1].at + reach <= at)
     and (place == @walkers.size or at + reach <= @walkers[place].at)

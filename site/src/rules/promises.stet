@@ -1,8 +1,9 @@
-// What a tick and a move may do, in the words of the brief. None of this runs: the claims compare
-// the code with it. So it reads the walkers' fields itself, and doesn't use the code's helpers.
+// What a tick, a move and an undo may do, in the words of the brief. None of this runs: the claims
+// compare the code with it. So it reads the walkers' fields itself, and doesn't use the code's
+// helpers.
 import ./bathers { Bather }
-import ./floor { Floor, is_dripped_on, is_splashed, walk_length }
-import ./house { House, Spot }
+import ./floor { Floor, is_dripped_on, is_splashed, is_splashed_and_mopped, walk_length }
+import ./house { House, Origin, Spot }
 import ./line { Line, longest_line }
 import ./pace { bucket_size, pace, ticks_per_second }
 import ./shift { drip_per_tick }
@@ -195,13 +196,84 @@ pub spec fn is_one_move(
       and now.leaked == was.leaked
       and is_splashed(was.floor, now.floor, mover.at, dropped)
       and if to == :room(room) {
-        stepped_in(stayed, now.walkers, bather, number, min(place, stayed.size))
+        stepped_in(stayed, now.walkers, bather, number, 0, min(place, stayed.size))
       } else if from == :room(room) {
         now.walkers == stayed
       } else {
         now == was
       }
   }
+}
+
+// This is where someone is now, and the water that they have.
+pub spec fn is_origin(house: House, bather: Bather, origin: Origin) -> Bool {
+  (spot, place) = house.find(bather) else return false
+  walker = walkers_at(house, spot)[place]
+  origin == Origin { bather, spot, place, at: walker.at, water: walker.bucket.water }
+}
+
+// One person goes back to their origin, and leaves where they are just as in a move. They get the
+// water that they had there, off that tile first, and get less only if the flood has run out too.
+pub spec fn is_one_undo(before: House, after: House, origin: Origin) -> Bool {
+  opaque
+  (from, old_place) = before.find(origin.bather) else return false
+  mover = walkers_at(before, from)[old_place]
+  number = mover.bucket.number
+
+  kept_their_buckets = every sitter in after.bench {
+    (sitter.bather == origin.bather and sitter.bucket.number == number) or before.bench.has(sitter)
+  }
+
+  kept_their_buckets and after.lines.size == before.lines.size and every room, was in before.lines {
+    now = after.lines[room]
+    stayed = if from == :room(room) {
+      was.walkers[..old_place] + was.walkers[old_place + 1..]
+    } else {
+      was.walkers[..]
+    }
+
+    dropped = if from == :room(room) { mover.bucket.water } else { 0 }
+    now.bailed == was.bailed
+      and now.leaked == was.leaked
+      and if origin.spot == :room(room) {
+        is_splashed_and_mopped(was.floor, now.floor, mover.at, dropped, origin.at, origin.water)
+          and came_back(stayed, now, origin.bather, number, origin.place, origin.at, origin.water)
+      } else if from == :room(room) {
+        is_splashed(was.floor, now.floor, mover.at, dropped) and now.walkers == stayed
+      } else {
+        now == was
+      }
+  }
+}
+
+// They stand on the very spot, and nobody else moves, unless a neighbor is past it or too near it.
+pub spec fn came_back(
+  before: [Walker],
+  after: Line,
+  bather: Bather,
+  number: Int,
+  place: Int,
+  at: Int,
+  water: Int,
+) -> Bool {
+  opaque
+  if not (0 <= place <= before.size and after.walkers.size == before.size + 1) { return false }
+  returner = after.walkers[place]
+  is_crowded = (place > 0 and at - before[place - 1].at < reach)
+    or (place < before.size and before[place].at - at < reach)
+
+  (returner.bucket.water == water or (returner.bucket.water < water and after.flood == 0))
+    and if is_crowded {
+      stepped_in(before, after.walkers, bather, number, returner.bucket.water, place)
+    } else {
+      returner.bather == bather
+        and returner.bucket.number == number
+        and returner.at == at
+        and returner.busy_ticks == Activity.joining.ticks
+        and every i, was in before {
+          after.walkers[if i < place { i } else { i + 1 }] == was
+        }
+    }
 }
 
 // People may have changed where they stand, but not their order, their buckets or any room's water.
@@ -237,6 +309,7 @@ pub spec fn stepped_in(
   after: [Walker],
   bather: Bather,
   number: Int,
+  water: Int,
   place: Int,
 ) -> Bool {
   opaque
@@ -248,7 +321,7 @@ pub spec fn stepped_in(
 
   newcomer.bather == bather
     and newcomer.bucket.number == number
-    and newcomer.bucket.water == 0
+    and newcomer.bucket.water == water
     and newcomer.busy_ticks == Activity.joining.ticks
     and (newcomer.at == (behind + ahead) / 2 or not has_room)
     and every i, was in before {

@@ -59,9 +59,12 @@ pub type Shift {
   claim every pub method except [advance, move, undo] {
     old @tick == 0 or identical(self, old self)
   }
+  // Only a move gives Undo something to take back, so no undo is ever undone, or made twice.
+  claim every method except [move] { @latest_move is none or @latest_move == old @latest_move }
+  claim if @latest_move is some(latest) { latest.tick <= @tick }
 
 pub fn Shift.new(night: Night) -> Shift {
-  claim result.tick == 0 and result.ending is none
+  claim result.tick == 0 and result.ending is none and result.latest_move is none
   claim result.night == night and result.plans == night.rooms()
   claim result.house.crew == night.volunteers().map(volunteer => volunteer.bather)
 
@@ -75,6 +78,7 @@ pub fn Shift.new(night: Night) -> Shift {
 // Puts just these people in each room, before the start.
 pub fn Shift.line_up(edit self, lines: [List<Bather>]) {
   proved require @tick == 0
+  claim @latest_move is none
 
   for volunteer in @night.volunteers() { _ = @move(volunteer.bather, :bench, @house.crew.size) }
   for room, bathers in lines {
@@ -87,6 +91,7 @@ pub fn Shift.line_up(edit self, lines: [List<Bather>]) {
 // The moves that made the line-up can no longer be taken back.
 pub fn Shift.settle_line_up(edit self) {
   require @tick == 0
+  claim identical(self, Shift { ..old self, latest_move: none })
 
   @latest_move = none
 }
@@ -152,6 +157,16 @@ pub fn Shift.move(edit self, bather: Bather, to: Spot, place: Size) -> Bool {
     }
   }
 
+  // It takes the place of the move before it, as the one to undo.
+  spec was_on_the_bench = (old @house).find(bather) is some((:bench, _))
+  claim if result and not (was_on_the_bench and to == :bench) {
+    @latest_move is some(latest)
+      and latest.tick == @tick
+      and promises.is_origin(old @house, bather, latest.origin)
+  } else {
+    @latest_move == old @latest_move
+  }
+
   if @ending is not none or not @has_arrived(bather) { return false }
   origin = @house.origin_of(bather) else return false
   if not @house.move(bather, to, place) { return false }
@@ -168,6 +183,22 @@ pub fn Shift.can_undo(self) -> Bool {
 
 // Takes back the latest move, unless it's too late.
 pub fn Shift.undo(edit self) -> Bool {
+  claim result
+    == (old @ending is none and old @latest_move is some(latest) and @tick < latest.tick + 3 * 50)
+  claim result == old @can_undo()
+  claim if result { @latest_move is none } else { identical(self, old self) }
+  claim (@ending is some(:saved)) == (old @ending is some(:saved))
+  claim if result and old @latest_move is some(latest) {
+    if @tick > 0 {
+      promises.is_one_undo(old @house, @house, latest.origin)
+    } else {
+      any moved: House {
+        promises.is_one_undo(old @house, moved, latest.origin)
+          and promises.is_same_line_up(moved, @house)
+      }
+    }
+  }
+
   if not @can_undo() { return false }
   latest = @latest_move.take() else return false
   from = @house.move_back(latest.origin)
@@ -206,7 +237,7 @@ pub fn Shift.advance(edit self) -> List<Happening> {
     }
   }
 
-  claim @house.bench == old @house.bench
+  claim @house.bench == old @house.bench and @latest_move == old @latest_move
 
   // The night is lost as soon as a room is full, and saved only by lasting until closing time.
   claim if old @ending is none {
