@@ -57,6 +57,10 @@ pub fn House.find(self, bather: Bather) -> (Spot, Size)? {
       and @lines.all(line => line.walkers.all(w => w.bather != bather))
   }
 
+  claim if result is some((:bench, _)) {
+    @lines.all(line => line.walkers.all(w => w.bather != bather))
+  }
+
   for room, line in @lines {
     if line.walkers.find_where(w => w.bather == bather) is some(place) {
       return (:room(room), place)
