@@ -57,6 +57,8 @@ fn Logbook.note_flood(edit self, flood: Int) {
 }
 
 pub fn Logbook.record(edit self, tick: Int, line: Line, events: [Event]) {
+  claim @peak == max(old @peak, line.flood)
+
   // The chart never shows a steadily bunched line as settling or in rhythm.
   claim if tick % ticks_per_sample == 0 and @is_steadily_bunched(tick) {
     @samples.last() is some(sample) and sample.mood is not :settling | :rhythm
