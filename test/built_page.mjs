@@ -15,10 +15,15 @@ const largest = { name: "Inès & <b>50%", course: {
 const link = `night=${Buffer.from(JSON.stringify(largest)).toString("base64url")}`;
 
 // At each second, these people are dragged in turn to the drain end of a room, or to the bench. Some
-// lines are out of order on purpose, so that there are bumps, falls and an overflow to compare.
+// lines are out of order on purpose, so that there are bumps, falls and an overflow to compare. An
+// order of "undo" presses that button.
 const plays = [
   { night: "first_drip", ends: "overflowed", orders: [] },
   { night: "first_drip", ends: "saved", orders: [[5, 0, "Yusuf Bruno"], [50, "bench", "Yusuf"]] },
+  { night: "first_drip", ends: "saved", orders: [
+    [0, 0, "Yusuf Bruno Nana"], [0, "undo"], [10, "bench", "Yusuf"], [10, "undo"], [19, "bench", "Yusuf"],
+    [20, "undo"], [30, "bench", "Yusuf"], [32, "undo"], [40, 0, "Nana"], [42, "undo"],
+  ] },
   { night: "room_after_room", ends: "saved", orders: [
     [0, 0, "Otto Bruno"], [12, 0, "Greta Bruno"], [20, 1, "Yusuf Bruno"], [44, 1, "Otto Pip"],
     [55, 1, "Yusuf Greta Bruno"],
@@ -37,7 +42,7 @@ const plays = [
   ] },
   { night: link, ends: "saved", orders: [
     [0, 0, "Pip Yusuf Dara"], [0, 1, "Nana Inès Bruno"], [0, 2, "Otto Kenji"], [0, 3, "Mabel Greta"],
-    [100, 1, "Nana"],
+    [5, 3, "Pip"], [7, "undo"], [100, 1, "Nana"], [177, "bench", "Otto"], [179, "undo"],
   ] },
 ];
 const nights = [...new Set(plays.map((play) => play.night))];
@@ -95,7 +100,11 @@ async function playInPage(page, { night, orders }) {
   let now = 0;
   for (const [second, to, names] of orders) {
     if (second > now) await runUntil(page, seconds - (now = second));
-    for (const name of names.split(" ")) await drag(page, name, to);
+    if (to === "undo") {
+      await page.run(() => (document.querySelector("[aria-label=Undo]").click(), showFrame(250)));
+    } else {
+      for (const name of names.split(" ")) await drag(page, name, to);
+    }
   }
 
   await runUntil(page, -1);
@@ -106,11 +115,12 @@ async function playInPage(page, { night, orders }) {
 }
 
 function replayCall({ night, orders }) {
-  const moves = orders.flatMap(([second, to, names]) => names.split(" ").map((name) => {
+  const undos = orders.filter(([, to]) => to === "undo").map(([second]) => second);
+  const moves = orders.filter(([, to]) => to !== "undo").flatMap(([second, to, names]) => names.split(" ").map((name) => {
     const bather = name.toLowerCase().replace("è", "e");
     return `(${second}, :${bather}, ${to === "bench" ? ":bench" : `:room(${to})`}, 99)`;
   }));
-  return `replay(${night === link ? `linked("${link}")` : `:classic(:${night})`}, [${moves.join(", ")}])`;
+  return `replay(${night === link ? `linked("${link}")` : `:classic(:${night})`}, [${moves.join(", ")}], undos: [${undos.join(", ")}])`;
 }
 
 const said = execFileSync("stet", ["eval", "site/src/fingerprint.stet"], {

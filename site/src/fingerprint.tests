@@ -5,14 +5,16 @@ import ./rules/nights { Classic, Night }
 import ./rules/pace { ticks_per_second }
 import ./rules/shift { obey, winning_orders }
 
-// Plays a night to its end, with each move at its second. test/built_page.mjs calls this too.
-pub fn replay(night: Night, moves: [(Int, Bather, Spot, Size)]) -> Int {
+// Plays a night to its end, with each move and then each undo at its second. test/built_page.mjs
+// calls this too.
+pub fn replay(night: Night, moves: [(Int, Bather, Spot, Size)], undos: [Int] = []) -> Int {
   var shift = Shift(night)
   while shift.ending is none {
     for (second, bather, to, place) in moves {
       if second * ticks_per_second == shift.tick { _ = shift.move(bather, to, place) }
     }
 
+    if undos.any(second => second * ticks_per_second == shift.tick) { expect shift.undo() }
     _ = shift.advance()
   }
 

@@ -13,11 +13,15 @@ fn line_in(tab: BrowserTab) -> Text { names_in(tab, "Plunge Pool").join(" ") }
 fn open_slip() -> BrowserTab {
   tab = open_game()
   sort_first_night(tab)
-  tab.press("p")
-  wait(10s)
-  tab.press("p")
+  run_for(tab, 10s)
   drag_tag(tab, "Yusuf", "The bench")
   tab
+}
+
+fn run_for(tab: BrowserTab, time: Duration) {
+  tab.press("p")
+  wait(time)
+  tab.press("p")
 }
 
 test "while lining up, U takes back the latest move once, and Start leaves nothing to undo" {
@@ -177,6 +181,21 @@ test "U waits while the page asks about leaving, and another attempt has nothing
   drag_tag(tab, "Nana", "The bench")
   choose_night(tab, 2)
   expect tab.is_disabled("Undo")
+}
+
+test "an undo that overflows a room brings up the report, even in a pause" {
+  set_time_limit(120s)
+  tab = open_game()
+  choose_night(tab, 2)
+  drag_tag(tab, "Greta", "The bench")
+  send(tab, ["Yusuf", "Bruno"], "Plunge Pool")
+  send(tab, ["Otto"], "Steam Room")
+  run_for(tab, 47s)
+  send(tab, ["Yusuf"], "Steam Room")
+  run_for(tab, 2s)
+  expect tab.texts(css(".flood")) == ["3 L", "95 L"]
+  tab.click("Undo")
+  expect tab.texts(css(".report h2")) == ["The Steam Room overflowed"]
 }
 
 test "on a player's own night, Undo returns someone to the bench, even after a shuffle there" {
