@@ -79,12 +79,12 @@ until "Keep this night" is pressed. If the shelf already has that very night, th
 
 ## The rules, and what's proved
 
-Short of starting afresh, the page can change a night that has begun only by `Shift.advance` and
-`Shift.move`. These are proved of those two, for every line-up, room and tick.
+Short of starting afresh, the page can change a night that has begun only by `Shift.advance`,
+`Shift.move` and `Shift.undo`. These are proved of those three, for every line-up, room and tick.
 site/src/rules/promises.stet has the exact words.
 
-- **Time is the same for everyone.** An advance is exactly one tick in every room, and a move takes
-  none. The compiler checks that only the page's clock advances a night.
+- **Time is the same for everyone.** An advance is exactly one tick in every room, and a move or an
+  undo takes none. The compiler checks that only the page's clock advances a night.
 - **Nobody passes anybody.** A tick leaves the same people in the same order, at least 60 cm apart.
 - **Handovers happen only where two meet.** A bucket changes hands only between neighbors who are
   exactly 60 cm apart, when the one nearer the flood had water and the other had none. All of its
@@ -92,9 +92,9 @@ site/src/rules/promises.stet has the exact words.
 - **Buckets are never created or lost.** There's one for each of the night's crew, and each is in
   exactly one pair of hands, however people are moved. Each of the crew is in exactly one place.
 - **Nor is water.** Every milliliter that has leaked into a room is in its flood, on its floor, in a
-  bucket or down its drain. A bucket is filled only by the first in line, at the flood. Water is
-  bailed only by the last in line, at the drain, and by just what their bucket held. Otherwise a
-  bucket loses water only when its carrier is right behind another, falls or is moved.
+  bucket or down its drain. A bucket is filled only by the first in line, at the flood, or by an
+  undo. Water is bailed only by the last in line, at the drain, and by just what their bucket held.
+  Otherwise a bucket loses water only when its carrier is right behind another, falls or is moved.
 - **Pace follows from strength, load and wetness.** In each tick, everyone who isn't busy takes the
   whole stride that their own strength, their load and the tile underfoot give them, rounded down to
   a millimeter. They go forward with water and back without, and only a neighbor or the end of the
@@ -108,8 +108,17 @@ site/src/rules/promises.stet has the exact words.
   the others keep their order and shuffle by at most 60 cm, and not at all if the gap is 1.2 m or
   more. Before the start, a move also respaces the lines, keeps their order and leaves nobody busy.
   A move that's refused changes nothing, and a fair one is never refused.
+- **Undo takes back only the latest move, only once, and never late.** A move notes where the person
+  stood and what they held, in place of the note before it, and a tick leaves that note alone. An undo
+  goes ahead just when there's a note, it's under three seconds old and the night hasn't ended. It
+  uses the note up, and otherwise changes nothing. That the old place is still there to go back to is
+  checked on every call.
+- **An undo moves that one person back.** Their spot and their water are as "Taking back a slip" says.
+  They never get more than they dropped, and less only if the flood is left empty. No other room is
+  touched. Every line has the order that it had before the move, however many ticks came between,
+  so long as the night doesn't list that person twice.
 - **A night is lost as soon as a room's flood reaches 100 L,** whether from the pipe or a dropped
-  bucket, and saved only by lasting until closing time. After that, neither time nor a move changes
+  bucket, and saved only by lasting until closing time. After that, no time, move or undo changes
   it. Every room starts dry, and its peak is never less than a flood that it has had.
 
 It's also proved that a figure in liters is rounded to the same side of 50, 75 and 100 L as the water
@@ -120,7 +129,7 @@ for its badge or for the chart.
 The page is proved to give a night up only after a yes to its question. That no night is replaced
 while it's still running or paused is checked on every call.
 
-All of that holds on a player's own night too, since the same two functions play it. And for those:
+All of that holds on a player's own night too, since the same three functions play it. And for those:
 
 - **None that breaks a limit is played.** The limits are part of such a night's type, and are checked
   each time that one is made, whether by the editor, from a link or from storage. It's proved that
@@ -145,23 +154,28 @@ as the pace's formula, the 60 cm and how long each job takes, and tests pin thos
   that arithmetic predicts, and a backward line bails much less.
 - How much leaks and spills, where a spill lands, just when someone falls, and that the chart is told
   what really happened. Every tick of the five nights, and of some own ones, is compared with a
-  plain model, in model.tests, also with moves at generated moments.
+  plain model, in model.tests, also with moves at generated moments. So are undos of generated moves.
 - Where people stand before the start, their order on the bench, when latecomers arrive, and that none
   of the five lists anyone twice.
 - The verdicts of rhythm and chaos, the advice, the stars and the saved records.
 - That each of the five can be won with three stars, and is lost if you do nothing. Night 1 is played
   in all six orders, and two plays of each other night are pinned tick by tick.
 - That every way of leaving a night asks, and that being asked changes nothing.
+- That a night without an undo plays just as it did before there was one, by those pinned plays.
+- That an undo has its lines judged afresh, that Start leaves nothing to undo, and that Undo does
+  nothing while someone is held or the page is asking. The compiler checks that the button and the
+  key can't go around the one function that looks at those last two.
 - That Save accepts all that keeps the limits, marks the right field otherwise, and saves what was
   typed. Also the timeline, the shelf's order, damaged or full storage, and two tabs on one shelf.
 - That a room's tags cover neither its figures nor its picture, on twelve screens from 360 px wide and
-  with up to ten in a line. And that a sideways phone, at 844 × 390, shows a whole room.
+  with up to ten in a line. And that a sideways phone, at 844 × 390, shows a whole room. The
+  clock and all its buttons fit a phone either way up, also at the size that they have for a finger.
 - All that the page shows and does, including how many ticks a frame is worth. Page tests move people
   by dragging, by taps and by the keys, and read back the figures and the pixels of rooms and charts.
 - That a night in a browser plays out exactly as it does outside one. The scripts in test/ run the
   rules' tests as JavaScript, and play all five nights and the largest own one in the built site, in
-  Chromium. Each night's fingerprint, which covers its logs and its last state, has to match the
-  native one.
+  Chromium, some with undos. Each night's fingerprint, which covers its logs and its last state, has
+  to match the native one.
 
 The poses and the scenery were only looked at, and nobody has listened to the sound.
 
@@ -187,6 +201,8 @@ And it failed its own check on a swap of two walkers' buckets in place, which a 
 - If a room ends the night dry or deserted, the report gives the last rhythm or chaos that it saw.
   Chaos is forgiven once the line has been changed and has passed on three buckets.
 - Someone who's dropped while the page is asking "Leave this night?" stays where they were.
+- Undo is disabled while someone is held, which counts from the press on their tag or picture. To
+  make room for it on a phone, Start, Pause and Resume have no icon there.
 - A sideways phone shows one room at a time. The bench is beside it, and the story, the tip and the
   star marks scroll under the bench.
 - A name's characters are Unicode code points, so an emoji that's made of several counts as several.
@@ -206,12 +222,13 @@ And it failed its own check on a swap of two walkers' buckets in place, which a 
 ## The code
 
 - site/src/rules has no vars or views. Read it in the order pace, floor, walker, line, house,
-  logbook, nights and shift. promises.stet never runs, and says what the claims hold those to. A
-  player's own night is in design, draft, link and shelf. Links and browsers hold a Design's JSON, so
-  its layout has to stay readable.
+  logbook, nights and shift. promises.stet never runs, and says what the claims hold those to.
+  round_trip.stet is a proof about undoing. A player's own night is in design, draft, link and shelf.
+  Links and browsers hold a Design's JSON, so its layout has to stay readable.
 - site/src/paint draws on the canvases, and only reads the rules' values.
 - In site/src, game.stet has the state, clock.stet runs it, and app.stet puts the views together.
-  own_nights.stet keeps the shelf, and links.stet follows the address.
+  own_nights.stet keeps the shelf, links.stet follows the address, and undoing.stet says when Undo
+  may be used.
 
 The tags are extra/sortable, and bathers are lifted out of the picture with its `dragging`. The page
 also uses Stet's look, icons, dialog, menus, tabs, tooltips and shortcuts. It leaves out:
