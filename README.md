@@ -79,12 +79,12 @@ until "Keep this night" is pressed. If the shelf already has that very night, th
 
 ## The rules, and what's proved
 
-Short of starting afresh, the page can change a night that has begun only by `Shift.advance`,
-`Shift.move` and `Shift.undo`. These are proved of those three, for every line-up, room and tick.
-site/src/rules/promises.stet has the exact words.
+Once a night has begun, only three things can change it: a *tick* of the clock, which is a fiftieth of
+a second, a move, and an undo. The rules below are proved for every line-up, room and tick.
+site/src/rules/promises.stet has the exact words for those three.
 
-- **Time is the same for everyone.** An advance is exactly one tick in every room, and a move or an
-  undo takes none. The compiler checks that only the page's clock advances a night.
+- **Time is the same for everyone.** Every room takes each tick exactly once, and a move or an undo
+  takes no time. The compiler checks that only the page's clock makes time pass.
 - **Nobody passes anybody.** A tick leaves the same people in the same order, at least 60 cm apart.
 - **Handovers happen only where two meet.** A bucket changes hands only between neighbors who are
   exactly 60 cm apart, when the one nearer the flood had water and the other had none. All of its
@@ -103,48 +103,50 @@ site/src/rules/promises.stet has the exact words.
 - **Nobody is busy without a cause.** That's joining a line, dipping, handing over, tipping, or
   falling with water on a slippery tile, and each takes a fixed time.
 - **A move in mid-night moves one person.** They get the place in the line that was asked for, with
-  their own bucket, emptied. Its water lands on the tile where they stood, and no other tile changes.
-  Other rooms are untouched, and nobody moves in the line that they left. In the one that they join,
-  the others keep their order and shuffle by at most 60 cm, and not at all if the gap is 1.2 m or
-  more. Before the start, a move also respaces the lines, keeps their order and leaves nobody busy.
-  A move that's refused changes nothing, and a fair one is never refused.
-- **Undo takes back only the latest move, only once, and never late.** A move notes where the person
-  stood and what they held, in place of the note before it, and a tick leaves that note alone. An undo
-  goes ahead just when there's a note, it's under three seconds old and the night hasn't ended. It
-  uses the note up, and otherwise changes nothing. That the old place is still there to go back to is
-  checked on every call.
+  their own bucket, emptied. Its water fills the tile where they stood, up to 1.4 L, and the rest goes
+  straight into that room's flood. Other tiles and rooms are untouched, and nobody moves in the line
+  that they left. In the one that they join, the others keep their order and shuffle by at most 60 cm,
+  and not at all if the gap is 1.2 m or more. Before the start, a move also respaces the lines, keeps
+  their order and leaves nobody busy. Anyone who has arrived can be moved to any other place until the
+  night ends, and a move that's refused changes nothing.
+- **Undo takes back only the latest move, only once, and never late.** It goes ahead just when
+  there's a move still to take back, that move is under three seconds old, and the night hasn't ended.
+  Otherwise it changes nothing. That the old place is still there to go back to is checked on every
+  call. The page's other reasons to refuse, such as Start or a held bather, are only tested.
 - **An undo moves that one person back.** Their spot and their water are as "Taking back a slip" says.
-  They never get more than they dropped, and less only if the flood is left empty. No other room is
-  touched. Every line has the order that it had before the move, however many ticks came between,
-  so long as the night doesn't list that person twice.
+  They never get more than they dropped, and less only if the flood is left empty. Only the rooms that
+  they leave and return to are touched. Every line has the order that it had before the move, so long
+  as the night doesn't list that person twice.
 - **A night is lost as soon as a room's flood reaches 100 L,** whether from the pipe or a dropped
   bucket, and saved only by lasting until closing time. After that, no time, move or undo changes
-  it. Every room starts dry, and its peak is never less than a flood that it has had.
+  it. Every room starts dry, and its peak is never less than a flood that it has had, even one that an
+  undo took back. That the peak is no higher than that, and the stars that it earns, are only tested.
+- **Rounding never crosses a mark.** A figure in liters is on the same side of 50, 75 and 100 L as the
+  water is.
+- **A room's badge fits who's there.** It says "Nobody here" just when the room is empty, and judges a
+  rhythm only of two or more. While the chart marks steady bunching, neither the badge nor the chart
+  says settling or rhythm.
+- **Leaving and deleting ask first.** The page gives up a night in progress, or deletes a kept one,
+  only after a yes. That the question is about that night is only tested. That no night is replaced
+  while it's still running or paused is checked on every call.
 
-It's also proved that a figure in liters is rounded to the same side of 50, 75 and 100 L as the water
-is, and that a room's mood fits the number of people who are in it now. A line whose chart
-marks steady bunching is proved never to have the mood of settling or rhythm at that moment, whether
-for its badge or for the chart.
+All of that holds on a player's own night too. And for those:
 
-The page is proved to give a night up only after a yes to its question. That no night is replaced
-while it's still running or paused is checked on every call.
-
-All of that holds on a player's own night too, since the same three functions play it. And for those:
-
-- **None that breaks a limit is played.** The limits are part of such a night's type, and are checked
-  each time that one is made, whether by the editor, from a link or from storage. It's proved that
-  any which passes gives the rules a closing time, rooms, bursts, drips and arrivals within the limits.
+- **None that breaks a limit is played.** The limits are checked each time that a night is made,
+  whether by the editor, from a link or from storage. It's proved that one which passes is played with
+  its closing time, rooms, bursts, drips and arrivals within them.
 - **A link gives exactly its night.** What's written after the # is proved to read back as the night
   that it was written for. Getting it into and out of an address is only tested.
-- **A best stays with the night that earned it.** The shelf is proved to record a result, and to give
-  a best, only if the night under that id has the very course that was played. Saving keeps the best
-  just when nothing but the name has changed. Saving, playing or deleting one night changes no other,
-  and a new night is refused just when there are 20. Which night and peak the page passes in, and
+- **A best stays with the night that earned it.** The shelf records or gives a best only if the kept
+  night is the same as the one played, but for its name. Which night and peak the page passes in, and
   the best of a link that isn't kept yet, are only tested.
-- **Delete asks first.** The page is proved to call for a deletion only after a yes.
+- **Saving, playing or deleting one night changes no other,** and a new night is refused just when
+  there are 20. Save keeps the best just when the night in the editor matches the one now on the
+  shelf, but for its name. It doesn't protect what another tab has saved to that night since Edit was
+  pressed: that's replaced without a warning, and its best can go with it (REVIEWS.md).
 
-The proofs stop at the rules' values, and at the Stet source. They don't cover what the page passes
-in or draws, or the JavaScript that a browser runs. They're about calls that return: indexes and
+The proofs are about the rules in the Stet source. They don't cover what the page passes in or draws,
+the browser's storage, or the JavaScript that it runs. They're about calls that return: indexes and
 sums that the compiler can't prove safe are checked at run time. They take the tuning as given, such
 as the pace's formula, the 60 cm and how long each job takes, and tests pin those numbers.
 
