@@ -1,5 +1,7 @@
 import json
-import test_tabs { BoundingBox, BrowserTab, TestColor, becomes_true, css, open_tab, wait }
+import test_tabs {
+  BoundingBox, BrowserTab, TestColor, becomes_true, css, open_blank_tab, open_tab, wait,
+}
 import ./rules/design { Design }
 import ./rules/shelf { Peak, Shelf }
 
@@ -9,6 +11,46 @@ pub fn open_game() -> BrowserTab {
   tab.set_frame_rate(5)
   wait(200ms)
   tab
+}
+
+pub type Hand = mouse | finger
+
+pub fn open_night(number: Int, hand: Hand) -> BrowserTab {
+  tab = open_blank_tab()
+  if hand == :finger { tab.add_touch_screen() }
+  tab.visit("/")
+  tab.set_frame_rate(5)
+  choose_night(tab, number)
+  tab
+}
+
+// Presses this point of a target, and stays there for long enough to lift it by touch.
+pub fn Hand.hold(self, tab: BrowserTab, target: Str, x: F64, y: F64) {
+  if self == :finger {
+    tab.finger_down(target, x, y)
+  } else {
+    tab.point_at(target, x, y)
+    tab.pointer_down()
+  }
+
+  wait(400ms)
+}
+
+// Slides to this point of the window.
+pub fn Hand.slide(self, tab: BrowserTab, x: F64, y: F64) {
+  down = y - tab.bounding_box(css("html")).y
+  if self == :finger {
+    tab.finger_move(css("html"), x, down)
+  } else {
+    tab.point_at(css("html"), x, down)
+  }
+
+  wait(200ms)
+}
+
+pub fn Hand.let_go(self, tab: BrowserTab) {
+  if self == :finger { tab.finger_up() } else { tab.pointer_up() }
+  wait(400ms)
 }
 
 pub fn picture(room: Str) -> Text { css("canvas[aria-label='The {room}']") }
