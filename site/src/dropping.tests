@@ -1,6 +1,9 @@
 // Where someone lands when they're dragged and let go.
-import test_tabs { BrowserTab, css, role, wait }
-import ./helpers { Hand, names_in, open_night, picture, pixel_at, send, tag, tags_in }
+import random
+import test_tabs { BoundingBox, BrowserTab, css, role, wait }
+import ./helpers {
+  Hand, bruno, color_in, names_in, open_night, picture, pixel_at, send, tag, tags_in,
+}
 
 with test_tabs
 
@@ -58,4 +61,99 @@ test "a tag that's dropped on the title or the clock stays put, and the bench's 
   Hand.mouse.let_go(tab)
   expect names_in(tab, "The bench") == ["Yusuf"]
     and names_in(tab, "Plunge Pool") == ["Bruno", "Nana"]
+}
+
+// Each of the page's layouts.
+const screens: List<(Int, Int, Hand)> = [
+  (360, 800, :finger), (768, 1024, :mouse), (844, 390, :finger), (900, 700, :mouse),
+  (1366, 768, :mouse), (1240, 450, :mouse),
+]
+
+fn is_in(box: BoundingBox, x: F64, y: F64, margin: F64 = 0.0) -> Bool {
+  box.x - margin < x < box.x + box.width + margin
+    and box.y - margin < y < box.y + box.height + margin
+}
+
+// The room or "The bench" that shows at this point of the window, going by how the page is layered.
+fn seen_at(tab: BrowserTab, x: F64, y: F64) -> Text? {
+  plan = tab.bounding_box(css(".floor-plan"))
+  if y < plan.y or is_in(tab.bounding_box(css(".controls")), x, y) { return none }
+  if is_in(plan, x, y) and is_in(tab.bounding_box(css(".bench")), x, y) { return "The bench" }
+  room = try tab.bounding_boxes(css(".room")).find_where(box => is_in(box, x, y))
+  tab.texts(css(".room h2"))[room]
+}
+
+// Corners are rounded, so boxes can't say what shows this near an edge.
+fn is_on_an_edge(tab: BrowserTab, x: F64, y: F64) -> Bool {
+  tab.bounding_boxes(css(".controls, .floor-plan, .bench, .room"))
+    .any(box => is_in(box, x, y, margin: 6.0) and not is_in(box, x, y, margin: -6.0))
+}
+
+fn place_of(tab: BrowserTab, name: Str) -> Text {
+  tab.attribute(css("section:has([aria-label='Move {name}'])"), "aria-label")
+    else panic("every section has a label")
+}
+
+// Brings someone's room out from behind the clock and the bench, if it's the page that scrolls.
+fn show_room_of(tab: BrowserTab, name: Str, top: F64) {
+  tab.focus("Move {name}")
+  room = css(".room:has([aria-label='Move {name}'])")
+  if tab.count(room) == 1 and tab.bounding_box(css(".controls")).x == 0.0 {
+    tab.scroll_by(css(".controls"), 0.0, tab.bounding_box(room).y - top)
+  }
+
+  wait(400ms)
+}
+
+type Grip = body | face | handle
+
+// Bruno is never in a line with anyone else, so he stands in the middle of the walk.
+fn hold_bruno(tab: BrowserTab, hand: Hand, grip: Grip) {
+  place = place_of(tab, "Bruno")
+  if grip == :body and place != "The bench" {
+    (x, y) = pixel_at(tab, place, 4000.0, 40.0)
+    hand.hold(tab, picture(place), x, y)
+  } else {
+    hand.hold(tab, if grip == :handle { "Move Bruno" } else { tag("Bruno") }, 12.0, 16.0)
+  }
+}
+
+// Where the page marks that Bruno would land, by the bench's frame or by his towel's color.
+fn marked(tab: BrowserTab) -> List<Text> {
+  rooms = tab.texts(css(".room h2")).filter(room => color_in(tab, room, 4000.0, -3.0) == bruno)
+  rooms + tab.texts(css(".aimed-at h2"))
+}
+
+fn somewhere(edit rng: random.Rng, from: F64, size: F64, limit: Int) -> F64 {
+  (from + size * rng.float()).clamp(1.0, F64(limit) - 1.0).round()
+}
+
+test "wherever someone is let go, they go to what shows there, or else stay where they were" {
+  set_time_limit(240s)
+  (width, height, hand) = screens[each(0..screens.size)]
+  tab = open_night(4, hand)
+  tab.resize(width, height)
+  var rng = random.new(width), seen = Set<Text>()
+  for turn in 0..15 {
+    before = place_of(tab, "Bruno")
+    show_room_of(tab, "Bruno", top: 60.0 + F64(rng.below(130)))
+    hold_bruno(tab, hand, Grip.all[turn % 3])
+    hand.slide(tab, F64(width) / 2.0, F64(height) / 2.0)
+    part = tab.bounding_box(css([".rooms", ".controls", ".bench", ".rooms", "html"][turn % 5]))
+    x = somewhere(edit rng, part.x, part.width, width)
+    y = somewhere(edit rng, max(part.y, 0.0), min(part.height, F64(height)), height)
+    hand.slide(tab, x, y)
+    if is_on_an_edge(tab, x, y) {
+      hand.let_go(tab)
+      continue
+    }
+
+    wanted = seen_at(tab, x, y)
+    expect marked(tab) == [wanted].filter_map(it => it)
+    hand.let_go(tab)
+    expect place_of(tab, "Bruno") == (wanted else before)
+    _ = seen.add(wanted else "nowhere")
+  }
+
+  expect seen.has("The bench") and seen.has("nowhere") and seen.size >= 3
 }
