@@ -27,6 +27,12 @@ need Node 22.15 or later.
   flood meanwhile. Water is never created, so the person gets just what that tile and the flood still
   hold, which may be a part of a bucket or nothing.
 
+## Where a drop lands
+
+A tag or a bather goes to what shows under the pointer as it's let go. All of the bench's panel is
+the bench, and all that shows of a room is that room. Anywhere else, nothing is marked and nothing
+moves.
+
 ## Taking back a slip
 
 Undo, or the key U, takes back the latest move, once. It works while lining up, running or paused,
@@ -232,9 +238,12 @@ And it failed its own check on a swap of two walkers' buckets in place, which a 
   own_nights.stet keeps the shelf, links.stet follows the address, and undoing.stet says when Undo
   may be used.
 
-The tags are extra/sortable, and bathers are lifted out of the picture with its `dragging`. The page
-also uses Stet's look, icons, dialog, menus, tabs, tooltips and shortcuts. It leaves out:
+The tags are extra/sortable, which moves them by taps and keys. Tags and bathers are both dragged with
+its `dragging`, in grabbing.stet. The page also uses Stet's look, icons, dialog, menus, tabs, tooltips
+and shortcuts. It leaves out:
 
+- extra/sortable's own drags, because they go to the nearest list even if it's hidden or far away, and
+  rearrange the tags under the pointer. lineup.stet keeps presses from it.
 - extra/data_table, because each line's five figures head its chart and aren't a table, and the shelf
   is a short list whose order is fixed.
 - toasts, because they'd cover a room at just the moment that it needs watching, and a copied link

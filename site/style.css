@@ -141,12 +141,20 @@ body { background: var(--night) }
 .best { margin: 6px 0 0; font-size: 0.85rem; font-weight: 600 }
 .bench.aimed-at { box-shadow: 0 0 0 2px var(--brass) }
 
-/* Dragging a bather out of the picture */
+/* Dragging someone, by their body or their tag */
 
 .room > canvas { user-select: none; -webkit-touch-callout: none }
 .can-grab { cursor: grab }
 .bathhouse:has(.dangling), .bathhouse:has(.dangling) * { cursor: grabbing }
-.dangling { position: fixed; z-index: 10; width: 100px; translate: -50% -38px; rotate: 8deg; filter: drop-shadow(0 6px 5px #0006); pointer-events: none }
+.dangling { position: fixed; z-index: 10; display: flex; filter: drop-shadow(0 6px 5px #0006); pointer-events: none }
+.dangling.by-body { width: 100px; translate: -50% -38px; rotate: 8deg }
+.dangling.by-body > canvas { width: 100% }
+.dangling.by-tag { padding: 3px 10px 3px 3px; border-radius: 20px; background: var(--raised); translate: -19px -50% }
+.tags .sortable-row, .tags .sortable-handle { position: relative; isolation: isolate }
+.tags .sortable-handle { pointer-events: none }
+.grip { display: contents; pointer-events: auto }
+.grip::before { content: ""; position: absolute; z-index: -1; inset: 0 }
+.sortable-row:has(.is-lifted) { opacity: 0.35 }
 
 /* Charts */
 

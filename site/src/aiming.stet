@@ -1,4 +1,5 @@
-// Which bather a point in a room's picture is on, and which gap in the line it's in.
+// Which bather a point in a room is on, and which gap in the line it's in.
+import page { Rect }
 import ./paint/looks { look_of }
 import ./paint/shapes { Point }
 import ./paint/stage { Stage }
@@ -19,4 +20,14 @@ pub fn bather_at(stage: Stage, walkers: [Walker], aim: Point) -> Bather? {
 // The place that `held` would have in the line if they were put down at `x`.
 pub fn place_at(stage: Stage, walkers: [Walker], held: Bather, x: F64) -> Size {
   walkers.count(walker => walker.bather != held and stage.x_of(F64(walker.at)) < x)
+}
+
+// The same for a point among a line's tags, which may wrap. It counts as being in the nearest row.
+pub fn place_among(tags: [(Bather, Rect)], held: Bather, aim: Point) -> Size {
+  (_, nearest) = tags.min_by(((_, box)) => (box.y + box.height / 2.0 - aim.y).abs()) else return 0
+  tags.count(((bather, box)) => {
+    is_above = box.y + box.height / 2.0 < nearest.y
+    is_below = box.y + box.height / 2.0 > nearest.y + nearest.height
+    bather != held and (is_above or (not is_below and box.x + box.width / 2.0 < aim.x))
+  })
 }

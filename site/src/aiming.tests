@@ -22,3 +22,16 @@ test "the one who's held doesn't count as being in the way" {
   expect [100.0, 300.0, 500.0, 900.0].map(x => place_at(wide, walkers, :pip, x)) == [0, 0, 1, 2]
   expect [100.0, 300.0, 500.0, 900.0].map(x => place_at(wide, walkers, :dara, x)) == [0, 1, 2, 3]
 }
+
+test "among tags that wrap, a point is in the nearest row, after each tag whose middle it's past" {
+  tags = [
+    (Bather.pip, 0.0, 0.0),
+    (:nana, 70.0, 0.0),
+    (:otto, 140.0, 0.0),
+    (:mabel, 70.0, 44.0),
+  ].map(((bather, x, y)) => (bather, Rect { x, y, width: 60.0, height: 40.0 }))
+  aims = [(29.0, 20.0), (31.0, -50.0), (300.0, 41.0), (0.0, 43.0), (101.0, 200.0)]
+  expect aims.map(((x, y)) => place_among(tags, :dara, point(x, y))) == [0, 1, 3, 3, 4]
+  expect aims.map(((x, y)) => place_among(tags, :nana, point(x, y))) == [0, 1, 2, 2, 3]
+  expect place_among([], :pip, point(0.0, 0.0)) == 0
+}

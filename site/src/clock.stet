@@ -9,7 +9,7 @@ const longest_frame_ms = 250.0
 
 // Time stands still while the player is holding someone, so that nobody has to aim at a moving
 // line.
-live is_holding = lineup.is_holding or grabbing.is_pressed
+live is_holding = lineup.is_holding or grabbing.is_holding
 
 pub live is_ticking =
   game.phase == :running and not @is_holding and not help.is_open and not game.is_asking

@@ -1,9 +1,7 @@
 // Where someone lands when they're dragged and let go.
 import random
 import test_tabs { BoundingBox, BrowserTab, css, role, wait }
-import ./helpers {
-  Hand, bruno, color_in, names_in, open_night, picture, pixel_at, send, tag, tags_in,
-}
+import ./helpers { Hand, color_in, names_in, open_night, picture, pixel_at, send, tag, tags_in }
 
 with test_tabs
 
@@ -118,9 +116,14 @@ fn hold_bruno(tab: BrowserTab, hand: Hand, grip: Grip) {
   }
 }
 
-// Where the page marks that Bruno would land, by the bench's frame or by his towel's color.
+// Whether the marker's arrow hangs over this point of a room's walk.
+fn is_marked(tab: BrowserTab, room: Str, millimeters: F64) -> Bool {
+  color_in(tab, room, millimeters, 115.0) == "#0b2229"
+}
+
+// Where the page marks that Bruno would land.
 fn marked(tab: BrowserTab) -> List<Text> {
-  rooms = tab.texts(css(".room h2")).filter(room => color_in(tab, room, 4000.0, -3.0) == bruno)
+  rooms = tab.texts(css(".room h2")).filter(room => is_marked(tab, room, 4000.0))
   rooms + tab.texts(css(".aimed-at h2"))
 }
 
@@ -156,4 +159,16 @@ test "wherever someone is let go, they go to what shows there, or else stay wher
   }
 
   expect seen.has("The bench") and seen.has("nowhere") and seen.size >= 3
+}
+
+test "a tag that's carried to the foot of a phone scrolls the last room into reach" {
+  set_time_limit(120s)
+  (width, height) = each((360, 800), (844, 390))
+  tab = open_night(5, :finger)
+  tab.resize(width, height)
+  Hand.finger.hold(tab, tag("Otto"), 16.0, 16.0)
+  Hand.finger.slide(tab, 200.0, F64(height) - 5.0)
+  wait(4s)
+  drop_on(tab, :finger, picture("Moon Bath"))
+  expect names_in(tab, "Moon Bath") == ["Otto"]
 }

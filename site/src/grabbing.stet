@@ -1,16 +1,24 @@
-// Picking a bather up out of a room's picture, and putting them down in any room or on the bench.
+// Picking someone up by their body or their tag, and putting them down in any room or on the bench.
 import browser
 import page
 import extra/sortable/dragging
 import ./aiming
 import ./game
+import ./lineup
 import ./paint/portrait
 import ./paint/shapes { point }
 import ./paint/stage { Stage }
 import ./rules/bathers { Bather }
 import ./rules/house { Move, Spot }
 
+type Grip = body | tag
+
+// How the latest press took hold of someone.
+var grip = Grip.body
+
 pub var held: Bather? = none
+pub live held_body = if @grip == :body { @held } else { none }
+pub live held_tag = if @grip == :tag { @held } else { none }
 
 // What would happen if the player let go now.
 pub var planned: Move? = none
@@ -24,6 +32,9 @@ live drag = dragging.drag<Bather>(
 
 pub live is_pressed = @drag.is_pressed
 
+// A body is a moving target, so it's held from the moment that it's pressed.
+pub live is_holding = @held is not none or (@is_pressed and @grip == :body)
+
 pub fn bather_under(event: PointerEvent, room: Size) -> Bather? {
   if game.phase == :closed { return none }
   stage = Stage.fit(event.width, event.height)
@@ -31,13 +42,44 @@ pub fn bather_under(event: PointerEvent, room: Size) -> Bather? {
   aiming.bather_at(stage, walkers, point(event.x / stage.scale, event.y / stage.scale))
 }
 
-pub fn press(event: PointerEvent, room: Size) {
-  if bather_under(event, room) is some(bather) { @drag.begin(bather, event.handle) }
+pub fn press_picture(event: PointerEvent, room: Size) {
+  if bather_under(event, room) is some(bather) { press(event, bather, :body, on_handle: false) }
+}
+
+pub fn press_tag(event: PointerEvent, bather: Bather, on_handle: Bool) {
+  press(event, bather, :tag, on_handle: on_handle)
+}
+
+fn press(event: PointerEvent, bather: Bather, grip: Grip, on_handle: Bool) {
+  if @drag.begin(bather, event.handle, on_handle: on_handle) { @grip = grip }
 }
 
 fn lift(bather: Bather) {
   @held = bather
+
+  // Otherwise letting go of a handle would click it, and lift its tag again.
+  if document.query_selector("div.stage") is some(stage) { @drag.capture_in(stage) }
   aim()
+}
+
+// The page can scroll under a pointer that stays still, and a tag scrolls it from near an edge.
+task follow_the_page {
+  run while @held is not none
+
+  var last_frame = await Window.next_frame()
+  loop {
+    now = await Window.next_frame()
+    if @grip == :tag and scroller() is some(element) {
+      @drag.scroll_near_edges(element, now - last_frame)
+    }
+
+    last_frame = now
+    aim()
+  }
+}
+
+fn scroller() -> HTMLElement? {
+  document.query_selector(if shows(".sidebar") { ".sidebar" } else { "#rooms" })?.as<HTMLElement>()
 }
 
 fn aim() {
@@ -45,6 +87,7 @@ fn aim() {
 }
 
 fn put_down() {
+  aim()
   if @planned is some(move) { game.move(move) }
   let_go()
 }
@@ -56,39 +99,57 @@ pub fn let_go() {
 }
 
 fn move_to_pointer(bather: Bather) -> Move? {
-  (x, y) = (@drag.pointer.x, @drag.pointer.y)
-
-  // On a sideways phone, the rooms and the bench scroll out of sight behind the masthead.
-  if is_within(".masthead", x, y) { return none }
-  if is_within(".bench", x, y) { return Move { bather, to: :bench, place: 0 } }
-  for room, line in game.shift.house.lines {
-    if not is_within("#room-{room}", x, y) { continue }
-    box = try page.rect("#room-{room} > canvas")
-    stage = Stage.fit(box.width, box.height)
-    place = aiming.place_at(stage, line.walkers, bather, (x - box.x) / stage.scale)
-    return Move { bather, to: :room(room), place }
+  if shows(".bench") { return Move { bather, to: :bench, place: 0 } }
+  for room in 0..game.shift.plans.size {
+    if shows("#room-{room}") {
+      return Move { bather, to: :room(room), place: try place_in(room, bather) }
+    }
   }
 
   none
 }
 
-fn is_within(selector: Str, x: F64, y: F64) -> Bool {
-  page.rect(selector) is some(box)
-    and box.x <= x <= box.x + box.width
-    and box.y <= y <= box.y + box.height
+// Whether this is what the player sees under the pointer, which it isn't if it's covered, or
+// scrolled out of sight.
+fn shows(selector: Str) -> Bool {
+  document.element_from_point(@drag.pointer.x, @drag.pointer.y)?.closest(selector) is not none
+}
+
+fn place_in(room: Size, bather: Bather) -> Size? {
+  aim = point(@drag.pointer.x, @drag.pointer.y)
+  if @grip == :tag {
+    return aiming.place_among(lineup.tag_boxes(room), bather, aim)
+  }
+
+  box = try page.rect("#room-{room} > canvas")
+  stage = Stage.fit(box.width, box.height)
+  aiming.place_at(
+    stage,
+    game.shift.house.lines[room].walkers,
+    bather,
+    (aim.x - box.x) / stage.scale,
+  )
 }
 
 // Whoever is held dangles from the pointer, above everything else on the page.
 pub view Dangling() {
   if @held is some(bather) {
-    <canvas
-      class="dangling"
-      width="200"
-      height="260"
+    <div
+      class="dangling by-{@grip.name}"
       aria-hidden="true"
       style.left="{@drag.pointer.x}px"
       style.top="{@drag.pointer.y}px"
-      on.mount={if element.get_context("2d") is some(pen) { portrait.paint_dangling(pen, bather) }}
-    ></canvas>
+    >
+      match @grip {
+        :body => <canvas
+          width="200"
+          height="260"
+          on.mount={
+            if element.get_context("2d") is some(pen) { portrait.paint_dangling(pen, bather) }
+          }
+        ></canvas>
+        :tag => <lineup.Tag bather={bather}/>
+      }
+    </div>
   }
 }

@@ -1,7 +1,10 @@
-// The name tags under each room and on the bench, which are dragged to change the lines.
+// The name tags under each room and on the bench, which are moved to change the lines.
+// extra/sortable moves them by taps and keys. Their drags go to grabbing.stet.
 import browser
+import page { Rect }
 import extra/sortable
 import ./game
+import ./grabbing
 import ./paint/portrait
 import ./rules/bathers { Bather }
 import ./rules/house { Move, Spot }
@@ -18,7 +21,6 @@ live board = sortable.board(
 )
 
 pub live is_holding = @board.holding is not none
-pub live is_pressed = @board.is_pressed
 pub live planned = @board.planned.map(drag => move_of(drag))
 
 fn spot_of(list: Size) -> Spot {
@@ -27,6 +29,11 @@ fn spot_of(list: Size) -> Spot {
 
 fn move_of(drag: sortable.Move<Bather>) -> Move {
   Move { bather: drag.id, to: spot_of(drag.to.list), place: drag.to.index }
+}
+
+pub fn tag_boxes(room: Size) -> List<(Bather, Rect)> {
+  game.shift.house.people_at(:room(room))
+    .filter_map(bather => (bather, try page.rect(".sortable-row:has(#tag-{bather.name})")))
 }
 
 pub view Tags(spot: Spot, label: Str) {
@@ -40,11 +47,43 @@ pub view Tags(spot: Spot, label: Str) {
     index={@index}
     label={label}
     class="tags"
-    class.is-offered={@is_holding}
+    class.is-offered={@is_holding or grabbing.held_tag is not none}
     inert={game.phase == :closed}
+    on.touchmove={if grabbing.held is not none { event.prevent_default() }}
   >
-    view row(bather) { <Tag bather={bather}/> }
+    view row(bather) { <Row bather={bather}/> }
   </sortable.Column>
+}
+
+// extra/sortable would drag a row to the nearest list, even one that's out of sight, and can't be
+// told not to. So a grip lies over the row, and another inside its handle, to take their presses.
+view Row(bather: Bather) {
+  <span
+    id="tag-{bather.name}"
+    class="grip"
+    class.is-lifted={grabbing.held_tag == bather}
+    on.pointerdown={press(event, bather, on_handle: false)}
+    on.mount={await cover_handle(element, bather)}
+  >
+    <Tag bather={bather}/>
+  </span>
+}
+
+fn cover_handle(grip: HTMLElement, bather: Bather) {
+  handle = grip.closest(".sortable-row")?.query_selector("button.sortable-handle")
+    else panic("every row has a handle")
+  await mount(handle, HandleGrip(bather))
+}
+
+view HandleGrip(bather: Bather) {
+  <span class="grip" on.pointerdown={press(event, bather, on_handle: true)}></span>
+}
+
+fn press(event: PointerEvent, bather: Bather, on_handle: Bool) {
+  // While a tag waits to be put down, a press is the tap that says where.
+  if @is_holding { return }
+  event.stop_propagation()
+  grabbing.press_tag(event, bather, on_handle: on_handle)
 }
 
 pub view Tag(bather: Bather) {

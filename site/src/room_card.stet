@@ -21,7 +21,7 @@ pub view RoomCard(room: Size) {
   >
     <canvas
       class.can-grab={@can_grab}
-      on.pointerdown={grabbing.press(event, room)}
+      on.pointerdown={grabbing.press_picture(event, room)}
       on.pointermove={@can_grab = grabbing.bather_under(event, room) is not none}
       on.touchmove={if grabbing.held is not none { event.prevent_default() }}
       role="img"
@@ -54,7 +54,13 @@ fn animate(canvas: HTMLCanvasElement, room: Size) {
     now = await Window.next_frame()
     time = if is_still { 0.0 } else { now / 1000.0 }
     planned = if grabbing.held is none { lineup.planned } else { grabbing.planned }
-    frame = scene.Frame { tick_fraction: game.tick_fraction, time, lifted: grabbing.held, planned }
+    frame = scene.Frame {
+      tick_fraction: game.tick_fraction,
+      time,
+      lifted: grabbing.held_body,
+      planned,
+    }
+
     scene.paint_room(pen, game.shift, room, frame)
   }
 }
