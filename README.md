@@ -33,6 +33,9 @@ A tag or a bather goes to what shows under the pointer as it's let go. All of th
 the bench, and all that shows of a room is that room. Anywhere else, nothing is marked and nothing
 moves.
 
+Letting go within 8 px of the press, with nothing scrolled meanwhile, is never a move. A tag that's
+carried near an edge scrolls the page, but not until it has left those 8 px.
+
 ## Taking back a slip
 
 Undo, or the key U, takes back the latest move, once. It works while lining up, running or paused,

@@ -6,15 +6,20 @@ import ./aiming
 import ./game
 import ./lineup
 import ./paint/portrait
-import ./paint/shapes { point }
+import ./paint/shapes { Point, point }
 import ./paint/stage { Stage }
 import ./rules/bathers { Bather }
 import ./rules/house { Move, Spot }
 
 type Grip = body | tag
 
-// How the latest press took hold of someone.
+// A pointer that's within this many pixels of where it pressed is only holding someone.
+const tremor = 8.0
+
+// How the latest press took hold of someone, where that was, and how far everything was scrolled.
 var grip = Grip.body
+var pressed_at = point(0.0, 0.0)
+var scrolled_then: List<F64> = []
 
 pub var held: Bather? = none
 pub live held_body = if @grip == :body { @held } else { none }
@@ -51,7 +56,19 @@ pub fn press_tag(event: PointerEvent, bather: Bather, on_handle: Bool) {
 }
 
 fn press(event: PointerEvent, bather: Bather, grip: Grip, on_handle: Bool) {
-  if @drag.begin(bather, event.handle, on_handle: on_handle) { @grip = grip }
+  if not @drag.begin(bather, event.handle, on_handle: on_handle) { return }
+  @grip = grip
+  @pressed_at = point(event.client_x, event.client_y)
+  @scrolled_then = scrolled()
+}
+
+fn scrolled() -> List<F64> {
+  document.query_selector_all("html, .rooms, .sidebar").map(box => box.scroll_top)
+}
+
+fn is_only_holding() -> Bool {
+  (@drag.pointer.x - @pressed_at.x).hypot(@drag.pointer.y - @pressed_at.y) <= tremor
+    and scrolled() == @scrolled_then
 }
 
 fn lift(bather: Bather) {
@@ -69,7 +86,7 @@ task follow_the_page {
   var last_frame = await Window.next_frame()
   loop {
     now = await Window.next_frame()
-    if @grip == :tag and scroller() is some(element) {
+    if @grip == :tag and not is_only_holding() and scroller() is some(element) {
       @drag.scroll_near_edges(element, now - last_frame)
     }
 
@@ -99,6 +116,11 @@ pub fn let_go() {
 }
 
 fn move_to_pointer(bather: Bather) -> Move? {
+  if is_only_holding() {
+    (spot, place) = try game.shift.house.find(bather)
+    return Move { bather, to: spot, place }
+  }
+
   if shows(".bench") { return Move { bather, to: :bench, place: 0 } }
   for room in 0..game.shift.plans.size {
     if shows("#room-{room}") {

@@ -51,9 +51,10 @@ test "holding a tag on a phone's bench leaves it there" {
 fn hold_at(tab: BrowserTab, target: Str, point: (F64, F64), height: F64) -> (F64, F64) {
   tab.scroll_by(css(".controls"), 0.0, -2000.0)
   tab.scroll_by(css(".controls"), 0.0, tab.bounding_box(target).y + point.1 - height)
-  Hand.mouse.hold(tab, target, point.0, point.1)
+  tab.point_at(target, point.0, point.1)
   box = tab.bounding_box(target)
   expect (box.y + point.1 - height).abs() < 1.0
+  tab.pointer_down()
   (box.x + point.0, box.y + point.1)
 }
 
@@ -69,25 +70,30 @@ fn open_crowd(width: Int, height: Int) -> BrowserTab {
 
 test "letting go within 8 px of a press is no move, even at the edge of something else" {
   set_time_limit(120s)
-  (width, height) = each((360, 800), (1240, 450))
+  (width, height) = each((360, 800), (1240, 370))
   tab = open_crowd(width, height)
   before = readings(tab)
 
-  // A phone's bench covers the rooms, and a drag near the foot of a window scrolls it.
-  edge = if width == 360 { tab.bounding_box(css(".bench")).y } else { F64(height) }
-  grips = [
-    (picture("Cedar Sauna"), pixel_at(tab, "Cedar Sauna", 4000.0, 40.0)),
-    (tag("Otto"), (16.0, 30.0)),
-    (Text("Move Mabel"), (2.0, 16.0)),
-  ]
+  // A phone's bench covers the rooms, and a tag near the foot of a window scrolls it.
+  var edge = F64(height)
+  var grips: List<(Text, (F64, F64))> = [(tag("Otto"), (16.0, 30.0)), ("Move Mabel", (12.0, 30.0))]
+  if width == 360 {
+    edge = tab.bounding_box(css(".bench")).y
+    grips.push((picture("Cedar Sauna"), pixel_at(tab, "Cedar Sauna", 4000.0, 40.0)))
+  }
 
   for (target, point) in grips {
     for (across, down) in [(0.0, 7.9), (-7.9, 0.0), (5.5, 5.5)] {
       (x, y) = hold_at(tab, target, point, edge - 3.0)
+      rooms = tab.bounding_box(css(".rooms"))
       Hand.mouse.slide(tab, x + across, min(y + down, F64(height) - 1.0))
-      wait(2s)
+      wait(1s)
+      expect tab.bounding_box(css(".rooms")) == rooms
       Hand.mouse.let_go(tab)
       expect readings(tab) == before and tab.is_disabled("Undo")
+
+      // Nor does it count as a click, which would leave the tag waiting to be put down.
+      expect tab.count(css(".is-offered")) == 0
     }
   }
 }
