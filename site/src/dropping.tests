@@ -172,3 +172,40 @@ test "a tag that's carried to the foot of a phone scrolls the last room into rea
   drop_on(tab, :finger, picture("Moon Bath"))
   expect names_in(tab, "Moon Bath") == ["Otto"]
 }
+
+// Carries a tag to this far along the Plunge Pool's picture.
+fn carry_to_picture(tab: BrowserTab, hand: Hand, name: Str, millimeters: F64, up: F64 = 40.0) {
+  hand.hold(tab, tag(name), 16.0, 16.0)
+  box = tab.bounding_box(picture("Plunge Pool"))
+  (x, y) = pixel_at(tab, "Plunge Pool", millimeters, up)
+  hand.slide(tab, box.x + x, box.y + y)
+}
+
+test "eight tags that are dropped at the drain line up in that order, and one can go between" {
+  set_time_limit(120s)
+  (daras_point, wanted) = each(
+    (8000.0, "Pip Nana Otto Mabel Inès Kenji Greta Dara"),
+    (2300.0, "Pip Nana Dara Otto Mabel Inès Kenji Greta"),
+  )
+
+  tab = open_night(5, :mouse)
+  tab.resize(1366, 768)
+  for name in names_in(tab, "The bench") {
+    carry_to_picture(tab, :mouse, name, if name == "Dara" { daras_point } else { 8000.0 })
+    Hand.mouse.let_go(tab)
+  }
+
+  expect names_in(tab, "Plunge Pool").join(" ") == wanted
+}
+
+test "on a phone too, tags that are dropped at the drain go to the end of the line" {
+  set_time_limit(120s)
+  tab = open_night(2, :finger)
+  tab.resize(360, 800)
+  for name in ["Otto", "Yusuf", "Bruno"] {
+    carry_to_picture(tab, :finger, name, 8000.0)
+    Hand.finger.let_go(tab)
+  }
+
+  expect names_in(tab, "Plunge Pool") == ["Greta", "Pip", "Otto", "Yusuf", "Bruno"]
+}
