@@ -209,3 +209,37 @@ test "on a phone too, tags that are dropped at the drain go to the end of the li
 
   expect names_in(tab, "Plunge Pool") == ["Greta", "Pip", "Otto", "Yusuf", "Bruno"]
 }
+
+// Before the start, a line stands evenly along the walk.
+fn spot_of(place: Int, count: Int) -> F64 { 8000.0 * (F64(place) + 0.5) / F64(count) }
+
+test "a tag on a picture is marked and lands after just those who stand nearer the flood" {
+  set_time_limit(240s)
+  (width, height) = each((360, 1200), (844, 390), (1366, 768))
+  tab = open_night(5, :mouse)
+  tab.resize(width, height)
+  var rng = random.new(width), line = List<Text>()
+
+  // The line grows to eight, and then people are moved within it.
+  newcomers = names_in(tab, "The bench")
+  for name in newcomers + newcomers[..4] {
+    // Each point is well clear of the people on either side of it.
+    gap = rng.below(line.size + 1)
+    at = if line.is_empty() { 4000.0 } else { 8000.0 * F64(gap) / F64(line.size) }
+    stands = List.filled_by(line.size, place => (line[place], spot_of(place, line.size)))
+    behind = stands.filter(((other, spot)) => other != name and spot < at)
+    ahead = stands.filter(((other, spot)) => other != name and spot > at)
+    wanted = behind.map(it => it.0) + [name] + ahead.map(it => it.0)
+    marker = if wanted == line {
+      spot_of(behind.size, line.size)
+    } else {
+      ((behind.last()?.1 else 0.0) + (ahead.first()?.1 else 8000.0)) / 2.0
+    }
+
+    carry_to_picture(tab, :mouse, name, at, up: F64(rng.below(170)) - 45.0)
+    expect is_marked(tab, "Plunge Pool", marker)
+    Hand.mouse.let_go(tab)
+    line = names_in(tab, "Plunge Pool")
+    expect line == wanted
+  }
+}
