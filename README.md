@@ -33,6 +33,9 @@ A tag or a bather goes to what shows under the pointer as it's let go. All of th
 the bench, and all that shows of a room is that room. Anywhere else, nothing is marked and nothing
 moves.
 
+On a picture, they join after everyone who stands nearer the flood than the pointer, and a marker
+shows that gap. Under the picture, a tag goes between the tags that it's dropped among.
+
 Letting go within 8 px of the press, with nothing scrolled meanwhile, is never a move. A tag that's
 carried near an edge scrolls the page, but not until it has left those 8 px.
 

@@ -138,19 +138,14 @@ fn shows(selector: Str) -> Bool {
 }
 
 fn place_in(room: Size, bather: Bather) -> Size? {
-  aim = point(@drag.pointer.x, @drag.pointer.y)
-  if @grip == :tag {
-    return aiming.place_among(lineup.tag_boxes(room), bather, aim)
+  (x, y) = (@drag.pointer.x, @drag.pointer.y)
+  box = try page.rect("#room-{room} > canvas")
+  if @grip == :tag and y > box.y + box.height {
+    return aiming.place_among(lineup.tag_boxes(room), bather, point(x, y))
   }
 
-  box = try page.rect("#room-{room} > canvas")
   stage = Stage.fit(box.width, box.height)
-  aiming.place_at(
-    stage,
-    game.shift.house.lines[room].walkers,
-    bather,
-    (aim.x - box.x) / stage.scale,
-  )
+  aiming.place_at(stage, game.shift.house.lines[room].walkers, bather, (x - box.x) / stage.scale)
 }
 
 // Whoever is held dangles from the pointer, above everything else on the page.
