@@ -34,7 +34,8 @@ the bench, and all that shows of a room is that room. Anywhere else, nothing is 
 moves.
 
 On a picture, they join after everyone who stands nearer the flood than the pointer, and a marker
-shows that gap. Under the picture, a tag goes between the tags that it's dropped among.
+shows that gap. Under the picture, a tag goes between the tags that it's dropped among, where a gold
+bar shows.
 
 Letting go within 8 px of the press, with nothing scrolled meanwhile, is never a move. A tag that's
 carried near an edge scrolls the page, but not until it has left those 8 px.

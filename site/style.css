@@ -97,11 +97,11 @@ body { background: var(--night) }
 .tag { position: relative; display: inline-flex; align-items: center; gap: 11px; font-size: 0.85rem; font-weight: 600; white-space: nowrap }
 .portrait { width: 32px; height: 32px }
 
-/* A room's list lies over its whole picture, so that a tag can be dropped anywhere in the room.
+/* A room's list lies over its whole picture, so that a tap anywhere in the room puts a tag there.
    A height with a percentage in it counts as auto while the grid is sized, so the 0% makes the strip
    just tall enough for the tags, however they wrap. */
 .room .tags { position: relative; grid-area: 1 / 1 / auto / 3; align-self: end; align-content: end; justify-content: space-evenly; height: calc(0% + 100cqh - 4px); padding: 0 11.5rem; pointer-events: none }
-/* It lets presses through to the bathers, unless a tag is waiting to be put down with a tap. */
+/* It lets presses through to the bathers, unless a tag is waiting to be put down. */
 .room .sortable-row, .room .tags.is-offered { pointer-events: auto }
 
 /* In a low window, a second row of tags mustn't squeeze the picture away. */
@@ -149,12 +149,16 @@ body { background: var(--night) }
 .dangling { position: fixed; z-index: 10; display: flex; filter: drop-shadow(0 6px 5px #0006); pointer-events: none }
 .dangling.by-body { width: 100px; translate: -50% -38px; rotate: 8deg }
 .dangling.by-body > canvas { width: 100% }
-.dangling.by-tag { padding: 3px 10px 3px 3px; border-radius: 20px; background: var(--raised); translate: -19px -50% }
+.dangling.by-tag { padding: 3px 10px 3px 3px; border-radius: 20px; background: var(--raised); opacity: 0.85; translate: -19px -50% }
+/* Grips take all of a row's presses, and the one in its handle is on top. */
 .tags .sortable-row, .tags .sortable-handle { position: relative; isolation: isolate }
 .tags .sortable-handle { pointer-events: none }
 .grip { display: contents; pointer-events: auto }
 .grip::before { content: ""; position: absolute; z-index: -1; inset: 0 }
 .sortable-row:has(.is-lifted) { opacity: 0.35 }
+.grip[data-gap]::after { content: ""; position: absolute; inset-block: -5px; width: 4px; border-radius: 2px; background: var(--brass) }
+.grip[data-gap="before"]::after { right: 100% }
+.grip[data-gap="after"]::after { left: 100% }
 
 /* Charts */
 

@@ -243,3 +243,27 @@ test "a tag on a picture is marked and lands after just those who stand nearer t
     expect line == wanted
   }
 }
+
+test "under the picture, a tag goes to the gap that's marked among the tags, which stay still" {
+  set_time_limit(120s)
+  (name, across, gap, wanted) = each(
+    ("Nana", -20.0, "before Nana", "Pip Kenji Nana Otto Mabel Inès"),
+    ("Inès", -20.0, "before Inès", "Pip Nana Otto Mabel Kenji Inès"),
+    ("Inès", 50.0, "after Inès", "Pip Nana Otto Mabel Inès Kenji"),
+  )
+
+  tab = open_night(5, :mouse)
+  send(tab, ["Pip", "Nana", "Otto", "Mabel", "Inès"], "Plunge Pool")
+  tab.resize(360, 1200)
+  wait(400ms)
+  boxes = tab.bounding_boxes(css(".sortable-row"))
+  expect boxes[4].y > boxes[0].y
+  box = tab.bounding_box(tag(name))
+  Hand.mouse.hold(tab, tag("Kenji"), 16.0, 16.0)
+  Hand.mouse.slide(tab, box.x + across, box.y + 16.0)
+  side = tab.attribute(css("[data-gap]"), "data-gap") else ""
+  expect "{side} {tab.texts(css("[data-gap] .name")).join(" ")}" == gap
+  expect tab.bounding_boxes(css(".sortable-row")) == boxes
+  Hand.mouse.let_go(tab)
+  expect names_in(tab, "Plunge Pool").join(" ") == wanted and tab.count(css("[data-gap]")) == 0
+}

@@ -31,6 +31,17 @@ fn move_of(drag: sortable.Move<Bather>) -> Move {
   Move { bather: drag.id, to: spot_of(drag.to.list), place: drag.to.index }
 }
 
+type Side = before | after
+
+// Which side of this bather's tag the one that's being dragged would land on, if it's marked there.
+fn gap_beside(bather: Bather) -> Side? {
+  move = try grabbing.planned
+  if grabbing.held_tag is none or move.to == :bench { return none }
+  others = game.shift.house.people_at(move.to).filter(other => other != move.bather)
+  if others.get(move.place) == bather { return :before }
+  if move.place == others.size and others.last() == bather { :after } else { none }
+}
+
 pub fn tag_boxes(room: Size) -> List<(Bather, Rect)> {
   game.shift.house.people_at(:room(room))
     .filter_map(bather => (bather, try page.rect(".sortable-row:has(#tag-{bather.name})")))
@@ -62,6 +73,7 @@ view Row(bather: Bather) {
     id="tag-{bather.name}"
     class="grip"
     class.is-lifted={grabbing.held_tag == bather}
+    data-gap={gap_beside(bather)?.name}
     on.pointerdown={press(event, bather, on_handle: false)}
     on.mount={await cover_handle(element, bather)}
   >
