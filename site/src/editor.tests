@@ -294,3 +294,75 @@ test "nothing that's pressed or typed at random breaks the editor" {
   copy_night(tab, 5)
   tab.run_random_steps(60)
 }
+
+const question = "This night was changed in another tab. Replace it?"
+
+// A copy of Night 1 called "Mine" is open in the first tab's editor, and on the second's shelf.
+fn open_mine_twice() -> (BrowserTab, BrowserTab) {
+  tab = open_shelf([])
+  copy_night(tab, 1)
+  tab.type("Name", "Mine")
+  tab.click("Save")
+  tab.click("Edit Mine")
+  other = open_game()
+  go_to_shelf(other)
+  (tab, other)
+}
+
+fn change_mine(tab: BrowserTab, field: Str, typed: Str) {
+  tab.click("Edit Mine")
+  tab.type(field, typed)
+  tab.click("Save")
+}
+
+fn play_mine(tab: BrowserTab) {
+  tab.click("Play Mine")
+  send(tab, ["Nana", "Yusuf", "Bruno"], "Plunge Pool")
+  play_to_the_end(tab)
+  tab.click("Close")
+  go_to_shelf(tab)
+}
+
+fn rates(tab: BrowserTab) -> List<Int> {
+  stored_designs(tab).map(design => design.course.rooms[0].bursts[0].flow)
+}
+
+test "Save asks each time before it replaces another tab's rate and best" {
+  set_time_limit(120s)
+  (tab, other) = open_mine_twice()
+  change_mine(other, "Plunge Pool burst 1 rate", "3.0")
+  play_mine(other)
+  tab.type("Name", "Renamed")
+  for way_out in ["Keep editing", "escape"] {
+    tab.click("Save")
+    expect tab.is_visible(question)
+    if way_out == "escape" { tab.press("escape") } else { tab.click(way_out) }
+    expect not tab.is_visible(question) and tab.value("Name") == "Renamed"
+    expect shelved(other) == ["Mine ★★★ Best: 15 L"] and rates(other) == [3000]
+  }
+
+  tab.click("Save")
+  tab.click("Replace")
+  for it in [tab, other] {
+    expect shelved(it) == ["Renamed ☆☆☆ No best yet"] and rates(it) == [3900]
+  }
+
+  expect tab.is_focused("Play Renamed")
+}
+
+test "a best from another tab is no difference, and Save keeps it without asking" {
+  set_time_limit(120s)
+  (tab, other) = open_mine_twice()
+  play_mine(other)
+  tab.type("Name", "Renamed")
+  tab.click("Save")
+  expect shelved(tab) == ["Renamed ★★★ Best: 47 L"]
+}
+
+test "a name from another tab is a difference" {
+  (tab, other) = open_mine_twice()
+  change_mine(other, "Name", "Theirs")
+  tab.type("Name", "Renamed")
+  tab.click("Save")
+  expect tab.is_visible(question) and shelved(other) == ["Theirs ☆☆☆ No best yet"]
+}
