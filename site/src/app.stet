@@ -16,7 +16,7 @@ import ./shelf_screen { ShelfScreen }
 import ./report { Report }
 import ./rhythm_chart { ChartKey, RhythmChart }
 import ./room_card { RoomCard }
-import ./rules/shelf { Shelf }
+import ./rules/shelf { Shelf, keep_on }
 import ./rules/shift { Shift }
 import ./undoing
 
@@ -34,6 +34,9 @@ claim before game.give_up() { dialog.confirm returned true }
 // Nor does a night go from the shelf without a yes.
 claim never uses Shelf.remove except [own_nights.remove]
 claim before own_nights.remove(_) { dialog.confirm returned true }
+
+// And no handler saves over one without comparing it with what was opened.
+claim never uses Shelf.save except [Shelf.save_edit, keep_on]
 
 view Page() {
   <div class="bathhouse dark" on.keydown={keys.press(event)} on.keydown.escape={grabbing.let_go()}>

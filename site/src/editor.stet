@@ -2,7 +2,7 @@
 import icons { Icon }
 import ./lineup { Tag }
 import ./own_nights
-import ./rules/design { Tile, most_bursts }
+import ./rules/design { Design, Tile, most_bursts }
 import ./rules/draft { BurstDraft, Draft, Field, Regular, RoomDraft }
 import ./rules/floor { middle_of, tile_count }
 import ./rules/nights { Night, Room }
@@ -11,6 +11,7 @@ import ./timeline { Timeline }
 // What's typed stays until Save or Cancel, even while another tab of the page is chosen.
 var draft = Draft.of(:classic(:first_drip))
 var night_id: Text? = none
+var opened: Design? = none
 var was_refused = false
 
 pub live is_open = @night_id is not none
@@ -22,6 +23,7 @@ live problems = if @was_refused { @draft.problems() } else { [] }
 pub fn open(night: Night, id: Str) {
   @draft = Draft.of(night)
   @night_id = id
+  @opened = if night is :own(design) { design } else { none }
   @was_refused = false
   Window.focus(id_of(:name))
 }
@@ -34,7 +36,7 @@ fn save() {
     return
   }
 
-  if own_nights.save(id, design) { close() }
+  if own_nights.save(id, @opened, design) == :saved { close() }
 }
 
 fn close() {

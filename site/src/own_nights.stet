@@ -2,15 +2,17 @@
 import page
 import storage
 import ./rules/design { Course, Design }
-import ./rules/shelf { Peak, Shelf, keep_on, read_shelf }
+import ./rules/shelf { Peak, Saving, Shelf, keep_on, read_shelf }
 
 live saved = storage.slot("shelf", Shelf(), from_text: read_shelf, shows_notice: false)
 
 // If the browser won't save, this still has every change until the page is closed.
 pub live shelf = @saved.value
 
-// Returns false if the night is new and the shelf is full.
-pub fn save(id: Str, design: Design) -> Bool { @saved.change(it => it.save(id, design)) }
+// This goes by the newest saved shelf, even if this tab hasn't heard of it yet.
+pub fn save(id: Str, opened: Design?, design: Design) -> Saving {
+  @saved.change(it => it.save_edit(id, opened, design))
+}
 
 // Returns the night's id, or none if the shelf is full.
 pub fn keep(design: Design, best: Peak?) -> Text? {

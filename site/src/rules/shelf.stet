@@ -92,6 +92,29 @@ pub fn Shelf.save(edit self, id: Str, design: Design) -> Bool {
   true
 }
 
+pub type Saving = saved | full | changed_meanwhile
+
+// Saves for an editor, which opened this design under this id, or none if it began a new night.
+pub fn Shelf.save_edit(edit self, id: Str, opened: Design?, design: Design) -> Saving {
+  // Nothing that the editor hasn't seen is lost.
+  claim every other, was in old @nights {
+    if other != id or was.design != opened { @nights.get(other) == was }
+  }
+
+  // A new best is no difference, and nor is a night's having been deleted.
+  claim (result == :changed_meanwhile)
+    == (old @nights.get(id) is some(was) and was.design != opened)
+  claim (result == :full) == (not old @nights.has(id) and old @nights.size >= 20)
+  claim if result == :saved {
+    @nights.get(id) == Kept { design, best: old @best(id, design.course) }
+      and is_same_but_for(id, old self, self)
+  } else {
+    identical(self, old self)
+  }
+
+  if @save(id, design) { :saved } else { :full }
+}
+
 // Notes that this course was saved with this peak.
 pub fn Shelf.enter(edit self, id: Str, course: Course, peak: Peak) {
   claim if old @nights.get(id) is some(was) and was.design.course == course {
