@@ -70,6 +70,11 @@ the five. These are its limits, and Save says beside a field which one it breaks
 - Each regular comes at most once, before closing time, and someone comes at 0. They all start on
   the bench.
 
+If the kept night is no longer the one that the editor opened, in its name or anything else, Save asks
+"This night was changed in another tab. Replace it?". "Keep editing", or Escape, leaves the shelf and
+the typing alone. "Replace" saves over whatever is there by then. A new best is no difference, and a
+night that was deleted meanwhile is saved as a new one.
+
 Each kept night has its own best, which is cleared by saving a change to anything but its name. A
 link holds the whole night and no best. Opening one lines its night up, and leaves the shelf alone
 until "Keep this night" is pressed. If the shelf already has that very night, that one opens instead.
@@ -155,8 +160,12 @@ All of that holds on a player's own night too. And for those:
   the best of a link that isn't kept yet, are only tested.
 - **Saving, playing or deleting one night changes no other,** and a new night is refused just when
   there are 20. Save keeps the best just when the night in the editor matches the one now on the
-  shelf, but for its name. It doesn't protect what another tab has saved to that night since Edit was
-  pressed: that's replaced without a warning, and its best can go with it (REVIEWS.md).
+  shelf, but for its name.
+- **Save replaces another tab's changes only after a yes.** It's refused just when the kept night
+  differs from the one that was opened, or there's no room, and then it changes nothing. That the
+  editor passes in the night that it opened, and that the question is about that night, are only
+  tested. A browser has no lock on its storage, so two tabs that save within a few milliseconds of
+  each other can still lose a change.
 
 The proofs are about the rules in the Stet source. They don't cover what the page passes in or draws,
 the browser's storage, or the JavaScript that it runs. They're about calls that return: indexes and

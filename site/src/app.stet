@@ -35,8 +35,9 @@ claim before game.give_up() { dialog.confirm returned true }
 claim never uses Shelf.remove except [own_nights.remove]
 claim before own_nights.remove(_) { dialog.confirm returned true }
 
-// And no handler saves over one without comparing it with what was opened.
-claim never uses Shelf.save except [Shelf.save_edit, keep_on]
+// And one that has changed since it was opened is saved over only after a yes.
+claim never uses Shelf.save except [Shelf.save_edit, keep_on, own_nights.replace_kept]
+claim before own_nights.replace_kept(_, _) { dialog.confirm returned true }
 
 view Page() {
   <div class="bathhouse dark" on.keydown={keys.press(event)} on.keydown.escape={grabbing.let_go()}>

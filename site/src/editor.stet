@@ -1,5 +1,6 @@
 // The form in which a player makes or changes a night.
 import icons { Icon }
+import widgets/dialog
 import ./lineup { Tag }
 import ./own_nights
 import ./rules/design { Design, Tile, most_bursts }
@@ -28,7 +29,9 @@ pub fn open(night: Night, id: Str) {
   Window.focus(id_of(:name))
 }
 
-fn save() {
+action save() {
+  skip if running
+
   id = copy @night_id else return
   design = @draft.finish() else {
     @was_refused = true
@@ -36,7 +39,19 @@ fn save() {
     return
   }
 
-  if own_nights.save(id, @opened, design) == :saved { close() }
+  match own_nights.save(id, @opened, design) {
+    :saved => close()
+    :full => {}
+    :changed_meanwhile => {
+      may_replace = await dialog.confirm(
+        "This night was changed in another tab. Replace it?",
+        accept: "Replace",
+        decline: "Keep editing",
+        is_destructive: true,
+      )
+      if may_replace and own_nights.replace_kept(id, design) { close() }
+    }
+  }
 }
 
 fn close() {

@@ -366,3 +366,38 @@ test "a name from another tab is a difference" {
   tab.click("Save")
   expect tab.is_visible(question) and shelved(other) == ["Theirs ☆☆☆ No best yet"]
 }
+
+test "a night that another tab deletes is saved as a new one, even while Save is asking" {
+  (tab, other) = open_mine_twice()
+  is_asking = each(false, true)
+  if is_asking {
+    change_mine(other, "Closing time (s)", "70")
+    tab.click("Save")
+  }
+
+  other.click("Delete Mine")
+  other.click("Delete")
+  tab.click(if is_asking { "Replace" } else { "Save" })
+  expect shelved(other) == ["Mine ☆☆☆ No best yet"] and stored_designs(tab)[0].course.seconds == 60
+}
+
+test "Save asks about a change that this tab hasn't heard of yet" {
+  tab = open_shelf([(twin_taps(), 52_000)])
+  tab.click("Edit Twin Taps")
+  theirs = (tab.stored(:local, "shelf") else "").replace("Twin Taps", "Theirs")
+  tab.store(:local, "shelf", theirs, is_heard: false)
+  tab.click("Save")
+  expect tab.is_visible(question) and tab.is_focused("Keep editing")
+  expect tab.stored(:local, "shelf") == theirs
+}
+
+test "a tab's own saves are no reason to ask, even if the browser won't keep them" {
+  tab = open_shelf([(twin_taps(), none)])
+  tab.set_storage_full(each(false, true))
+  for (from, to) in [("Twin Taps", "Once"), ("Once", "Twice")] {
+    tab.click("Edit {from}")
+    tab.type("Name", to)
+    tab.click("Save")
+    expect shelved(tab) == ["{to} ☆☆☆ No best yet"]
+  }
+}

@@ -112,6 +112,7 @@ pub fn Shelf.save_edit(edit self, id: Str, opened: Design?, design: Design) -> S
     identical(self, old self)
   }
 
+  if @nights.get(id) is some(kept) and kept.design != opened { return :changed_meanwhile }
   if @save(id, design) { :saved } else { :full }
 }
 
