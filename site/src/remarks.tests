@@ -1,3 +1,4 @@
+import ./rules/design { one_pipe }
 import ./rules/nights { Classic }
 import ./rules/shift { obey, winning_orders }
 
@@ -136,4 +137,38 @@ test "more hands are asked for just when the room overflowed and there were some
   could_have_helped =
     shift.stars() == 0 and not shift.resting().is_empty() and shift.logs[0].verdict() != :chaos
   expect on_room(shift, 0).contains("more hands") == could_have_helped
+}
+
+// Plays a night to its end, with everyone but Bruno benched at this second.
+fn leave_bruno(line: List<Bather>, flow: Int, until: Int, closing: Int, second: Int) -> Shift {
+  var shift = Shift(:own(one_pipe(line, flow, until, closing)))
+  shift.line_up([line])
+  while shift.seconds() < second { _ = shift.advance() }
+  for bather in line.filter(it => it != :bruno) { expect shift.move(bather, :bench, 0) }
+  while shift.ending is none { _ = shift.advance() }
+  shift
+}
+
+fn verdict_and_peak(shift: Shift) -> Text {
+  "{headline(shift.logs[0].verdict())}, {wording.liters(shift.peak())}"
+}
+
+test "three buckets tipped alone forgive the chaos before them, and one doesn't" {
+  line: List<Bather> = [:bruno, :pip]
+  long = leave_bruno(line, 1400, 180, 180, second: 10)
+  expect verdict_and_peak(long) == "A lone carrier, 37 L"
+  expect on_room(long, 0) == "It takes two to make a line."
+  expect wording.liters(long.house.lines[0].bailed) == "245 L"
+  expect leave_bruno(line, 1400, 30, 30, second: 10).logs[0].verdict() == :solo
+  expect leave_bruno(line, 1400, 30, 30, second: 20).logs[0].verdict() == :chaos
+  expect verdict_and_peak(leave_bruno(line, 800, 180, 180, second: 20)) == "Ended dry, 27 L"
+}
+
+test "a rhythm gives way to a lone carrier who's still at work, but not to one who mops up" {
+  pair: List<Bather> = [:pip, :bruno]
+  expect verdict_and_peak(leave_bruno(pair, 2000, 90, 90, second: 60)) == "A lone carrier, 42 L"
+  expect verdict_and_peak(leave_bruno(pair, 2000, 90, 90, second: 85))
+    == "Settled into rhythm, 30 L"
+  expect verdict_and_peak(leave_bruno([:nana, :yusuf, :bruno], 3900, 50, 90, second: 50))
+    == "Settled into rhythm, 53 L"
 }

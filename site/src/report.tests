@@ -1,5 +1,8 @@
 import test_tabs { css, role, wait }
-import ./helpers { choose_night, drag_tag, hex, open_game, play_to_the_end, send, sort_first_night }
+import ./helpers {
+  choose_night, drag_tag, hex, open_game, open_shelf, play_to_the_end, run, send, sort_first_night,
+}
+import ./rules/design { one_pipe }
 
 with test_tabs
 
@@ -117,4 +120,18 @@ test "the room that overflowed is listed first, and the others keep their order"
   expect tab.texts(css(".report h2")) == ["The Cedar Sauna overflowed"]
   expect tab.texts(css(".summary")) == ["You held out for 58 of 120 seconds."]
   expect tab.texts(css(".report h3")) == ["Cedar Sauna", "Plunge Pool", "Steam Room", "Moon Bath"]
+}
+
+test "someone who has long been bailing alone isn't blamed for the line that they were in" {
+  set_time_limit(120s)
+  tab = open_shelf([(one_pipe([:pip, :bruno], 1400, 30, 30), none)])
+  tab.click("Play One Pipe")
+  send(tab, ["Bruno", "Pip"], "Plunge Pool")
+  tab.press("f")
+  run(tab, 10)
+  expect tab.texts(css(".clock, .mood")) == ["0:20", "Chaos"]
+  drag_tag(tab, "Pip", "The bench")
+  run(tab, 20)
+  expect tab.texts(css(".report .mood, .remark"))
+    == ["A lone carrier", "It takes two to make a line."]
 }

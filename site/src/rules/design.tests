@@ -23,6 +23,13 @@ pub fn full_house(flow: Int) -> Design {
   Design { name: "Full House", course: Course { seconds: 180, rooms, volunteers } }
 }
 
+// One room, with no drips, whose pipe is burst from the start. Everyone is there from the start too.
+pub fn one_pipe(crew: [Bather], flow: Int, until: Int, closing: Closing) -> Design {
+  rooms = [Plumbing { room: :plunge, bursts: [burst(0, until, flow)] }]
+  volunteers = crew.sorted_by(bather => bather.strength).map(bather => Volunteer { bather })
+  Design { name: "One Pipe", course: Course { seconds: closing, rooms, volunteers } }
+}
+
 // Links and browsers hold this text, so it has to go on being read.
 pub const twin_taps_json = `{"name":"Twin Taps","course":{"seconds":60,"rooms":[{"room":"moon","bursts":[{"from":0,"until":20,"flow":3000},{"from":30,"until":60,"flow":4000}],"drips":[8]}],"volunteers":[{"bather":"pip","arrives":0},{"bather":"mabel","arrives":0},{"bather":"dara","arrives":0},{"bather":"bruno","arrives":25}]}}`
 
