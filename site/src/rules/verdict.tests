@@ -1,0 +1,107 @@
+// Watches drawn nights from outside the logbook, and says what the report may make of the first
+// room.
+import random
+import ./bathers { Bather }
+import ./design { Course, Design, Plumbing, burst, one_pipe }
+import ./logbook { Mood }
+import ./shift { Shift }
+
+data Watch {
+  // The last rhythm or chaos that the chart shows, and what has happened since.
+  judged: Mood? = none,
+  has_bailed_alone: Bool = false,
+  handovers: Int = 0,
+  // Buckets tipped by someone alone, since anyone last came or went.
+  lone_tips: Int = 0,
+}
+
+const crew: List<Bather> = [:pip, :yusuf, :bruno]
+
+// The first room may run dry or overflow, and a second may end the night at any tick.
+fn draw_night(edit rng: random.Rng) -> Shift {
+  design = one_pipe(crew, 500 + 100 * rng.below(14), 30 + rng.below(61), 90)
+  steam = Plumbing {
+    room: :steam,
+    bursts: [burst(20 + rng.below(65), 90, 500 + 100 * rng.below(30))],
+  }
+
+  course = Course { ..design.course, rooms: design.course.rooms + [steam] }
+  var shift = Shift(:own(Design { ..design, course })), line = crew
+  rng.shuffle(edit line)
+  shift.line_up([line[..2].list()])
+  shift
+}
+
+fn watch_night(seed: Int) -> (Shift, Watch) {
+  var rng = random.new(seed)
+  var shift = draw_night(edit rng), watch = Watch {}
+  while shift.ending is none {
+    if rng.below(500) == 0 {
+      line = shift.lines()[0]
+      _ = shift.move(
+        crew[rng.below(3)],
+        if rng.below(3) == 0 { :room(0) } else { :bench },
+        rng.below(3),
+      )
+      if shift.lines()[0] != line { watch.lone_tips = 0 }
+      if rng.below(5) == 0 and shift.lines()[0] != line { _ = shift.undo() }
+    }
+
+    for happening in shift.advance().filter(it => it.room == 0) {
+      if happening.event is :handover(_, _) { watch.handovers += 1 }
+      if happening.event is :tip and shift.lines()[0].size == 1 { watch.lone_tips += 1 }
+    }
+
+    if watch.lone_tips >= 3 { watch.has_bailed_alone = true }
+    if shift.tick % 5 == 0 and shift.mood(0) is :rhythm | :chaos {
+      watch = Watch { judged: shift.mood(0) }
+    }
+  }
+
+  (shift, watch)
+}
+
+// Returns which rule gave the verdict.
+fn expect_a_fair_verdict(seed: Int) -> Text {
+  (shift, watch) = watch_night(seed)
+  verdict = shift.logs[0].verdict()
+  if watch.lone_tips >= 3 and shift.mood(0) == :solo {
+    expect verdict == :solo
+    return "alone after {watch.judged?.name else "nothing"}"
+  }
+
+  if shift.logs[0].samples.last()?.mood is some(:settling) {
+    expect verdict == :settling
+    return "settling"
+  }
+
+  if watch.judged is some(:rhythm) {
+    expect verdict == :rhythm
+    return if watch.has_bailed_alone { "rhythm, then mopped up" } else { "rhythm" }
+  }
+
+  if watch.judged is some(:chaos) and watch.has_bailed_alone {
+    expect verdict is not :chaos | :rhythm
+    return "chaos, forgiven"
+  }
+
+  if watch.judged is some(:chaos) and watch.handovers < 3 {
+    expect verdict == :chaos
+    return "chaos"
+  }
+
+  "other"
+}
+
+test "a lone carrier is never judged by an earlier line, and no other line loses its verdict" {
+  set_time_limit(120s)
+  met = Set.of(List.filled_by(300, seed => expect_a_fair_verdict(seed)))
+  rules = [
+    "alone after chaos",
+    "alone after rhythm",
+    "rhythm, then mopped up",
+    "chaos, forgiven",
+    "chaos",
+  ]
+  expect rules.filter(rule => not met.has(rule)).is_empty()
+}
