@@ -85,6 +85,9 @@ until "Keep this night" is pressed. If the shelf already has that very night, th
   tenths of a second that the chart marks. A tenth counts once, however many people are bunched, and
   only if it came after the line last changed or waited for water. Such a line is never called
   settling or in rhythm. "All dry" outranks bunching, as it does bumps.
+- **A lone carrier isn't judged by an earlier line.** Once someone has tipped three buckets in one
+  spell alone, any chaos before that is forgiven. If the night ends during that spell, with the badge
+  at "Going it alone", the verdict is "A lone carrier", even after an earlier rhythm.
 - **Leaving a night asks first.** While one is running or paused, choosing another, starting over,
   opening a link or going to the shelf or the editor asks "Leave this night?". Time stands still, the
   shortcuts do nothing, and being asked changes nothing in the night. **Reloading or closing the page
@@ -224,6 +227,8 @@ And it failed its own check on a swap of two walkers' buckets in place, which a 
   water.
 - If a room ends the night dry or deserted, the report gives the last rhythm or chaos that it saw.
   Chaos is forgiven once the line has been changed and has passed on three buckets.
+- Any move into or out of a room ends a spell alone there, even one that's undone. Waiting for water
+  doesn't.
 - Someone who's dropped while the page is asking "Leave this night?" stays where they were.
 - Undo is disabled while someone is held, which counts from the press on their tag or picture. To
   make room for it on a phone, Start, Pause and Resume have no icon there.

@@ -14,8 +14,8 @@ pub fn save(id: Str, opened: Design?, design: Design) -> Saving {
   @saved.change(it => it.save_edit(id, opened, design))
 }
 
-// Saves over whatever has been kept under this id meanwhile. Returns false if that's nothing, and the
-// shelf is full.
+// Saves over whatever has been kept under this id meanwhile. Returns false if that's nothing, and
+// the shelf is full.
 pub fn replace_kept(id: Str, design: Design) -> Bool { @saved.change(it => it.save(id, design)) }
 
 // Returns the night's id, or none if the shelf is full.

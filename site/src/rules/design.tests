@@ -23,7 +23,8 @@ pub fn full_house(flow: Int) -> Design {
   Design { name: "Full House", course: Course { seconds: 180, rooms, volunteers } }
 }
 
-// One room, with no drips, whose pipe is burst from the start. Everyone is there from the start too.
+// One room, with no drips, whose pipe is burst from the start. Everyone is there from the start
+// too.
 pub fn one_pipe(crew: [Bather], flow: Int, until: Int, closing: Closing) -> Design {
   rooms = [Plumbing { room: :plunge, bursts: [burst(0, until, flow)] }]
   volunteers = crew.sorted_by(bather => bather.strength).map(bather => Volunteer { bather })

@@ -14,6 +14,9 @@ const trouble_memory = 15 * ticks_per_second
 const chaotic_bunching = 3 * ticks_per_second
 const wait_memory = 5 * ticks_per_second
 
+// Someone who has tipped this many buckets in one spell alone is judged as a lone carrier.
+const lone_buckets = 3
+
 pub table Mood | label: Str {
   empty        | "Nobody here"
   solo         | "Going it alone"
@@ -39,6 +42,11 @@ pub type Logbook {
   // When the line last stood waiting for water.
   last_wait: Int? = none,
   is_shallow: Bool = true,
+  // How many buckets someone has tipped alone since the last change, and the latest tick at which
+  // a tip made that three or more.
+  lone_tips: Int = 0,
+  last_lone_work: Int? = none,
+  latest_tick: Int = 0,
 }
 
 pub fn Logbook.new() -> Logbook { Logbook {} }
@@ -46,6 +54,7 @@ pub fn Logbook.new() -> Logbook { Logbook {} }
 // Whoever left may have dropped their water, so the flood is read again.
 pub fn Logbook.note_change(edit self, tick: Int, line: Line) {
   @changes.push(tick)
+  @lone_tips = 0
   @note_flood(line.flood)
 }
 
@@ -54,6 +63,11 @@ fn Logbook.note_flood(edit self, flood: Int) {
 
   @peak = max(@peak, flood)
   @is_shallow = flood < 2 * bucket_size
+}
+
+fn Logbook.note_lone_tip(edit self, tick: Int) {
+  @lone_tips += 1
+  if @lone_tips >= lone_buckets { @last_lone_work = tick }
 }
 
 pub fn Logbook.record(edit self, tick: Int, line: Line, events: [Event]) {
@@ -69,10 +83,12 @@ pub fn Logbook.record(edit self, tick: Int, line: Line, events: [Event]) {
       :handover(pair, at) => @handovers.push(Handover { tick, pair, at })
       :bump(at) => @bumps.push(Mishap { tick, at })
       :slip(at) => @slips.push(Mishap { tick, at })
-      :dip | :tip => {}
+      :tip => if line.walkers.size == 1 { @note_lone_tip(tick) }
+      :dip => {}
     }
   }
 
+  @latest_tick = tick
   @note_flood(line.flood)
   if line.is_waiting_for_water() { @last_wait = tick }
   if tick % ticks_per_sample == 0 {
@@ -141,8 +157,14 @@ fn swing(points: [Int]) -> Int { (points.max() else 0) - (points.min() else 0) }
 
 // The moment that says how the line ended up. People often leave a room once it's dry, so this
 // looks back to the last time that the line had work to be judged by.
-pub fn Logbook.last_word(self) -> read Sample? {
+pub fn Logbook.last_word(self) -> Sample? {
   final = try @samples.last()
+
+  // This goes by the badge, since a night can end between two samples.
+  if @lone_tips >= lone_buckets and @judge(@latest_tick, 1) == :solo {
+    return Sample { ..final, mood: :solo }
+  }
+
   if final.mood == :settling { return final }
   if @samples.last_where(sample => sample.mood is :rhythm | :chaos) is some(judged)
       and not (judged.mood == :chaos and @has_moved_on(judged.tick)) {
@@ -154,9 +176,10 @@ pub fn Logbook.last_word(self) -> read Sample? {
   if attended.mood == :dry and not @is_shallow { final } else { attended }
 }
 
-// Whether the line was changed after this tick, and then passed on three buckets. One that's only
-// being disbanded doesn't last that long.
+// Whether the line was changed after this tick, and then passed on three buckets, or left a lone
+// carrier. One that's only being disbanded doesn't last that long.
 fn Logbook.has_moved_on(self, tick: Int) -> Bool {
+  if @last_lone_work is some(worked) and worked > tick { return true }
   @changes.first_where(change => change >= tick) is some(change) and @points(0, change).size >= 3
 }
 
