@@ -21,11 +21,16 @@ a third. Undo takes back a slip. Press `?` for the rest, and for the keys.
 It's written in Stet, whose pages are experimental, and has been tried only in Chromium. The tools
 need Node 22.15 or later.
 
-## Open questions for the owner
+## Known limits
 
-- **What should Undo give back if the water has gone?** Someone else may have dipped it out of a low
-  flood meanwhile. Water is never created, so the person gets just what that tile and the flood still
-  hold, which may be a part of a bucket or nothing.
+- **"Keep playing" can take a link out of the address.** If a second link is pasted while a link's
+  night is in progress, and that's the answer, the night plays on but a reload opens Night 1. The
+  browser's Back button still finds the first link.
+- **A full shelf can't be reached from a waiting draft.** If the shelf fills up while a new night is
+  in the editor, Save asks for one to be deleted, but the shelf's tab shows the editor. The ways out
+  are Cancel, which loses the draft, and a second tab.
+- **Many latecomers crowd a small upright phone.** The bench stays on screen and lists them all, so
+  with nine still to come, no whole room fits at 360 × 640.
 
 ## Where a drop lands
 
@@ -88,6 +93,9 @@ until "Keep this night" is pressed. If the shelf already has that very night, th
 - **A lone carrier isn't judged by an earlier line.** Once someone has tipped three buckets in one
   spell alone, any chaos before that is forgiven. If the night ends during that spell, with the badge
   at "Going it alone", the verdict is "A lone carrier", even after an earlier rhythm.
+- **People who are close in strength may never settle,** even in the right order.
+- **Undo gives back only what the tile and the flood still hold,** which may be a part of a bucket or
+  nothing. It takes back neither a peak nor a loss.
 - **Leaving a night asks first.** While one is running or paused, choosing another, starting over,
   opening a link or going to the shelf or the editor asks "Leave this night?". Time stands still, the
   shortcuts do nothing, and being asked changes nothing in the night. **Reloading or closing the page
@@ -184,7 +192,10 @@ as the pace's formula, the 60 cm and how long each job takes, and tests pin thos
   plain model, in model.tests, also with moves at generated moments. So are undos of generated moves.
 - Where people stand before the start, their order on the bench, when latecomers arrive, and that none
   of the five lists anyone twice.
-- The verdicts of rhythm and chaos, the advice, the stars and the saved records.
+- The verdicts of rhythm, chaos and a lone carrier, the advice, the stars and the saved records.
+  verdict.tests holds 300 drawn nights to the lone carrier's rule.
+- Where a drop lands and what's marked, at drawn points on six screens, and that holding someone
+  changes nothing, even 3 px from the bench or the foot of the window. Touch is emulated.
 - That each of the five can be won with three stars, and is lost if you do nothing. Night 1 is played
   in all six orders, and two plays of each other night are pinned tick by tick.
 - That every way of leaving a night asks, and that being asked changes nothing.
@@ -218,8 +229,8 @@ And it failed its own check on a swap of two walkers' buckets in place, which a 
   room, the night is lost there and then, even in a pause.
 - The bench always shows people from the slowest, so putting someone from the bench back on it is no
   move, and leaves the move before it to be undone. Resume leaves it too.
-- Undo doesn't lower a peak that the slip raised, or bring back a night that it lost. An undo can lose
-  the night by what's dropped, which is judged once the old water is back in the bucket.
+- An undo can lose the night by what's dropped, which is judged once the old water is back in the
+  bucket.
 - Spilled water runs back into the flood as the floor dries. Nothing is random.
 - A line is *in rhythm* when each pair's last three handovers are within a meter and nobody has
   bumped for 15 seconds. It's in *chaos* after two bumps or steady bunching in that time, or when a
@@ -241,8 +252,9 @@ And it failed its own check on a swap of two walkers' buckets in place, which a 
 - "Rounded from 2.75" shows only while that rate is still 2.8, and isn't saved with the night.
 - What's typed in the editor waits there until Save, Cancel or a reload, even if another night is
   played meanwhile. No shortcut works on the shelf or in the editor.
-- A link stays in the address while its night is on, so a reload opens it again. A link's night that
-  isn't kept yet can also be kept from the shelf, after making room, until another night is opened.
+- A link stays in the address while its night is on, so a reload opens it again, but see "Known
+  limits". A link's night that isn't kept yet can also be kept from the shelf, after making room,
+  until another night is opened.
 - A stored night that's damaged or breaks a limit is left off the shelf, and the others stay. If the
   browser won't save, the shelf lasts until the page is closed.
 - A night that another tab changes or deletes while it's being played is no longer that kept night.

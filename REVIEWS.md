@@ -1,5 +1,9 @@
 # Reviews
 
+These are as they were written. Since then, Save's bug, the second review's five bugs, the lone
+carrier's verdict and the drop that lands nowhere have been fixed. README.md gives the other findings
+as settled questions or known limits.
+
 ## 2027-01-09, of d468c29
 
 Two bugs, both in how a player's own nights are kept. None was found in the walking, the water or Undo.
