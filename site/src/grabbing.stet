@@ -6,12 +6,12 @@ import ./aiming
 import ./game
 import ./lineup
 import ./paint/portrait
-import ./paint/shapes { Point, point }
+import ./paint/shapes { point }
 import ./paint/stage { Stage }
 import ./rules/bathers { Bather }
 import ./rules/house { Move, Spot }
 
-type Grip = body | tag
+pub type Grip = body | tag
 
 // A pointer that's within this many pixels of where it pressed is only holding someone.
 const tremor = 8.0
@@ -48,14 +48,10 @@ pub fn bather_under(event: PointerEvent, room: Size) -> Bather? {
 }
 
 pub fn press_picture(event: PointerEvent, room: Size) {
-  if bather_under(event, room) is some(bather) { press(event, bather, :body, on_handle: false) }
+  if bather_under(event, room) is some(bather) { press(event, bather, :body) }
 }
 
-pub fn press_tag(event: PointerEvent, bather: Bather, on_handle: Bool) {
-  press(event, bather, :tag, on_handle: on_handle)
-}
-
-fn press(event: PointerEvent, bather: Bather, grip: Grip, on_handle: Bool) {
+pub fn press(event: PointerEvent, bather: Bather, grip: Grip, on_handle: Bool = false) {
   if not @drag.begin(bather, event.handle, on_handle: on_handle) { return }
   @grip = grip
   @pressed_at = point(event.client_x, event.client_y)

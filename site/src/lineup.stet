@@ -95,7 +95,7 @@ fn press(event: PointerEvent, bather: Bather, on_handle: Bool) {
   // While a tag waits to be put down, a press is the tap that says where.
   if @is_holding { return }
   event.stop_propagation()
-  grabbing.press_tag(event, bather, on_handle: on_handle)
+  grabbing.press(event, bather, :tag, on_handle: on_handle)
 }
 
 pub view Tag(bather: Bather) {
