@@ -172,11 +172,11 @@ All of that holds on a player's own night too. And for those:
 - **Saving, playing or deleting one night changes no other,** and a new night is refused just when
   there are 20. Save keeps the best just when the night in the editor matches the one now on the
   shelf, but for its name.
-- **Save replaces another tab's changes only after a yes.** It's refused just when the kept night
-  differs from the one that was opened, or there's no room, and then it changes nothing. That the
-  editor passes in the night that it opened, and that the question is about that night, are only
-  tested. A browser has no lock on its storage, so two tabs that save within a few milliseconds of
-  each other can still lose a change.
+- **Save replaces another tab's changes only after a yes.** Without one, it's refused just when the
+  kept night differs from the one that was opened, or there's no room, and then it changes nothing.
+  That the editor passes in the night that it opened, and that the question is about that night, are
+  only tested. A browser has no lock on its storage, so two tabs that save within a few milliseconds
+  of each other can still lose a change.
 
 The proofs are about the rules in the Stet source. They don't cover what the page passes in or draws,
 the browser's storage, or the JavaScript that it runs. They're about calls that return: indexes and
