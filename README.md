@@ -8,7 +8,8 @@ chart of every line settling into rhythm or chaos. You can also make nights of y
 them to a friend as links.
 
 Drag a bather, or their name tag, to any place in any line or to the bench, and press Start. You can
-also tap a tag's handle, and then its new place. Time stands still while you hold someone. Last until
+also tap a tag's handle, and then its new place. Time stands still while you hold someone: from the
+press on a bather in the picture, and from the moment that a tag lifts. Last until
 closing time with no room reaching 100 L. Keeping every room to 75 L earns a second star, and to 50 L
 a third. Undo takes back a slip. Press `?` for the rest, and for the keys.
 
