@@ -3,7 +3,7 @@ import ./rules/house { Spot }
 import ./rules/link
 import ./rules/nights { Classic, Night }
 import ./rules/pace { ticks_per_second }
-import ./rules/shift { obey, winning_orders }
+import ./rules/playing { obey, winning_orders }
 
 // Plays a night to its end, with each move and then each undo at its second. test/built_page.mjs
 // calls this too.

@@ -1,13 +1,6 @@
 import ./rules/design { one_pipe }
-import ./rules/nights { Classic }
-import ./rules/shift { obey, winning_orders }
-
-fn remark_on(line: List<Bather>, seconds: Int) -> Text {
-  var shift = Shift(:classic(:first_drip))
-  shift.line_up([line])
-  while shift.seconds() < seconds and shift.ending is none { _ = shift.advance() }
-  on_line(shift.logs[0])
-}
+import ./rules/nights { Classic, Night }
+import ./rules/playing { obey, play, run_to_end, winning_orders }
 
 test "the slow walker who holds everyone up is the one who's named" {
   expect on_order([:pip, :bruno, :ines, :otto, :dara]) is some(text)
@@ -18,42 +11,40 @@ test "the slow walker who holds everyone up is the one who's named" {
 }
 
 test "a line that's in order is never told to change it" {
-  expect remark_on([:nana, :yusuf, :bruno], 12).starts_with("They were in order")
-  expect remark_on([:bruno], 12) == "It takes two to make a line."
-  expect remark_on([], 12) == "Nobody came."
-}
-
-fn tip_at(night: Classic, lines: [List<Bather>], seconds: Int) -> Text {
-  var shift = Shift(:classic(night))
-  shift.line_up(lines)
-  while shift.seconds() < seconds and shift.ending is none { _ = shift.advance() }
-  tip(shift)
+  lines: List<List<Bather>> = [[:nana, :yusuf, :bruno], [:bruno], []]
+  said = lines.map(line => on_line(play(:classic(:first_drip), lines: [line], seconds: 12).logs[0]))
+  expect said[0].starts_with("They were in order")
+  expect said[1..] == ["It takes two to make a line.", "Nobody came."]
 }
 
 test "the attendant points out whatever is most urgent" {
   four: List<Bather> = [:pip, :otto, :yusuf, :greta]
-  expect tip_at(:room_after_room, [four, []], 10) == "Bruno is on the bench, ready to help."
-  expect tip_at(:room_after_room, [four, []], 16) == "The pipe in the Steam Room is about to go."
-  expect tip_at(:room_after_room, [four, []], 21)
-    == "The Steam Room is flooding, and nobody's there!"
-  expect tip_at(:room_after_room, [four, [:bruno]], 3).starts_with("The Steam Room is dry for now")
-  expect tip_at(:room_after_room, [four, [:bruno]], 10).starts_with("The gold arrows")
-  expect tip_at(:first_drip, [[:bruno, :yusuf, :nana]], 10).starts_with("Bruno can't get past Nana")
+  night = Night.classic(:room_after_room)
+  without_bruno = [10, 16, 21].map(second => tip(play(night, lines: [four, []], seconds: second)))
+  expect without_bruno == [
+    "Bruno is on the bench, ready to help.",
+    "The pipe in the Steam Room is about to go.",
+    "The Steam Room is flooding, and nobody's there!",
+  ]
+
+  with_bruno = [3, 10].map(second => tip(play(night, lines: [four, [:bruno]], seconds: second)))
+  expect with_bruno[0].starts_with("The Steam Room is dry for now")
+  expect with_bruno[1].starts_with("The gold arrows")
+  backward = play(:classic(:first_drip), lines: [[:bruno, :yusuf, :nana]], seconds: 10)
+  expect tip(backward).starts_with("Bruno can't get past Nana")
 }
 
 test "a room that's emptied while it's in chaos is said at once to have nobody there" {
-  var shift = Shift(:classic(:first_drip))
-  while shift.seconds() < 20 { _ = shift.advance() }
+  var shift = play(:classic(:first_drip), seconds: 20)
   for bather in [Bather.nana, :yusuf, :bruno] { _ = shift.move(bather, :bench, 0) }
   expect tip(shift) == "The Plunge Pool is flooding, and nobody's there!"
 }
 
 test "a room that overflowed after its people left isn't reported as dry" {
-  var shift = Shift(:classic(:room_after_room))
-  shift.line_up([[:pip, :otto, :greta, :bruno], [:yusuf]])
-  while shift.seconds() < 10 { _ = shift.advance() }
+  var shift =
+    play(:classic(:room_after_room), lines: [[:pip, :otto, :greta, :bruno], [:yusuf]], seconds: 10)
   _ = shift.move(:yusuf, :room(0), 2)
-  while shift.ending is none { _ = shift.advance() }
+  run_to_end(edit shift)
 
   expect shift.ending is some(:overflowed(1))
   expect on_line(shift.logs[1]) == "Everyone had gone by the time that the water rose."
@@ -86,11 +77,10 @@ test "a room is reported as dry only if it ended so, whenever its people were ta
 }
 
 test "a line that was put right, and then bailed its room dry, isn't blamed for its old order" {
-  var shift = Shift(:classic(:room_after_room))
-  shift.line_up([[:greta, :yusuf], [:pip, :otto, :bruno]])
-  while shift.seconds() < 35 { _ = shift.advance() }
+  var shift =
+    play(:classic(:room_after_room), lines: [[:greta, :yusuf], [:pip, :otto, :bruno]], seconds: 35)
   expect shift.mood(0) == :chaos and shift.move(:yusuf, :room(0), 0)
-  while shift.ending is none { _ = shift.advance() }
+  run_to_end(edit shift)
 
   expect on_line(shift.logs[0]) == "They had time to stand and wait for the next bucketful."
   expect headline(shift.logs[0].verdict()) == "Ended dry"
@@ -124,14 +114,13 @@ test "a line that's put in order, and then gets some work done, is never told to
 test "more hands are asked for just when the room overflowed and there were some to be had" {
   second = each(0..=35)
   line: List<Bather> = each([:nana, :yusuf, :bruno], [:nana, :bruno], [:yusuf], [])
-  var shift = Shift(:classic(:first_drip))
-  while shift.seconds() < second { _ = shift.advance() }
+  var shift = play(:classic(:first_drip), seconds: second)
   for bather in shift.lines()[0] {
     if not line.has(bather) { _ = shift.move(bather, :bench, 0) }
   }
 
   for place, bather in line { _ = shift.move(bather, :room(0), place) }
-  while shift.ending is none { _ = shift.advance() }
+  run_to_end(edit shift)
 
   // A line that's in chaos is told about its order instead.
   could_have_helped =
@@ -141,11 +130,9 @@ test "more hands are asked for just when the room overflowed and there were some
 
 // Plays a night to its end, with everyone but Bruno benched at this second.
 fn leave_bruno(line: List<Bather>, flow: Int, until: Int, closing: Int, second: Int) -> Shift {
-  var shift = Shift(:own(one_pipe(line, flow, until, closing)))
-  shift.line_up([line])
-  while shift.seconds() < second { _ = shift.advance() }
+  var shift = play(:own(one_pipe(line, flow, until, closing)), lines: [line], seconds: second)
   for bather in line.filter(it => it != :bruno) { expect shift.move(bather, :bench, 0) }
-  while shift.ending is none { _ = shift.advance() }
+  run_to_end(edit shift)
   shift
 }
 

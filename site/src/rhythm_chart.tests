@@ -1,6 +1,6 @@
 import test_tabs { BrowserTab, css, wait }
 import ./helpers { hex, open_game, sort_first_night }
-import ./rules/shift { Shift }
+import ./rules/playing { play }
 
 with test_tabs
 
@@ -24,9 +24,7 @@ test "the chart has a dot at the time and place of each handover, and turns gree
   wait(36s)
   tab.click("Pause")
 
-  var shift = Shift(:classic(:first_drip))
-  shift.line_up([[:nana, :yusuf, :bruno]])
-  while shift.seconds() < 35 { _ = shift.advance() }
+  shift = play(:classic(:first_drip), lines: [[:nana, :yusuf, :bruno]], seconds: 35)
   expect shift.logs[0].handovers.size > 15
   for handover in shift.logs[0].handovers {
     expect color_at(tab, F64(handover.tick) / 50.0, height_of(tab, handover.at)) == "#ffffff"

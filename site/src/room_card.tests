@@ -3,7 +3,7 @@ import ./helpers {
   bruno, choose_night, color_in, drag_tag, nana, open_game, picture, pixel_at, sort_first_night,
   yusuf,
 }
-import ./rules/shift { Shift }
+import ./rules/playing { play }
 
 with test_tabs
 
@@ -41,8 +41,7 @@ test "a backward line is called chaos, and leaves puddles on the walkway" {
   expect tab.texts(css(".mood")) == ["Chaos"]
 
   // The rules say which tiles are wet. Those near someone's feet may be hidden.
-  var shift = Shift(:classic(:first_drip))
-  while shift.seconds() < 20 { _ = shift.advance() }
+  shift = play(:classic(:first_drip), seconds: 20)
   line = shift.house.lines[0]
   clear = List
     .filled_by(16, tile => tile * 500 + 250)

@@ -8,7 +8,8 @@ import ./house { Spot }
 import ./line { Event, Line }
 import ./logbook { Footprint, Handover, Logbook, Mishap }
 import ./nights { Classic, Night, Room, RoomPlan, Volunteer }
-import ./shift { Order, Shift, obey, winning_orders }
+import ./playing { Order, obey, run_to, winning_orders }
+import ./shift { Shift }
 import ./walker { Activity, Bucket, Walker }
 
 data Model { people: List<Walker>, puddles: List<Int>, flood: Int, bailed: Int }
@@ -371,12 +372,12 @@ fn compare_slips(night: Classic, from_tick: Int, slips: [Slip]) {
   var shift = Shift(:classic(night)), memory: Memory? = none
   obey(edit shift, winning_orders(night))
   shift.settle_line_up()
-  for _ in 0..from_tick { _ = shift.advance() }
+  run_to(edit shift, from_tick)
   for slip in slips {
     bather = shift.house.crew[slip.who % shift.house.crew.size]
     to: Spot = if slip.room < shift.plans.size { :room(slip.room) } else { :bench }
     move_and_remember(edit shift, edit memory, bather, to, slip.place)
-    for _ in 0..slip.wait { _ = shift.advance() }
+    run_to(edit shift, shift.tick + slip.wait)
     for _ in 0..slip.undos { compare_undo(edit shift, memory.take()) }
   }
 }

@@ -1,75 +1,16 @@
-import ./design { Design, full_house, twin_taps }
+import ./design { full_house, twin_taps }
 import ./nights { Classic }
-
-// At this second, these people join this room's line, each behind anyone who's stronger.
-pub data Order { second: Int, room: Size, bathers: List<Bather> }
-
-fn order(second: Int, room: Size, bathers: [Bather]) -> Order { Order { second, room, bathers } }
-
-pub fn obey(edit shift: Shift, orders: [Order]) {
-  for due in orders.filter(given => given.second * ticks_per_second == shift.tick) {
-    for bather in due.bathers {
-      line = shift.lines()[due.room]
-      place = line.count(other => other.strength < bather.strength)
-      _ = shift.move(bather, :room(due.room), place)
-    }
-  }
-}
-
-fn play(night: Classic, orders: [Order]) -> Shift {
-  var shift = Shift(:classic(night))
-  while shift.ending is none {
-    obey(edit shift, orders)
-    _ = shift.advance()
-  }
-
-  shift
-}
-
-pub fn winning_orders(night: Classic) -> List<Order> {
-  match night {
-    :first_drip => [order(0, 0, [:nana, :yusuf, :bruno])]
-    :room_after_room => [
-      order(0, 0, [:pip, :otto, :greta, :bruno]),
-      order(0, 1, [:yusuf]),
-      order(20, 1, [:bruno]),
-      order(42, 1, [:otto, :pip]),
-    ]
-    :wet_floor => [
-      order(0, 0, [:nana, :mabel, :dara]),
-      order(0, 1, [:ines]),
-      order(20, 1, [:otto]),
-      order(35, 1, [:bruno]),
-    ]
-    :three_pipes => [
-      order(0, 0, [:pip, :mabel, :kenji, :bruno]),
-      order(0, 1, [:nana, :yusuf, :greta]),
-      order(40, 2, [:ines]),
-      order(45, 2, [:pip, :mabel, :kenji, :bruno]),
-      order(75, 0, [:nana, :yusuf, :greta]),
-    ]
-    :great_thaw => [
-      order(0, 0, [:pip, :mabel, :kenji, :dara]),
-      order(0, 1, [:nana, :ines, :greta]),
-      order(0, 2, [:otto]),
-      order(30, 2, [:yusuf]),
-      order(49, 3, [:pip, :mabel, :dara]),
-      order(49, 2, [:kenji]),
-      order(60, 3, [:bruno]),
-      order(95, 0, [:nana, :ines, :greta]),
-    ]
-  }
-}
+import ./playing { obey, order, play, run_to, run_to_end, winning_orders }
 
 test "every night can be won with three stars" {
   night = each(Classic.first_drip, :room_after_room, :wet_floor, :three_pipes, :great_thaw)
-  shift = play(night, winning_orders(night))
+  shift = play(:classic(night), orders: winning_orders(night))
   expect shift.ending is some(:saved) and shift.stars() == 3 and shift.seconds() == night.seconds
 }
 
 test "every night is lost if the player does nothing" {
   night = each(Classic.first_drip, :room_after_room, :wet_floor, :three_pipes, :great_thaw)
-  shift = play(night, [])
+  shift = play(:classic(night))
   expect shift.ending == some(:overflowed(0)) and shift.stars() == 0
   expect brim <= shift.peak() < brim + 5000
 }
@@ -84,30 +25,30 @@ test "only the exact order earns three stars on the first night" {
     ([Bather.bruno, :yusuf, :nana], 0, 35, 101),
   )
 
-  var shift = Shift(:classic(:first_drip))
-  shift.line_up([line])
-  while shift.ending is none { _ = shift.advance() }
+  shift = play(:classic(:first_drip), lines: [line])
   expect (shift.stars(), shift.seconds(), shift.peak().ceil_div(1000)) == (stars, seconds, liters)
 }
 
 test "the later the first night's line is put in order, the fewer stars it earns" {
-  stars =
-    [0, 5, 15].map(second => play(:first_drip, [order(second, 0, [:nana, :yusuf, :bruno])]).stars())
+  stars = [0, 5, 15].map(
+    second => play(:classic(:first_drip), orders: [order(second, 0, [:nana, :yusuf, :bruno])])
+      .stars()
+  )
   expect stars == [3, 2, 1]
 }
 
 test "a pipe lets in its surge, its flow and its drips, and only while it's burst" {
   // The Moon Bath's pipe runs for 75 seconds at 2.75 liters a second, and has two drips of 0.2.
-  expect play(:wet_floor, winning_orders(:wet_floor)).house.lines[1].leaked == 20_000 + 75 * 3150
+  wet = play(:classic(:wet_floor), orders: winning_orders(:wet_floor))
+  expect wet.house.lines[1].leaked == 20_000 + 75 * 3150
 
   // The Plunge Pool's is mended after 40 seconds at 3.6.
-  shift = play(:room_after_room, winning_orders(:room_after_room))
+  shift = play(:classic(:room_after_room), orders: winning_orders(:room_after_room))
   expect shift.house.lines[0].leaked == 20_000 + 40 * 3600 and shift.pipe(0) == :mended
 }
 
 test "a pipe says when it'll burst and when it'll be mended" {
-  var shift = Shift(:classic(:room_after_room))
-  for _ in 0..5 * ticks_per_second { _ = shift.advance() }
+  shift = play(:classic(:room_after_room), seconds: 5)
   expect shift.pipe(0) == :burst(flow: 3600, mended_in: 35)
     and shift.pipe(1) == :sound(bursts_in: 15, flow: 3600)
 }
@@ -127,7 +68,7 @@ test "a pipe that bursts twice has its second surge due from when it's first men
 test "a latecomer can't help until they've arrived" {
   var shift = Shift(:classic(:wet_floor))
   shift.line_up([[:nana, :mabel, :dara], []])
-  for _ in 0..20 * ticks_per_second - 1 { _ = shift.advance() }
+  run_to(edit shift, 20 * ticks_per_second - 1)
   expect shift.resting() == [:ines] and not shift.move(:otto, :room(1), 0)
   _ = shift.advance()
   expect shift.resting() == [:otto, :ines] and shift.move(:otto, :room(1), 0)
@@ -144,7 +85,7 @@ test "moving someone during the night is noted in the room that they left and th
 test "a bucket that's dropped into a nearly full room loses the night, even if a dip is due" {
   var shift = Shift(:classic(:first_drip))
   shift.line_up([[:nana, :bruno]])
-  for _ in 0..2234 { _ = shift.advance() }
+  run_to(edit shift, 2234)
   expect shift.ending is none and shift.move(:bruno, :bench, 0)
   expect shift.house.lines[0].flood == 102_852
 
@@ -165,13 +106,6 @@ test "Greta behind Pip is settling at 6.0 s and in chaos from 6.2 s, on the badg
   expect shift.seconds() == 30 and shift.logs[0].verdict() == :chaos
 }
 
-fn play_own(design: Design, lines: [List<Bather>]) -> Shift {
-  var shift = Shift(:own(design))
-  shift.line_up(lines)
-  while shift.ending is none { _ = shift.advance() }
-  shift
-}
-
 test "a player's own night starts with everyone on the bench, and drips on the middles of tiles" {
   shift = Shift(:own(twin_taps()))
   expect shift.lines() == [[]] and shift.resting() == [:pip, :mabel, :dara]
@@ -180,34 +114,28 @@ test "a player's own night starts with everyone on the bench, and drips on the m
 }
 
 test "Twin Taps is saved by a line in order, and lost by a backward one" {
-  saved = play_own(twin_taps(), [[:pip, :mabel, :dara]])
+  saved = play(:own(twin_taps()), lines: [[:pip, :mabel, :dara]])
   expect (saved.house.lines[0].bailed, saved.peak().ceil_div(1000), saved.stars())
     == (160_000, 52, 2)
-  lost = play_own(twin_taps(), [[:dara, :mabel, :pip]])
+  lost = play(:own(twin_taps()), lines: [[:dara, :mabel, :pip]])
   expect (lost.seconds(), lost.logs[0].bumps.size, lost.logs[0].slips.size) == (37, 8, 4)
 }
 
 test "the largest night is saved at 1.0 L/s, and lost in 6 seconds at 12.0" {
-  saved = play_own(full_house(1000), [
+  saved = play(:own(full_house(1000)), lines: [
     [:pip, :yusuf, :dara],
     [:nana, :ines, :bruno],
     [:otto, :kenji],
     [:mabel, :greta],
   ])
   expect saved.house.lines.all(line => line.bailed == 280_000) and saved.peak().ceil_div(1000) == 18
-  lost = play_own(full_house(12_000), [])
+  lost = play(:own(full_house(12_000)))
   expect lost.ending is some(:overflowed(0)) and lost.seconds() == 6
-}
-
-fn run_to(edit shift: Shift, tick: Int) {
-  while shift.ending is none and shift.tick < tick { _ = shift.advance() }
 }
 
 // Night 1 in the right order, just after someone has been moved at this second.
 fn slipped(second: Int, bather: Bather, to: Spot) -> Shift {
-  var shift = Shift(:classic(:first_drip))
-  shift.line_up([[:nana, :yusuf, :bruno]])
-  run_to(edit shift, second * ticks_per_second)
+  var shift = play(:classic(:first_drip), lines: [[:nana, :yusuf, :bruno]], seconds: second)
   expect shift.move(bather, to, 0)
   shift
 }
@@ -223,7 +151,7 @@ fn water_in(shift: Shift) -> (Int, Int) {
 }
 
 fn peak_and_stars(take shift: Shift) -> (Int, Int) {
-  run_to(edit shift, 3000)
+  run_to_end(edit shift)
   (shift.peak().ceil_div(1000), shift.stars())
 }
 
