@@ -198,7 +198,7 @@ test "eight tags that are dropped at the drain line up in that order, and one ca
   expect names_in(tab, "Plunge Pool").join(" ") == wanted
 }
 
-test "on a phone too, tags that are dropped at the drain go to the end of the line" {
+test "on a phone, tags that are dropped at the drain go to the end of the line" {
   set_time_limit(120s)
   tab = open_night(2, :finger)
   tab.resize(360, 800)

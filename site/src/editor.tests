@@ -183,7 +183,7 @@ test "a copy of Night 3 says that its rate was rounded, and is ready to save" {
   expect tab.value(rate) == "2.8" and tab.count(css(".rounded")) == 0
 }
 
-test "the note goes with the rate that it's about" {
+test "the note on rounding goes with the rate that it's about" {
   tab = open_shelf([])
   copy_night(tab, 3)
   for (typed, notes) in [("2.7", 0), ("fast", 0), ("2,8", 1)] {
@@ -359,7 +359,7 @@ test "a best from another tab is no difference, and Save keeps it without asking
   expect shelved(tab) == ["Renamed ★★★ Best: 47 L"]
 }
 
-test "a name from another tab is a difference" {
+test "Save asks before it replaces a name from another tab" {
   (tab, other) = open_mine_twice()
   change_mine(other, "Name", "Theirs")
   tab.type("Name", "Renamed")

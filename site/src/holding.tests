@@ -98,7 +98,7 @@ test "letting go within 8 px of a press is no move, even at the edge of somethin
   }
 }
 
-test "9 px is a move, unless the pointer comes back" {
+test "letting go 9 px from a press is a move, unless the pointer comes back" {
   set_time_limit(120s)
   tab = open_crowd(360, 800)
   edge = tab.bounding_box(css(".bench")).y

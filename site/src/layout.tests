@@ -87,7 +87,7 @@ test "no tag covers anything, on any night and any screen, as a line grows" {
   expect names_in(tab, "The bench").is_empty()
 }
 
-test "nor on the last night, up to a line of all ten" {
+test "no tag covers anything on the last night, up to a line of all ten" {
   set_time_limit(300s)
   tab = open_game()
   choose_night(tab, 5)
@@ -106,7 +106,7 @@ test "nor on the last night, up to a line of all ten" {
   expect names_in(tab, "Moon Bath").size == 10
 }
 
-test "nor on a player's own night, where all ten can be in a line with fewer rooms" {
+test "no tag covers anything on a player's own night, where all ten can be in a line with fewer rooms" {
   set_time_limit(300s)
   var night = full_house(1000)
   night.course.rooms.truncate(each(1, 2, 3))

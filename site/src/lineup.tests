@@ -30,7 +30,7 @@ test "the bench lists people from the slowest, and sends them back to work" {
     and names_in(tab, "Plunge Pool") == ["Yusuf", "Bruno"]
 }
 
-test "the keys can move a tag too" {
+test "the keys move a tag along its line" {
   tab = open_game()
   tab.press_in("Move Bruno", "space")
   tab.press("right")

@@ -33,7 +33,7 @@ test "the timeline follows the bursts, the arrivals and closing time as they're 
   expect left + right == 140.0
 }
 
-test "it stays in sight on any screen, and never covers the field that's reached by Tab" {
+test "the timeline stays in sight on any screen, and never covers the field that's reached by Tab" {
   set_time_limit(120s)
   (width, height) = each((1280, 800), (360, 800), (844, 390), (568, 320))
   tab = open_shelf([(full_house(1000), none)])

@@ -132,7 +132,7 @@ test "U does nothing while someone is held, in any way" {
   expect line_in(tab) == "Nana Yusuf Bruno"
 }
 
-test "nor does a tap or a click on the button, while a tag waits to be put down" {
+test "a tap or a click on Undo does nothing while a tag waits to be put down" {
   set_time_limit(120s)
   tab = open_slip()
   lift(tab, each("tap", "keys"), "Bruno", 0.0)

@@ -85,7 +85,7 @@ test "a night that breaks any one limit can't be read" {
   expect broken_nights().filter(text => json.try_decode<Design>(text) is not none) == []
 }
 
-test "a night that only just keeps a limit can" {
+test "a night that only just keeps a limit can be read" {
   (was, now) = each(
     ("Twin Taps", "x"),
     ("Twin Taps", "èèèèèèèèèè🛁🛁🛁🛁🛁🛁🛁🛁🛁🛁1234567890"),

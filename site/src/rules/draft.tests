@@ -35,7 +35,7 @@ test "a copy of Night 3 has its 2.75 L/s rounded to 2.8, and nothing else change
   expect night.rooms() == rooms
 }
 
-test "no other rate of the five is said to be rounded" {
+test "of all the five nights' rates, only Night 3's 2.75 is said to be rounded" {
   bursts = Classic.all.flat_map(night => Draft.of(:classic(night)).rooms.flat_map(it => it.bursts))
   expect bursts.filter_map(it => it.rounded_from()) == [2750]
 }
@@ -87,7 +87,7 @@ type Nudge = Int where -1 <= it <= 1
 type Short = Int where 1 <= it <= 3
 data DrawnBurst { start: Fives, start_nudge: Nudge, length: Short, end_nudge: Nudge }
 
-test "Save takes just what the ticket's limits allow, and changes no number" (
+test "Save takes just what a night's limits allow, and changes no number" (
   drawn: List<DrawnBurst>,
   closing_nudge: Nudge,
   arrival: Fives,

@@ -10,7 +10,7 @@ test "a link gives its night, and no part of one gives any" {
   for size in 0..fragment.size { expect night_in(fragment[..size]) is none }
 }
 
-test "whatever its name" (typed: Text) {
+test "a link gives its night, whatever that night is called" (typed: Text) {
   night = Design { ..twin_taps(), name: Name.of(typed) else return }
   expect night_in(fragment_for(night)) == night
 }

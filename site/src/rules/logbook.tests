@@ -27,7 +27,7 @@ test "slowest first settles into rhythm, and fastest first falls into chaos" {
   expect log_of([:bruno, :nana, :yusuf], 40).verdict() == :chaos
 }
 
-test "it takes two to make a line" {
+test "the verdict on a room with one bather or none is neither rhythm nor chaos" {
   expect log_of([], 5).verdict() == :empty and log_of([:bruno], 5).verdict() == :solo
   expect Logbook().verdict() == :empty
 }

@@ -306,7 +306,7 @@ test "every tick of every night agrees with the model, whether it's played well 
   )
 }
 
-test "so does every tick of a night in which people are moved at any moment" (
+test "every tick agrees with the model when people are moved at any moment" (
   night: Classic,
   meddlings: List<Meddling>,
 ) {
@@ -314,7 +314,7 @@ test "so does every tick of a night in which people are moved at any moment" (
   compare_with_model(:classic(night), winning_orders(night), meddlings)
 }
 
-test "so does every tick of a player's own night, up to the largest" {
+test "every tick of a player's own night agrees with the model, up to the largest" {
   set_time_limit(120s)
   night = each(twin_taps(), full_house(500), full_house(1000), full_house(12_000))
   orders = [
@@ -331,7 +331,7 @@ type Tenths = Int where 5 <= it <= 120
 type Second = Int where 0 <= it <= 25
 data DrawnRoom { start: Second, length: Second, tenths: Tenths, drip: Tile? }
 
-test "and of one that's drawn at random, with moves at any moment" (
+test "every tick of an own night that's drawn at random agrees with the model, with moves at any moment" (
   first: DrawnRoom,
   others: List<DrawnRoom>,
   bruno_arrives: Second,
@@ -391,7 +391,7 @@ test "every undo agrees with the model, whatever was moved and whenever" (
   compare_slips(night, from_tick, slips)
 }
 
-test "so does the undo of each slip on Night 2, from an empty room to one that's about to overflow" {
+test "the undo of each slip on Night 2 agrees with the model, from an empty room to a nearly full one" {
   set_time_limit(120s)
   (who, room, place) = (each(0..5), each(0..3), each(0, 4))
   for from_tick in [0, 130, 700, 1400, 2200, 2600] {

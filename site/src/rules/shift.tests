@@ -245,17 +245,7 @@ test "an undo can lose the night, by what's dropped in the wrong room" {
   expect shift.ending is some(:overflowed(1)) and shift.peak() == 101_200
 }
 
-test "water that someone else has dipped meanwhile isn't given back as well" {
-  var shift = Shift(:classic(:room_after_room))
-  shift.line_up([[:pip, :yusuf, :bruno], [:otto]])
-  run_to(edit shift, 75)
-  expect standing(shift, 0).2 == 10_000 and shift.move(:pip, :bench, 0)
-  run_to(edit shift, 125)
-  expect water_in(shift) == (7700, 1300) and shift.undo()
-  expect standing(shift, 0).2 == 9000 and water_in(shift) == (0, 0)
-}
-
-test "but not by a bucket that's dropped in the room that the old one is taken from" {
+test "an undo within one room gives the old water back before the new water can lose the night" {
   var shift = Shift(:classic(:first_drip))
   shift.line_up([[:nana, :bruno]])
   run_to(edit shift, 2005)
@@ -263,4 +253,14 @@ test "but not by a bucket that's dropped in the room that the old one is taken f
   run_to(edit shift, 2105)
   expect standing(shift, 1).2 == 10_000 and water_in(shift).0 == 92_990 and shift.undo()
   expect shift.ending is none and water_in(shift).0 == 92_790 and shift.peak() == 92_990
+}
+
+test "an undo doesn't give back water that someone else has dipped meanwhile" {
+  var shift = Shift(:classic(:room_after_room))
+  shift.line_up([[:pip, :yusuf, :bruno], [:otto]])
+  run_to(edit shift, 75)
+  expect standing(shift, 0).2 == 10_000 and shift.move(:pip, :bench, 0)
+  run_to(edit shift, 125)
+  expect water_in(shift) == (7700, 1300) and shift.undo()
+  expect standing(shift, 0).2 == 9000 and water_in(shift) == (0, 0)
 }
