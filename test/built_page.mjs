@@ -74,12 +74,9 @@ async function drag(page, name, to) {
 
   const tag = await box(".sortable-row .name", name);
   await mouse("mousePressed", { x: tag.x + 5, y: tag.y + 5 });
-  let end;
-  for (const nudge of [12, 8, 4]) {
-    const target = await box(list, "");
-    end = { x: target.right - nudge, y: target.bottom - 15 };
-    await mouse("mouseMoved", end);
-  }
+  const target = await box(list, "");
+  const end = { x: target.right - 4, y: target.bottom - 15 };
+  await mouse("mouseMoved", end);
   await mouse("mouseReleased", end);
 }
 

@@ -1,5 +1,5 @@
 import test_tabs { css, role, wait }
-import ./helpers { choose_night, drag_tag, names_in, open_game, picture }
+import ./helpers { choose_night, drag_tag, names_in, open_game }
 
 with test_tabs
 
@@ -92,33 +92,9 @@ test "the sound stays off once it's turned off" {
   expect tab.attribute("Sound", "aria-pressed") == "false"
 }
 
-test "every night fits a phone, where a finger can fetch someone from the bench" {
-  tab = open_game()
-  tab.resize(360, 740)
-  for night in 1..=5 {
-    choose_night(tab, night)
-    expect not tab.overflows_horizontally(css("html"))
-  }
-
-  tab.finger_down(role(:button, "Move Dara"), 10.0, 10.0)
-  tab.finger_move(picture("Plunge Pool"), 170.0, 50.0)
-  wait(400ms)
-  tab.finger_up()
-  wait(400ms)
-  expect names_in(tab, "Plunge Pool") == ["Dara"]
-}
-
 test "nothing that's pressed at random breaks the page" {
   set_time_limit(120s)
   open_game().run_random_steps(40)
-}
-
-test "on a phone, a tag can be dropped on the bench even though that covers a room" {
-  tab = open_game()
-  tab.resize(390, 800)
-  choose_night(tab, 2)
-  drag_tag(tab, "Greta", "The bench")
-  expect names_in(tab, "The bench") == ["Otto", "Yusuf", "Greta", "Bruno"]
 }
 
 test "a leak's rate counts the drips on the walkway" {

@@ -1,14 +1,110 @@
-// Where someone lands when they're dragged and let go.
+// Where someone lands when they're dragged and let go, by any hand and on any screen. What holding
+// them stops is in holding.tests, and moves by taps and keys are in lineup.tests.
 import random
 import test_tabs { BoundingBox, BrowserTab, css, role, wait }
-import ./helpers { Hand, color_in, names_in, open_night, picture, pixel_at, send, tag, tags_in }
+import ./helpers {
+  Hand, Way, carry_along, carry_to, choose_night, color_in, drag_tag, names_in, nana, open_game,
+  open_night, pick_up, picture, pixel_at, place_of, press_on, release, send, slide_to, tag, tags_in,
+  tap_across,
+}
 
 with test_tabs
 
+test "dragging tags reorders the line, and the bathers in the picture" {
+  tab = open_game()
+  drag_tag(tab, "Nana", "Plunge Pool", to_front: true)
+  expect names_in(tab, "Plunge Pool") == ["Nana", "Bruno", "Yusuf"]
+  expect color_in(tab, "Plunge Pool", 1386.0, 26.0) == nana
+  drag_tag(tab, "Bruno", "Plunge Pool")
+  expect names_in(tab, "Plunge Pool") == ["Nana", "Yusuf", "Bruno"]
+}
+
+test "a bather lands in the gap that was marked for them" {
+  tab = open_game()
+  pick_up(tab, "Nana", :body(6667.0))
+  carry_along(tab, "Plunge Pool", 2000.0)
+
+  // The mark is halfway between Bruno, at 1333, and Yusuf, at 4000.
+  expect color_in(tab, "Plunge Pool", 2666.0, 0.0) == nana and tab.count(css(".dangling")) == 1
+  tab.pointer_up()
+  expect names_in(tab, "Plunge Pool") == ["Bruno", "Nana", "Yusuf"]
+  expect tab.count(css(".dangling")) == 0
+}
+
+test "a bather can be carried to another room, and to the bench" {
+  tab = open_game()
+  choose_night(tab, 2)
+  pick_up(tab, "Greta", :body(2000.0))
+  carry_along(tab, "Steam Room", 4000.0)
+  tab.pointer_up()
+  expect names_in(tab, "Plunge Pool") == ["Pip"] and names_in(tab, "Steam Room") == ["Greta"]
+
+  pick_up(tab, "Pip", :body(4000.0))
+  expect tab.count(css(".aimed-at")) == 0
+  tab.point_at(tags_in("The bench"), 10.0, 10.0)
+  expect tab.count(css(".aimed-at")) == 1
+  tab.pointer_up()
+  expect tab.count(css(".aimed-at")) == 0
+  expect names_in(tab, "The bench") == ["Pip", "Otto", "Yusuf", "Bruno"]
+}
+
+test "a tag that's dropped on a room's picture joins that room, where it was dropped" {
+  tab = open_game()
+  choose_night(tab, 2)
+  for (name, room, at) in [
+    ("Otto", "Steam Room", 4000.0), ("Bruno", "Steam Room", 7000.0),
+    ("Yusuf", "Plunge Pool", 4000.0),
+  ] {
+    pick_up(tab, name, :tag)
+    carry_along(tab, room, at, up: 150.0)
+    release(tab)
+  }
+
+  expect names_in(tab, "Steam Room") == ["Otto", "Bruno"]
+  expect names_in(tab, "Plunge Pool") == ["Greta", "Yusuf", "Pip"]
+}
+
+test "a drag that misses everyone, ends nowhere or is called off changes nothing" {
+  tab = open_game()
+  (x, y) = pixel_at(tab, "Plunge Pool", 2700.0, 40.0)
+  press_on(tab, picture("Plunge Pool"), x, y)
+  carry_along(tab, "Plunge Pool", 7900.0)
+  tab.pointer_up()
+
+  pick_up(tab, "Bruno", :body(1333.0))
+  carry_along(tab, "Plunge Pool", 7900.0)
+  tab.point_at(css("h1"), 5.0, 5.0)
+  tab.pointer_up()
+
+  pick_up(tab, "Bruno", :body(1333.0))
+  carry_along(tab, "Plunge Pool", 7900.0)
+  tab.press("escape")
+  tab.pointer_up()
+  expect names_in(tab, "Plunge Pool") == ["Bruno", "Yusuf", "Nana"]
+  expect tab.count(css(".dangling")) == 0
+}
+
+test "on a phone, a finger fetches someone from the bench by their handle" {
+  tab = open_night(5)
+  tab.resize(360, 740)
+  pick_up(tab, "Dara", :handle, hand: :finger)
+  carry_to(tab, picture("Plunge Pool"), 170.0, 50.0, hand: :finger)
+  release(tab, hand: :finger)
+  expect names_in(tab, "Plunge Pool") == ["Dara"]
+}
+
+test "on a phone, a tag can be dropped on the bench even though that covers a room" {
+  tab = open_game()
+  tab.resize(390, 800)
+  choose_night(tab, 2)
+  drag_tag(tab, "Greta", "The bench")
+  expect names_in(tab, "The bench") == ["Otto", "Yusuf", "Greta", "Bruno"]
+}
+
 fn drop_on(tab: BrowserTab, hand: Hand, target: Str) {
   box = tab.bounding_box(target)
-  hand.slide(tab, box.x + box.width / 2.0, box.y + box.height / 2.0)
-  hand.let_go(tab)
+  slide_to(tab, box.x + box.width / 2.0, box.y + box.height / 2.0, hand: hand)
+  release(tab, hand: hand)
 }
 
 fn scroll_page_to(tab: BrowserTab, pixels: F64) {
@@ -20,43 +116,53 @@ test "a tag that's dropped on the bench doesn't join the room behind it" {
   set_time_limit(120s)
   (width, height, hand) =
     each((360, 800, Hand.finger), (390, 844, :finger), (768, 1024, :finger), (900, 700, :mouse))
-  tab = open_night(4, hand)
+  tab = open_night(4, hand: hand)
   send(tab, ["Bruno"], "Steam Room")
   tab.resize(width, height)
   scroll_page_to(tab, 0.0)
   expect names_in(tab, "Steam Room") == ["Bruno"]
-  hand.hold(tab, tag("Bruno"), 16.0, 16.0)
+  pick_up(tab, "Bruno", :tag, hand: hand)
   drop_on(tab, hand, tags_in("The bench"))
   expect names_in(tab, "The bench").has("Bruno") and tab.count(css(".room .tag")) == 0
 }
 
 test "a bather who's dropped on the clock doesn't join the room behind it" {
   set_time_limit(120s)
-  tab = open_night(4, :finger)
+  tab = open_night(4, hand: :finger)
   send(tab, ["Bruno"], "Plunge Pool")
   tab.resize(360, 800)
   scroll_page_to(tab, 450.0)
   expect tab.bounding_box(role(:timer)).overlaps(tab.bounding_box(css("#room-0")))
-  (x, y) = pixel_at(tab, "Plunge Pool", 4000.0, 40.0)
-  Hand.finger.hold(tab, picture("Plunge Pool"), x, y)
+  pick_up(tab, "Bruno", :body(4000.0), hand: :finger)
   expect tab.count(css(".dangling")) == 1
   drop_on(tab, :finger, role(:timer))
   expect names_in(tab, "Plunge Pool") == ["Bruno"]
 }
 
+test "a bather who's dropped on a sideways phone's tabs doesn't land in the room behind them" {
+  tab = open_night(2)
+  tab.resize(844, 390)
+  tap_across(tab, "Bruno", "Steam Room")
+  pick_up(tab, "Bruno", :body(4000.0))
+  tab.point_at(css("[role=tablist]"), 20.0, 20.0)
+  expect tab.count(css(".dangling")) == 1
+  tab.pointer_up()
+  expect names_in(tab, "Steam Room") == ["Bruno"]
+}
+
 test "a tag that's dropped on the title or the clock stays put, and the bench's heading is the bench" {
-  tab = open_night(1, :mouse)
+  tab = open_night(1)
   tab.resize(1366, 768)
   for target in [css("h1"), role(:timer)] {
-    Hand.mouse.hold(tab, tag("Yusuf"), 16.0, 16.0)
+    pick_up(tab, "Yusuf", :tag)
     drop_on(tab, :mouse, target)
     expect names_in(tab, "Plunge Pool") == ["Bruno", "Yusuf", "Nana"] and tab.is_disabled("Undo")
   }
 
-  Hand.mouse.hold(tab, tag("Yusuf"), 16.0, 16.0)
+  pick_up(tab, "Yusuf", :tag)
   words = tab.bounding_box(css(".bench h2"))
-  Hand.mouse.slide(tab, words.x + 20.0, words.y + 10.0)
-  Hand.mouse.let_go(tab)
+  slide_to(tab, words.x + 20.0, words.y + 10.0)
+  release(tab)
   expect names_in(tab, "The bench") == ["Yusuf"]
     and names_in(tab, "Plunge Pool") == ["Bruno", "Nana"]
 }
@@ -87,11 +193,6 @@ fn is_on_an_edge(tab: BrowserTab, x: F64, y: F64) -> Bool {
     .any(box => is_in(box, x, y, margin: 6.0) and not is_in(box, x, y, margin: -6.0))
 }
 
-fn place_of(tab: BrowserTab, name: Str) -> Text {
-  tab.attribute(css("section:has([aria-label='Move {name}'])"), "aria-label")
-    else panic("every section has a label")
-}
-
 // Brings someone's room out from behind the clock and the bench, if it's the page that scrolls.
 fn show_room_of(tab: BrowserTab, name: Str, top: F64) {
   tab.focus("Move {name}")
@@ -101,19 +202,6 @@ fn show_room_of(tab: BrowserTab, name: Str, top: F64) {
   }
 
   wait(400ms)
-}
-
-type Grip = body | face | handle
-
-// Bruno is never in a line with anyone else, so he stands in the middle of the walk.
-fn hold_bruno(tab: BrowserTab, hand: Hand, grip: Grip) {
-  place = place_of(tab, "Bruno")
-  if grip == :body and place != "The bench" {
-    (x, y) = pixel_at(tab, place, 4000.0, 40.0)
-    hand.hold(tab, picture(place), x, y)
-  } else {
-    hand.hold(tab, if grip == :handle { "Move Bruno" } else { tag("Bruno") }, 12.0, 16.0)
-  }
 }
 
 // Whether the marker's arrow hangs over this point of a room's walk.
@@ -134,26 +222,30 @@ fn somewhere(edit rng: random.Rng, from: F64, size: F64, limit: Int) -> F64 {
 test "wherever someone is let go, they go to what shows there, or else stay where they were" {
   set_time_limit(240s)
   (width, height, hand) = screens[each(0..screens.size)]
-  tab = open_night(4, hand)
+  tab = open_night(4, hand: hand)
   tab.resize(width, height)
   var rng = random.new(width), seen = Set<Text>()
   for turn in 0..15 {
     before = place_of(tab, "Bruno")
     show_room_of(tab, "Bruno", top: 60.0 + F64(rng.below(130)))
-    hold_bruno(tab, hand, Grip.all[turn % 3])
-    hand.slide(tab, F64(width) / 2.0, F64(height) / 2.0)
+
+    // He's never in a line with anyone else, so he stands in the middle of the walk.
+    ways: List<Way> = [if before == "The bench" { :tag } else { :body(4000.0) }, :tag, :handle]
+    pick_up(tab, "Bruno", ways[turn % 3], hand: hand)
+    if ways[turn % 3] is :handle { wait(400ms) }
+    slide_to(tab, F64(width) / 2.0, F64(height) / 2.0, hand: hand)
     part = tab.bounding_box(css([".rooms", ".controls", ".bench", ".rooms", "html"][turn % 5]))
     x = somewhere(edit rng, part.x, part.width, width)
     y = somewhere(edit rng, max(part.y, 0.0), min(part.height, F64(height)), height)
-    hand.slide(tab, x, y)
+    slide_to(tab, x, y, hand: hand)
     if is_on_an_edge(tab, x, y) {
-      hand.let_go(tab)
+      release(tab, hand: hand)
       continue
     }
 
     wanted = seen_at(tab, x, y)
     expect marked(tab) == [wanted].filter_map(it => it)
-    hand.let_go(tab)
+    release(tab, hand: hand)
     expect place_of(tab, "Bruno") == (wanted else before)
     _ = seen.add(wanted else "nowhere")
   }
@@ -164,21 +256,13 @@ test "wherever someone is let go, they go to what shows there, or else stay wher
 test "a tag that's carried to the foot of a phone scrolls the last room into reach" {
   set_time_limit(120s)
   (width, height) = each((360, 800), (844, 390))
-  tab = open_night(5, :finger)
+  tab = open_night(5, hand: :finger)
   tab.resize(width, height)
-  Hand.finger.hold(tab, tag("Otto"), 16.0, 16.0)
-  Hand.finger.slide(tab, 200.0, F64(height) - 5.0)
+  pick_up(tab, "Otto", :tag, hand: :finger)
+  slide_to(tab, 200.0, F64(height) - 5.0, hand: :finger)
   wait(4s)
   drop_on(tab, :finger, picture("Moon Bath"))
   expect names_in(tab, "Moon Bath") == ["Otto"]
-}
-
-// Carries a tag to this far along the Plunge Pool's picture.
-fn carry_to_picture(tab: BrowserTab, hand: Hand, name: Str, millimeters: F64, up: F64 = 40.0) {
-  hand.hold(tab, tag(name), 16.0, 16.0)
-  box = tab.bounding_box(picture("Plunge Pool"))
-  (x, y) = pixel_at(tab, "Plunge Pool", millimeters, up)
-  hand.slide(tab, box.x + x, box.y + y)
 }
 
 test "eight tags that are dropped at the drain line up in that order, and one can go between" {
@@ -188,11 +272,12 @@ test "eight tags that are dropped at the drain line up in that order, and one ca
     (2300.0, "Pip Nana Dara Otto Mabel Inès Kenji Greta"),
   )
 
-  tab = open_night(5, :mouse)
+  tab = open_night(5)
   tab.resize(1366, 768)
   for name in names_in(tab, "The bench") {
-    carry_to_picture(tab, :mouse, name, if name == "Dara" { daras_point } else { 8000.0 })
-    Hand.mouse.let_go(tab)
+    pick_up(tab, name, :tag)
+    carry_along(tab, "Plunge Pool", if name == "Dara" { daras_point } else { 8000.0 })
+    release(tab)
   }
 
   expect names_in(tab, "Plunge Pool").join(" ") == wanted
@@ -200,11 +285,12 @@ test "eight tags that are dropped at the drain line up in that order, and one ca
 
 test "on a phone, tags that are dropped at the drain go to the end of the line" {
   set_time_limit(120s)
-  tab = open_night(2, :finger)
+  tab = open_night(2, hand: :finger)
   tab.resize(360, 800)
   for name in ["Otto", "Yusuf", "Bruno"] {
-    carry_to_picture(tab, :finger, name, 8000.0)
-    Hand.finger.let_go(tab)
+    pick_up(tab, name, :tag, hand: :finger)
+    carry_along(tab, "Plunge Pool", 8000.0, hand: :finger)
+    release(tab, hand: :finger)
   }
 
   expect names_in(tab, "Plunge Pool") == ["Greta", "Pip", "Otto", "Yusuf", "Bruno"]
@@ -216,7 +302,7 @@ fn spot_of(place: Int, count: Int) -> F64 { 8000.0 * (F64(place) + 0.5) / F64(co
 test "a tag on a picture is marked and lands after just those who stand nearer the flood" {
   set_time_limit(240s)
   (width, height) = each((360, 1200), (844, 390), (1366, 768))
-  tab = open_night(5, :mouse)
+  tab = open_night(5)
   tab.resize(width, height)
   var rng = random.new(width), line = List<Text>()
 
@@ -236,9 +322,10 @@ test "a tag on a picture is marked and lands after just those who stand nearer t
       ((behind.last()?.1 else 0.0) + (ahead.first()?.1 else 8000.0)) / 2.0
     }
 
-    carry_to_picture(tab, :mouse, name, at, up: F64(rng.below(170)) - 45.0)
+    pick_up(tab, name, :tag)
+    carry_along(tab, "Plunge Pool", at, up: F64(rng.below(170)) - 45.0)
     expect is_marked(tab, "Plunge Pool", marker)
-    Hand.mouse.let_go(tab)
+    release(tab)
     line = names_in(tab, "Plunge Pool")
     expect line == wanted
   }
@@ -252,18 +339,18 @@ test "under the picture, a tag goes to the gap that's marked among the tags, whi
     ("Inès", 50.0, "after Inès", "Pip Nana Otto Mabel Inès Kenji"),
   )
 
-  tab = open_night(5, :mouse)
+  tab = open_night(5)
   send(tab, ["Pip", "Nana", "Otto", "Mabel", "Inès"], "Plunge Pool")
   tab.resize(360, 1200)
   wait(400ms)
   boxes = tab.bounding_boxes(css(".sortable-row"))
   expect boxes[4].y > boxes[0].y
   box = tab.bounding_box(tag(name))
-  Hand.mouse.hold(tab, tag("Kenji"), 16.0, 16.0)
-  Hand.mouse.slide(tab, box.x + across, box.y + 16.0)
+  pick_up(tab, "Kenji", :tag)
+  slide_to(tab, box.x + across, box.y + 16.0)
   side = tab.attribute(css("[data-gap]"), "data-gap") else ""
   expect "{side} {tab.texts(css("[data-gap] .name")).join(" ")}" == gap
   expect tab.bounding_boxes(css(".sortable-row")) == boxes
-  Hand.mouse.let_go(tab)
+  release(tab)
   expect names_in(tab, "Plunge Pool").join(" ") == wanted and tab.count(css("[data-gap]")) == 0
 }

@@ -15,42 +15,13 @@ pub fn open_game() -> BrowserTab {
 
 pub type Hand = mouse | finger
 
-pub fn open_night(number: Int, hand: Hand) -> BrowserTab {
+pub fn open_night(number: Int, hand: Hand = :mouse) -> BrowserTab {
   tab = open_blank_tab()
   if hand == :finger { tab.add_touch_screen() }
   tab.visit("/")
   tab.set_frame_rate(5)
   choose_night(tab, number)
   tab
-}
-
-// Presses this point of a target, and stays there for long enough to lift it by touch.
-pub fn Hand.hold(self, tab: BrowserTab, target: Str, x: F64, y: F64) {
-  if self == :finger {
-    tab.finger_down(target, x, y)
-  } else {
-    tab.point_at(target, x, y)
-    tab.pointer_down()
-  }
-
-  wait(400ms)
-}
-
-// Slides to this point of the window.
-pub fn Hand.slide(self, tab: BrowserTab, x: F64, y: F64) {
-  down = y - tab.bounding_box(css("html")).y
-  if self == :finger {
-    tab.finger_move(css("html"), x, down)
-  } else {
-    tab.point_at(css("html"), x, down)
-  }
-
-  wait(200ms)
-}
-
-pub fn Hand.let_go(self, tab: BrowserTab) {
-  if self == :finger { tab.finger_up() } else { tab.pointer_up() }
-  wait(400ms)
 }
 
 pub fn picture(room: Str) -> Text { css("canvas[aria-label='The {room}']") }
@@ -77,6 +48,9 @@ pub const bruno = "#f0524f"
 
 pub fn tag(name: Str) -> Text { css(".sortable-row .tag", showing: name) }
 
+// A place is a room's title, or "The bench".
+pub fn section(place: Str) -> Text { css("section[aria-label='{place}']") }
+
 pub fn tags_in(place: Str) -> Text { css("section[aria-label='{place}'] .tags") }
 
 // The names on the tags in a room or on "The bench", in order.
@@ -84,34 +58,104 @@ pub fn names_in(tab: BrowserTab, place: Str) -> List<Text> {
   tab.texts(css("section[aria-label='{place}'] .tags .name"))
 }
 
-// Drags a tag to one end of a room's line, or of the bench.
-pub fn drag_tag(tab: BrowserTab, name: Str, place: Str, to_front: Bool = false) {
-  tab.hover(tag(name))
-  tab.pointer_down()
-  for nudge in [8.0, 4.0] {
-    // The list may have grown a row to make space for the tag.
-    box = tab.bounding_box(tags_in(place))
-    tab.point_at(
-      tags_in(place),
-      if to_front { nudge } else { box.width - nudge },
-      box.height - 15.0,
-    )
-    wait(200ms)
+pub fn place_of(tab: BrowserTab, name: Str) -> Text {
+  tab.attribute(css("section:has([aria-label='Move {name}'])"), "aria-label")
+    else panic("every section has a label")
+}
+
+// The ways to pick someone up. A body is pressed this many millimeters along its room's walk.
+pub type Way = body(F64) | tag | handle | tap | keys
+
+// A press lasts until `release`. After a tap or the keys, a tag waits to be put down.
+pub fn Way.is_press(self) -> Bool { self is not :tap | :keys }
+
+// A mouse that presses someone lifts them only once it moves.
+pub fn pick_up(tab: BrowserTab, name: Str, way: Way, hand: Hand = :mouse) {
+  match way {
+    :body(millimeters) => {
+      room = place_of(tab, name)
+      (x, y) = pixel_at(tab, room, millimeters, 40.0)
+      press_on(tab, picture(room), x, y, hand: hand)
+    }
+    :tag => press_on(tab, tag(name), 16.0, 16.0, hand: hand)
+    :handle => press_on(tab, "Move {name}", 12.0, 16.0, hand: hand)
+    :tap => tab.tap("Move {name}")
+    :keys => tab.press_in("Move {name}", "space")
   }
 
-  tab.pointer_up()
+  // A finger has to rest on a body or a tag to lift it, and two quick taps would be a double press.
+  if way is :tap or (hand == :finger and way is :body(_) | :tag) { wait(400ms) }
+}
+
+pub fn press_on(tab: BrowserTab, target: Str, x: F64, y: F64, hand: Hand = :mouse) {
+  if hand == :finger {
+    tab.finger_down(target, x, y)
+  } else {
+    tab.point_at(target, x, y)
+    tab.pointer_down()
+  }
+}
+
+// Moves a press to this point of a target, which is scrolled into sight if need be.
+pub fn carry_to(tab: BrowserTab, target: Str, x: F64, y: F64, hand: Hand = :mouse) {
+  if hand == :finger { tab.finger_move(target, x, y) } else { tab.point_at(target, x, y) }
+  wait(200ms)
+}
+
+pub fn carry_to_bench(tab: BrowserTab) { carry_to(tab, tags_in("The bench"), 30.0, 20.0) }
+
+// Moves a press to this far along a room's picture.
+pub fn carry_along(
+  tab: BrowserTab,
+  room: Str,
+  millimeters: F64,
+  up: F64 = 40.0,
+  hand: Hand = :mouse,
+) {
+  (x, y) = pixel_at(tab, room, millimeters, up)
+  carry_to(tab, picture(room), x, y, hand: hand)
+}
+
+// Moves a press to this point of the window, and scrolls nothing.
+pub fn slide_to(tab: BrowserTab, x: F64, y: F64, hand: Hand = :mouse) {
+  carry_to(tab, css("html"), x, y - tab.bounding_box(css("html")).y, hand: hand)
+}
+
+pub fn release(tab: BrowserTab, hand: Hand = :mouse) {
+  if hand == :finger { tab.finger_up() } else { tab.pointer_up() }
   wait(400ms)
 }
 
-pub fn choose_night(tab: BrowserTab, number: Int) {
-  tab.click(css(".night-name", text: "Night {number}"))
-  wait(200ms)
+// Drags a tag to one end of a room's line, or of the bench.
+pub fn drag_tag(tab: BrowserTab, name: Str, place: Str, to_front: Bool = false) {
+  pick_up(tab, name, :tag)
+  box = tab.bounding_box(tags_in(place))
+  carry_to(tab, tags_in(place), if to_front { 4.0 } else { box.width - 4.0 }, box.height - 15.0)
+  release(tab)
+}
+
+// Each of these goes to the drain end of the line, so they're given slowest first.
+pub fn send(tab: BrowserTab, names: [Str], room: Str) {
+  for name in names { drag_tag(tab, name, room) }
 }
 
 // Puts the first night's line in order, slowest first.
 pub fn sort_first_night(tab: BrowserTab) {
   drag_tag(tab, "Nana", "Plunge Pool", to_front: true)
   drag_tag(tab, "Bruno", "Plunge Pool")
+}
+
+// Moves someone by a tap on their handle, and another on their new place.
+pub fn tap_across(tab: BrowserTab, name: Str, place: Str) {
+  pick_up(tab, name, :tap)
+  tab.tap(section(place))
+  wait(400ms)
+  expect names_in(tab, place).has(name)
+}
+
+pub fn choose_night(tab: BrowserTab, number: Int) {
+  tab.click(css(".night-name", text: "Night {number}"))
+  wait(200ms)
 }
 
 pub fn play_to_the_end(tab: BrowserTab) {
@@ -121,15 +165,11 @@ pub fn play_to_the_end(tab: BrowserTab) {
   wait(200ms)
 }
 
-// Each of these goes to the drain end of the line, so they're given slowest first.
-pub fn send(tab: BrowserTab, names: [Str], room: Str) {
-  for name in names { drag_tag(tab, name, room) }
-}
-
-// Lets the night run for this many of its seconds, at double speed.
+// Lets the night run for this many of its seconds, at whichever speed it's set to, and pauses it.
 pub fn run(tab: BrowserTab, seconds: Int) {
+  is_fast = tab.attribute("Double speed", "aria-pressed") == "true"
   tab.press("p")
-  wait(500ms * seconds + 200ms)
+  wait(if is_fast { 500ms * seconds + 200ms } else { 1s * seconds })
   if tab.count(css(".report")) == 0 { tab.press("p") }
 }
 

@@ -1,5 +1,5 @@
 import test_tabs { css, role, wait }
-import ./helpers { choose_night, drag_tag, names_in, open_game, picture }
+import ./helpers { drag_tag, open_game, picture }
 
 with test_tabs
 
@@ -29,24 +29,6 @@ test "the night waits while the help is open" {
   tab.click("Got it")
   wait(1s)
   expect tab.texts(role(:timer)) == ["0:58"]
-}
-
-test "the arrows take a tag from one room to the next" {
-  tab = open_game()
-  choose_night(tab, 2)
-  tab.press_in("Move Greta", "space")
-  tab.press("down")
-  tab.press("space")
-  expect names_in(tab, "Plunge Pool") == ["Pip"] and names_in(tab, "Steam Room") == ["Greta"]
-}
-
-test "changing night with a tag in the air doesn't leave the clock stopped" {
-  tab = open_game()
-  tab.press_in("Move Nana", "space")
-  choose_night(tab, 2)
-  tab.press("p")
-  wait(2500ms)
-  expect tab.texts(role(:timer)) == ["1:18"]
 }
 
 test "the play area is framed when it's tabbed to, and not by a key that follows the mouse" {

@@ -46,6 +46,15 @@ const screens = [
   (1239, 800), (1240, 450), (1366, 650), (1720, 800),
 ]
 
+test "every night fits a phone" {
+  tab = open_game()
+  tab.resize(360, 740)
+  for night in 1..=5 {
+    choose_night(tab, night)
+    expect not tab.overflows_horizontally(css("html"))
+  }
+}
+
 test "all six tabs show on every screen, and push the controls down on none where five didn't" {
   tab = open_game()
   for (width, height) in screens[..] + [(320, 640), (590, 320), (640, 360), (820, 390)] {

@@ -1,7 +1,7 @@
 import test_tabs { BrowserTab, css, role, wait }
 import ./fingerprint { replay }
 import ./helpers {
-  choose_night, names_in, open_game, picture, pixel_at, sort_first_night, tag, tags_in,
+  Way, carry_to_bench, choose_night, names_in, open_game, pick_up, sort_first_night,
 }
 
 with test_tabs
@@ -98,28 +98,16 @@ test "a night that's kept has its own tab selected, and one that's lining up is 
 
 test "someone who's in the air when the question comes is put back" {
   set_time_limit(300s)
-  grip = each("bather", "tag", "tap", "keys")
+  way = each(Way.body(4000.0), :tag, :tap, :keys)
   tab = open_game()
   tab.click("Start")
   tab.click("Pause")
-  (x, y) = pixel_at(tab, "Plunge Pool", 4000.0, 40.0)
-  match grip {
-    "bather" => tab.point_at(picture("Plunge Pool"), x, y)
-    "tag" => tab.hover(tag("Yusuf"))
-    "tap" => tab.tap("Move Yusuf")
-    else => tab.press_in("Move Yusuf", "space")
-  }
-
-  is_dragged = grip is "bather" | "tag"
-  if is_dragged {
-    tab.pointer_down()
-    tab.point_at(tags_in("The bench"), 30.0, 20.0)
-  }
-
+  pick_up(tab, "Yusuf", way)
+  if way.is_press() { carry_to_bench(tab) }
   wait(400ms)
   expect tab.count(css(".dangling, .is-offered")) > 0
   tab.press("r")
-  if is_dragged { tab.pointer_up() }
+  if way.is_press() { tab.pointer_up() }
   wait(400ms)
   expect tab.is_focused("Keep playing")
   tab.press("escape")

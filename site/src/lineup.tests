@@ -1,5 +1,6 @@
-import test_tabs { css, role, wait }
-import ./helpers { choose_night, color_in, drag_tag, names_in, nana, open_game, tag, tags_in }
+// What the tags show, and moving them by taps and keys. Drags are in dropping.tests.
+import test_tabs { css, wait }
+import ./helpers { choose_night, drag_tag, names_in, open_game, pick_up, tap_across }
 
 with test_tabs
 
@@ -8,15 +9,6 @@ test "the tags give each bather's name and strength, from the flood to the drain
   expect names_in(tab, "Plunge Pool") == ["Bruno", "Yusuf", "Nana"]
   expect tab.texts(css(".room .strength")) == ["10", "5", "2"]
   expect names_in(tab, "The bench").is_empty()
-}
-
-test "dragging tags reorders the line, and the bathers in the picture" {
-  tab = open_game()
-  drag_tag(tab, "Nana", "Plunge Pool", to_front: true)
-  expect names_in(tab, "Plunge Pool") == ["Nana", "Bruno", "Yusuf"]
-  expect color_in(tab, "Plunge Pool", 1386.0, 26.0) == nana
-  drag_tag(tab, "Bruno", "Plunge Pool")
-  expect names_in(tab, "Plunge Pool") == ["Nana", "Yusuf", "Bruno"]
 }
 
 test "the bench lists people from the slowest, and sends them back to work" {
@@ -32,26 +24,19 @@ test "the bench lists people from the slowest, and sends them back to work" {
 
 test "the keys move a tag along its line" {
   tab = open_game()
-  tab.press_in("Move Bruno", "space")
+  pick_up(tab, "Bruno", :keys)
   tab.press("right")
   tab.press("space")
   expect names_in(tab, "Plunge Pool") == ["Yusuf", "Bruno", "Nana"]
 }
 
-test "time stands still while a tag is held, and Escape puts it back" {
+test "the arrows take a tag from one room to the next" {
   tab = open_game()
-  tab.click("Start")
-  wait(2500ms)
-  tab.hover(tag("Bruno"))
-  tab.pointer_down()
-  tab.point_at(tags_in("The bench"), 30.0, 20.0)
-  wait(5s)
-  expect tab.texts(role(:timer)) == ["0:58"]
-  tab.press("escape")
-  tab.pointer_up()
-  wait(2s)
-  expect names_in(tab, "Plunge Pool") == ["Bruno", "Yusuf", "Nana"]
-  expect tab.texts(role(:timer)) == ["0:56"]
+  choose_night(tab, 2)
+  pick_up(tab, "Greta", :keys)
+  tab.press("down")
+  tab.press("space")
+  expect names_in(tab, "Plunge Pool") == ["Pip"] and names_in(tab, "Steam Room") == ["Greta"]
 }
 
 test "a click on a tag's handle, and then on an empty room, sends them there" {
@@ -72,10 +57,6 @@ test "taps alone take someone to every room and back to the bench, on any screen
   tab.resize(each(390, 1400), 1600)
   choose_night(tab, 5)
   for place in ["Plunge Pool", "Steam Room", "Cedar Sauna", "Moon Bath", "The bench"] {
-    tab.tap("Move Pip")
-    wait(400ms)
-    tab.tap(css("section[aria-label='{place}']"))
-    wait(400ms)
-    expect names_in(tab, place).has("Pip")
+    tap_across(tab, "Pip", place)
   }
 }

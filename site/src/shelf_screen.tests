@@ -107,13 +107,3 @@ test "a night from the foot of a long shelf opens at its top, on a phone" {
   wait(400ms)
   expect tab.bounding_box(css(".briefing h2")).y > 100.0
 }
-
-test "going to the shelf with a tag in the air doesn't leave the clock stopped" {
-  tab = open_game()
-  tab.press_in("Move Nana", "space")
-  go_to_shelf(tab)
-  choose_night(tab, 1)
-  tab.press("p")
-  wait(2500ms)
-  expect tab.texts(role(:timer)) == ["0:58"]
-}

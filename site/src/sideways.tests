@@ -1,5 +1,8 @@
+// What a phone on its side shows, and that all of it can be reached.
 import test_tabs { BoundingBox, BrowserTab, css, role, wait }
-import ./helpers { choose_night, is_inside, names_in, open_game, picture, pixel_at }
+import ./helpers {
+  carry_to, choose_night, is_inside, release, names_in, open_game, pick_up, section, tap_across,
+}
 
 with test_tabs
 
@@ -10,16 +13,6 @@ fn open_sideways(night: Int) -> BrowserTab {
   tab.resize(844, 390)
   choose_night(tab, night)
   tab
-}
-
-fn section(place: Str) -> Text { css("section[aria-label='{place}']") }
-
-fn tap_across(tab: BrowserTab, name: Str, place: Str) {
-  tab.tap("Move {name}")
-  wait(400ms)
-  tab.tap(section(place))
-  wait(400ms)
-  expect names_in(tab, place).has(name)
 }
 
 fn expect_in_full_view(tab: BrowserTab, target: Str) {
@@ -78,11 +71,9 @@ test "every room scrolls wholly into view, where a finger drags people in and ou
     expect room_in_view(tab) == room
     expect_in_full_view(tab, section(room))
     for place in [room, "The bench"] {
-      tab.finger_down("Move Otto", 10.0, 10.0)
-      tab.finger_move(section(place), 100.0, 90.0)
-      wait(400ms)
-      tab.finger_up()
-      wait(400ms)
+      pick_up(tab, "Otto", :handle, hand: :finger)
+      carry_to(tab, section(place), 100.0, 90.0, hand: :finger)
+      release(tab, hand: :finger)
       expect names_in(tab, place).has("Otto")
     }
 
@@ -99,16 +90,4 @@ test "taps take people between the bench and every room, and a full line still f
 
   for name in names_in(tab, "The bench") { tap_across(tab, name, "Cedar Sauna") }
   expect_in_full_view(tab, section("Cedar Sauna"))
-}
-
-test "a bather who's dropped on the tabs doesn't land in the room that's scrolled behind them" {
-  tab = open_sideways(2)
-  tap_across(tab, "Bruno", "Steam Room")
-  (x, y) = pixel_at(tab, "Steam Room", 4000.0, 40.0)
-  tab.point_at(picture("Steam Room"), x, y)
-  tab.pointer_down()
-  tab.point_at(css("[role=tablist]"), 20.0, 20.0)
-  expect tab.count(css(".dangling")) == 1
-  tab.pointer_up()
-  expect names_in(tab, "Steam Room") == ["Bruno"]
 }

@@ -1,7 +1,8 @@
-import test_tabs { BoundingBox, BrowserTab, css, open_blank_tab, wait }
+import test_tabs { BoundingBox, BrowserTab, css, wait }
 import ./helpers {
-  choose_night, drag_tag, is_inside, names_in, open_game, open_shelf, picture, pixel_at, send,
-  sort_first_night, tag, tags_in,
+  Hand, Way, carry_to, carry_to_bench, choose_night, drag_tag, is_inside, release, names_in,
+  open_game, open_night, open_shelf, pick_up, picture, press_on, run, section, send,
+  sort_first_night,
 }
 import ./rules/design { twin_taps }
 
@@ -13,15 +14,9 @@ fn line_in(tab: BrowserTab) -> Text { names_in(tab, "Plunge Pool").join(" ") }
 fn open_slip() -> BrowserTab {
   tab = open_game()
   sort_first_night(tab)
-  run_for(tab, 10s)
+  run(tab, 10)
   drag_tag(tab, "Yusuf", "The bench")
   tab
-}
-
-fn run_for(tab: BrowserTab, time: Duration) {
-  tab.press("p")
-  wait(time)
-  tab.press("p")
 }
 
 test "while lining up, U takes back the latest move once, and Start leaves nothing to undo" {
@@ -82,18 +77,15 @@ test "a move is taken back however it was made, while the night runs on" {
   choose_night(tab, 2)
   tab.click("Start")
   wait(400ms)
-  match each("bather", "tag", "tap", "keys") {
-    "bather" => {
-      lift(tab, "bather", "Pip", 4860.0)
-      tab.point_at(picture("Steam Room"), 400.0, 80.0)
-      tab.pointer_up()
+  way = each(Way.body(4860.0), :tag, :tap, :keys)
+  pick_up(tab, "Pip", way)
+  match way {
+    :tap => tab.tap(section("Steam Room"))
+    :keys => for key in ["down", "space"] { tab.press(key) }
+    else => {
+      carry_to(tab, picture("Steam Room"), 400.0, 80.0)
+      release(tab)
     }
-    "tag" => drag_tag(tab, "Pip", "Steam Room")
-    "tap" => {
-      lift(tab, "tap", "Pip", 0.0)
-      tab.tap(css("#room-1"))
-    }
-    else => for key in ["space", "down", "space"] { tab.press_in("Move Pip", key) }
   }
 
   wait(400ms)
@@ -103,29 +95,23 @@ test "a move is taken back however it was made, while the night runs on" {
   expect tab.is_visible("Pause")
 }
 
-fn lift(tab: BrowserTab, grip: Str, name: Str, millimeters: F64) {
-  (x, y) = pixel_at(tab, "Plunge Pool", millimeters, 40.0)
-  match grip {
-    "bather" => tab.point_at(picture("Plunge Pool"), x, y)
-    "tag" | "press" => tab.hover(tag(name))
-    "tap" => tab.tap("Move {name}")
-    else => tab.press_in("Move {name}", "space")
-  }
-
-  if grip is "bather" | "tag" | "press" { tab.pointer_down() }
-  if grip is "bather" | "tag" { tab.point_at(tags_in("The bench"), 30.0, 20.0) }
-  wait(400ms)
-}
-
 test "U does nothing while someone is held, in any way" {
   set_time_limit(120s)
-  grip = each("bather", "tag", "press", "tap", "keys")
+  (way, is_carried) = each<(Way, Bool)>(
+    (:body(8000.0), true),
+    (:tag, true),
+    (:tag, false),
+    (:tap, false),
+    (:keys, false),
+  )
   tab = open_slip()
-  lift(tab, grip, "Bruno", 8000.0)
+  pick_up(tab, "Bruno", way)
+  if is_carried { carry_to_bench(tab) }
+  wait(400ms)
   expect tab.is_disabled("Undo")
   tab.press("u")
   tab.press("escape")
-  if grip is "bather" | "tag" | "press" { tab.pointer_up() }
+  if way.is_press() { tab.pointer_up() }
   wait(400ms)
   expect line_in(tab) == "Nana Bruno"
   tab.press("u")
@@ -135,30 +121,23 @@ test "U does nothing while someone is held, in any way" {
 test "a tap or a click on Undo does nothing while a tag waits to be put down" {
   set_time_limit(120s)
   tab = open_slip()
-  lift(tab, each("tap", "keys"), "Bruno", 0.0)
-  is_finger = each(true, false)
-  press_undo(tab, is_finger)
+  pick_up(tab, "Bruno", each(Way.tap, :keys))
+  hand = each(Hand.finger, :mouse)
+  press_undo(tab, hand)
   expect line_in(tab) == "Nana Bruno"
   tab.press("escape")
-  press_undo(tab, is_finger)
+  press_undo(tab, hand)
   expect line_in(tab) == "Nana Yusuf Bruno"
 }
 
 // This presses where the button is, whether or not it's disabled.
-fn press_undo(tab: BrowserTab, is_finger: Bool) {
+fn press_undo(tab: BrowserTab, hand: Hand) {
   box = tab.bounding_box(css(".controls"))
   (x, y) = (tab.bounding_box("Undo").x - box.x + 10.0, box.height / 2.0)
-  if is_finger {
-    tab.finger_down(css(".controls"), x, y)
-    tab.finger_up()
-  } else {
-    tab.point_at(css(".controls"), x, y)
-    tab.pointer_down()
-    wait(200ms)
-    tab.pointer_up()
-  }
-
-  wait(1s)
+  press_on(tab, css(".controls"), x, y, hand: hand)
+  if hand == :mouse { wait(200ms) }
+  release(tab, hand: hand)
+  wait(600ms)
 }
 
 test "U waits while the page asks about leaving, and another attempt has nothing to undo" {
@@ -190,9 +169,9 @@ test "an undo that overflows a room brings up the report, even in a pause" {
   drag_tag(tab, "Greta", "The bench")
   send(tab, ["Yusuf", "Bruno"], "Plunge Pool")
   send(tab, ["Otto"], "Steam Room")
-  run_for(tab, 47s)
+  run(tab, 47)
   send(tab, ["Yusuf"], "Steam Room")
-  run_for(tab, 2s)
+  run(tab, 2)
   expect tab.texts(css(".flood")) == ["3 L", "95 L"]
   tab.click("Undo")
   expect tab.texts(css(".report h2")) == ["The Steam Room overflowed"]
@@ -216,11 +195,7 @@ test "How to play lists Undo and its key" {
 
 test "the clock, Undo and Pause are in sight on a phone, either way up, with a finger or a mouse" {
   set_time_limit(120s)
-  tab = open_blank_tab()
-  if each(true, false) { tab.add_touch_screen() }
-  tab.visit("/")
-  tab.set_frame_rate(5)
-  choose_night(tab, 5)
+  tab = open_night(5, hand: each(Hand.finger, :mouse))
   tab.click("Start")
   for (width, height) in [(360, 800), (844, 390), (320, 640), (568, 320)] {
     tab.resize(width, height)
