@@ -167,6 +167,22 @@ test "a tag that's dropped on the title or the clock stays put, and the bench's 
     and names_in(tab, "Plunge Pool") == ["Bruno", "Nana"]
 }
 
+test "after a move by the keys, a handle drags whoever is on its tag now" {
+  tab = open_game()
+  pick_up(tab, "Bruno", :keys)
+  for key in ["right", "space"] { tab.press(key) }
+  wait(400ms)
+  expect names_in(tab, "Plunge Pool") == ["Yusuf", "Bruno", "Nana"]
+
+  press_on(tab, css(".room .sortable-row:first-of-type .sortable-handle"), 12.0, 16.0)
+  carry_to(tab, css(".bench h2"), 20.0, 10.0)
+  release(tab)
+  expect names_in(tab, "The bench") == ["Yusuf"] and tab.count(css(".is-offered")) == 0
+  expect names_in(tab, "Plunge Pool") == ["Bruno", "Nana"]
+  tab.press("u")
+  expect names_in(tab, "Plunge Pool") == ["Yusuf", "Bruno", "Nana"]
+}
+
 // Each of the page's layouts.
 const screens: List<(Int, Int, Hand)> = [
   (360, 800, :finger), (768, 1024, :mouse), (844, 390, :finger), (900, 700, :mouse),

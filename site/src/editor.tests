@@ -108,6 +108,21 @@ test "Save refuses a broken limit, says why beside the field, and keeps what was
   expect tab.stored(:local, "shelf") == before and shelved(tab) == ["Twin Taps ★★☆ Best: 52 L"]
 }
 
+test "Save marks every wrong field at once, and the focus goes to the burst's start" {
+  tab = open_shelf([])
+  copy_night(tab, 1)
+  type_burst(tab, "Plunge Pool burst 1", "soon", "61", "3.9")
+  for drip in [1, 2] { tab.type("Plunge Pool drip {drip}", "Tile 8 (3.75 m)") }
+  tab.click("Save")
+  expect tab.texts(css(".problem")) == [
+    "That's too early for these bursts and arrivals, which need 61 s.",
+    "The start has to be a whole second from 0 to 55.",
+    "It has to end by closing time, at a whole second up to 60.",
+    "The two drips have to be over different tiles.",
+  ]
+  expect tab.count(css("[aria-invalid=true]")) == 4 and tab.is_focused("Plunge Pool burst 1 start")
+}
+
 test "Save accepts what only just keeps a limit, and any such change clears the best" {
   set_time_limit(120s)
   (field, typed) = each(
@@ -365,6 +380,55 @@ test "Save asks before it replaces a name from another tab" {
   tab.type("Name", "Renamed")
   tab.click("Save")
   expect tab.is_visible(question) and shelved(other) == ["Theirs ☆☆☆ No best yet"]
+}
+
+test "Save doesn't ask if another tab has changed the night and then changed it back" {
+  (tab, other) = open_mine_twice()
+  change_mine(other, "Name", "Theirs")
+  other.click("Edit Theirs")
+  other.type("Name", "Mine")
+  other.click("Save")
+  tab.type("Name", "Renamed")
+  tab.click("Save")
+  expect not tab.is_visible(question) and shelved(other) == ["Renamed ☆☆☆ No best yet"]
+}
+
+test "editing afresh takes up another tab's change, and then Save doesn't ask" {
+  (tab, other) = open_mine_twice()
+  change_mine(other, "Plunge Pool burst 1 rate", "3.0")
+  tab.click("Save")
+  expect tab.is_visible(question)
+  for button in ["Keep editing", "Cancel", "Edit Mine"] { tab.click(button) }
+  expect tab.value("Plunge Pool burst 1 rate") == "3.0"
+  tab.click("Save")
+  expect not tab.is_visible(question) and tab.is_focused("Play Mine") and rates(tab) == [3000]
+}
+
+test "Replace leaves the editor open if the night has gone and the shelf has filled up meanwhile" {
+  set_time_limit(120s)
+  tab = open_shelf(numbered(twin_taps(), 20))
+  tab.click("Edit N1")
+  expect tab.texts(css(".editor h2")) == ["Edit this night"]
+  tab.type("Name", "Renamed")
+  other = open_game()
+  go_to_shelf(other)
+  other.click("Edit N1")
+  other.type("Name", "Theirs")
+  other.click("Save")
+  tab.click("Save")
+  expect tab.is_visible(question)
+
+  for button in ["Delete Theirs", "Delete"] { other.click(button) }
+  copy_night(other, 1)
+  other.click("Save")
+  tab.click("Replace")
+  expect tab.value("Name") == "Renamed"
+  expect tab.texts(css(".editor :is(h2, .problem)"))
+    == ["A new night", "The shelf is full. Delete a night to make room for another."]
+
+  for button in ["Delete N2", "Delete"] { other.click(button) }
+  tab.click("Save")
+  expect shelved(tab)[18..] == ["The First Drip ☆☆☆ No best yet", "Renamed ☆☆☆ No best yet"]
 }
 
 test "a night that another tab deletes is saved as a new one, even while Save is asking" {

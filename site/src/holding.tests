@@ -2,8 +2,8 @@
 // carried somewhere is in dropping.tests.
 import test_tabs { BrowserTab, css, role, wait }
 import ./helpers {
-  Hand, carry_along, carry_to_bench, choose_night, go_to_shelf, names_in, open_game, open_night,
-  pick_up, picture, pixel_at, release, send, slide_to, tag,
+  Hand, Way, carry_along, carry_to, carry_to_bench, choose_night, go_to_shelf, names_in, open_game,
+  open_night, pick_up, picture, pixel_at, release, send, slide_to, tag,
 }
 
 with test_tabs
@@ -21,6 +21,45 @@ test "time stands still while a tag is held, and Escape puts it back" {
   wait(2s)
   expect names_in(tab, "Plunge Pool") == ["Bruno", "Yusuf", "Nana"]
   expect tab.texts(role(:timer)) == ["0:56"]
+}
+
+test "a tag that's pressed stops time only once it lifts, and letting go there is no move" {
+  set_time_limit(120s)
+  tab = open_game()
+  tab.click("Start")
+  wait(2400ms)
+  expect tab.texts(role(:timer)) == ["0:58"]
+  pick_up(tab, "Yusuf", :tag)
+  wait(5s)
+  expect tab.texts(role(:timer)) == ["0:53"] and tab.count(css(".dangling")) == 0
+
+  carry_to(tab, tag("Yusuf"), 16.0 + 6.0, 16.0)
+  wait(5s)
+  expect tab.texts(role(:timer)) == ["0:53"] and tab.count(css(".dangling")) == 1
+
+  release(tab)
+  expect names_in(tab, "Plunge Pool") == ["Bruno", "Yusuf", "Nana"] and tab.is_disabled("Undo")
+  wait(2s)
+  expect tab.texts(role(:timer)) == ["0:51"]
+}
+
+test "a bather in the picture stops time from the press" {
+  tab = open_game()
+  pick_up(tab, "Yusuf", :body(4000.0))
+  tab.press("p")
+  wait(5s)
+  expect tab.texts(css(".clock, .start")) == ["1:00", "Pause"] and tab.count(css(".dangling")) == 0
+}
+
+test "time stands still while a tag waits to be put down" {
+  tab = open_game()
+  pick_up(tab, "Yusuf", each(Way.tap, :keys))
+  tab.press("p")
+  wait(5s)
+  expect tab.texts(css(".clock, .start")) == ["1:00", "Pause"]
+  tab.press("escape")
+  wait(2500ms)
+  expect tab.texts(role(:timer)) == ["0:58"]
 }
 
 test "time stands still while a bather is held, and goes on after an interrupted touch" {

@@ -1,5 +1,7 @@
 import test_tabs { BrowserTab, css, wait }
-import ./helpers { choose_night, drag_tag, is_inside, names_in, open_game, open_shelf, run, send }
+import ./helpers {
+  choose_night, drag_tag, is_inside, names_in, open_game, open_night, open_shelf, run, send,
+}
 import ./rules/design { full_house }
 
 with test_tabs
@@ -38,6 +40,32 @@ test "at 1280 by 800, a line of four on the last night keeps its names, in one r
   names = tab.bounding_boxes(css("#room-0 .name"))
   expect names.size == 4 and names.all(name => name.width > 15.0 and name.y == names[0].y)
   expect_tags_to_cover_nothing(tab)
+}
+
+// A face alone is 32 px wide.
+fn names_showing(tab: BrowserTab, place: Str) -> Int {
+  tab.bounding_boxes(css("section[aria-label='{place}'] .tags .tag")).count(box => box.width > 32.0)
+}
+
+test "a room's tags show their names up to a length of line that suits the screen, and then only faces" {
+  set_time_limit(120s)
+  (night, width, height, most) = each(
+    (5, 1366, 768, 4),
+    (5, 844, 390, 4),
+    (5, 1100, 800, 3),
+    (5, 360, 800, 3),
+    (5, 800, 1000, 5),
+    (4, 1366, 768, 5),
+  )
+
+  tab = open_night(night)
+  line = names_in(tab, "The bench")[..most + 1].list()
+  for name in line[..most] { drag_tag(tab, name, "Plunge Pool") }
+  tab.resize(width, height)
+  expect names_showing(tab, "Plunge Pool") == most
+  expect (names_showing(tab, "The bench") == 0) == (width == 360)
+  drag_tag(tab, line[most], "Plunge Pool")
+  expect names_in(tab, "Plunge Pool").size == most + 1 and names_showing(tab, "Plunge Pool") == 0
 }
 
 // Phones both ways up, each side of each width at which the layout changes, and low windows.

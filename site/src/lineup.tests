@@ -1,6 +1,8 @@
 // What the tags show, and moving them by taps and keys. Drags are in dropping.tests.
 import test_tabs { css, wait }
-import ./helpers { choose_night, drag_tag, names_in, open_game, pick_up, tap_across }
+import ./helpers {
+  choose_night, color_in, drag_tag, names_in, nana, open_game, pick_up, tap_across,
+}
 
 with test_tabs
 
@@ -37,6 +39,21 @@ test "the arrows take a tag from one room to the next" {
   tab.press("down")
   tab.press("space")
   expect names_in(tab, "Plunge Pool") == ["Pip"] and names_in(tab, "Steam Room") == ["Greta"]
+}
+
+test "a tag that the keys carry is marked in a room's picture, and not on the bench" {
+  tab = open_game()
+  pick_up(tab, "Nana", :keys)
+  tab.press("left")
+  wait(400ms)
+
+  // The mark is halfway between Bruno, at 1333, and Yusuf, at 4000.
+  expect color_in(tab, "Plunge Pool", 2666.0, 0.0) == nana and tab.count(css("[data-gap]")) == 0
+  tab.press("down")
+  wait(400ms)
+  expect tab.count(css(".aimed-at")) == 0
+  tab.press("space")
+  expect names_in(tab, "The bench") == ["Nana"]
 }
 
 test "a click on a tag's handle, and then on an empty room, sends them there" {

@@ -1,6 +1,7 @@
 import ./rules/design { one_pipe }
 import ./rules/nights { Classic, Night }
-import ./rules/playing { obey, play, run_to_end, winning_orders }
+import ./rules/pace { ticks_per_second }
+import ./rules/playing { obey, play, run_to, run_to_end, winning_orders }
 
 test "the slow walker who holds everyone up is the one who's named" {
   expect on_order([:pip, :bruno, :ines, :otto, :dara]) is some(text)
@@ -158,4 +159,15 @@ test "a rhythm gives way to a lone carrier who's still at work, but not to one w
     == "Settled into rhythm, 30 L"
   expect verdict_and_peak(leave_bruno([:nana, :yusuf, :bruno], 3900, 50, 90, second: 50))
     == "Settled into rhythm, 53 L"
+}
+
+test "a move that's undone still ends a spell alone, so the three buckets are counted again" {
+  (second, wanted) = each((70, "A lone carrier, 42 L"), (85, "Settled into rhythm, 42 L"))
+  night = Night.own(one_pipe([:pip, :bruno], 2000, 90, 90))
+  var shift = play(night, lines: [[:pip, :bruno]], seconds: 60)
+  expect shift.move(:pip, :bench, 0)
+  run_to(edit shift, second * ticks_per_second)
+  expect shift.move(:pip, :room(0), 0) and shift.undo()
+  run_to_end(edit shift)
+  expect verdict_and_peak(shift) == wanted and shift.mood(0).label == "Going it alone"
 }

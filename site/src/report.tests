@@ -1,6 +1,7 @@
 import test_tabs { css, role, wait }
 import ./helpers {
-  choose_night, drag_tag, hex, open_game, open_shelf, play_to_the_end, run, send, sort_first_night,
+  choose_night, drag_tag, hex, names_in, open_game, open_shelf, play_to_the_end, run, send,
+  sort_first_night,
 }
 import ./rules/design { one_pipe }
 
@@ -23,6 +24,26 @@ test "a line that's in order saves the first night, and the report says where it
 
   tab.click("Next night")
   expect tab.texts(css(".briefing h2")) == ["Room after Room"] and tab.count(css(".report")) == 0
+}
+
+test "Night 1 earns one star with Bruno at the flood, and then three with the slowest there" {
+  set_time_limit(120s)
+  tab = open_game()
+  drag_tag(tab, "Yusuf", "Plunge Pool")
+  expect names_in(tab, "Plunge Pool") == ["Bruno", "Nana", "Yusuf"]
+  play_to_the_end(tab)
+  expect tab.texts(css(".report :is(.stars, .summary, .mood)"))
+    == ["★☆☆", "The water peaked at 78 L. Keep it to 75 L for a second star.", "Fell into chaos"]
+  tab.click("Close")
+  expect tab.texts(css(".tip, .best"))
+    == ["That's the night over. The report has the charts.", "Your best: 78 L"]
+
+  tab.click("Start over")
+  drag_tag(tab, "Bruno", "Plunge Pool")
+  expect names_in(tab, "Plunge Pool") == ["Nana", "Yusuf", "Bruno"]
+  run(tab, 60)
+  expect tab.texts(css(".report :is(.stars, .summary)"))
+    == ["★★★", "The water peaked at 47 L. It never passed the three-star mark."]
 }
 
 test "left backward, the line overflows, and the report says who was in the way" {
