@@ -2,6 +2,7 @@
 import ./game
 import ./grabbing
 import ./lineup
+import ./name_tag { Tag }
 
 pub view Bench() {
   <section
@@ -13,7 +14,7 @@ pub view Bench() {
     <lineup.Tags spot={:bench} label="On the bench"/>
     for latecomer in game.shift.latecomers() key latecomer.bather.name {
       <p class="latecomer">
-        <lineup.Tag bather={latecomer.bather}/>
+        <Tag bather={latecomer.bather}/>
         <small>"here in {latecomer.arrives - game.shift.seconds()} s"</small>
       </p>
     }

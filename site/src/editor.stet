@@ -1,7 +1,7 @@
 // The form in which a player makes or changes a night.
 import icons { Icon }
 import widgets/dialog
-import ./lineup { Tag }
+import ./name_tag { Tag }
 import ./own_nights
 import ./rules/design { Design, Tile, most_bursts }
 import ./rules/draft { BurstDraft, Draft, Field, Regular, RoomDraft }

@@ -5,6 +5,7 @@ import extra/sortable/dragging
 import ./aiming
 import ./game
 import ./lineup
+import ./name_tag { Tag }
 import ./paint/portrait
 import ./paint/shapes { point }
 import ./paint/stage { Stage }
@@ -161,7 +162,7 @@ pub view Dangling() {
             if element.get_context("2d") is some(pen) { portrait.paint_dangling(pen, bather) }
           }
         ></canvas>
-        :tag => <lineup.Tag bather={bather}/>
+        :tag => <Tag bather={bather}/>
       }
     </div>
   }

@@ -5,7 +5,7 @@ import page { Rect }
 import extra/sortable
 import ./game
 import ./grabbing
-import ./paint/portrait
+import ./name_tag { Tag }
 import ./rules/bathers { Bather }
 import ./rules/house { Move, Spot }
 
@@ -96,27 +96,4 @@ fn press(event: PointerEvent, bather: Bather, on_handle: Bool) {
   if @is_holding { return }
   event.stop_propagation()
   grabbing.press(event, bather, :tag, on_handle: on_handle)
-}
-
-pub view Tag(bather: Bather) {
-  <span class="tag">
-    <Portrait bather={bather}/>
-    <span class="name">{bather.title}</span>
-    <span class="strength" title="Strength {bather.strength} of 10">{bather.strength}</span>
-  </span>
-}
-
-pub view Portrait(bather: Bather) {
-  <canvas
-    class="portrait"
-    key={bather.name}
-    width="96"
-    height="96"
-    aria-hidden="true"
-    on.mount={paint(element, bather)}
-  ></canvas>
-}
-
-fn paint(canvas: HTMLCanvasElement, bather: Bather) {
-  if canvas.get_context("2d") is some(pen) { portrait.paint(pen, bather, F64(canvas.width)) }
 }
