@@ -273,7 +273,7 @@ And it failed its own check on a swap of two walkers' buckets in place, which a 
   may be used.
 
 The tags are extra/sortable, which moves them by taps and keys. Tags and bathers are both dragged with
-its `dragging`, in grabbing.stet. The page also uses Stet's look, icons, dialog, menus, tabs, tooltips
+its `dragging`, in holding.stet. The page also uses Stet's look, icons, dialog, menus, tabs, tooltips
 and shortcuts. It leaves out:
 
 - extra/sortable's own drags, because they go to the nearest list even if it's hidden or far away, and

@@ -150,15 +150,15 @@ body { background: var(--night) }
 .dangling.by-body { width: 100px; translate: -50% -38px; rotate: 8deg }
 .dangling.by-body > canvas { width: 100% }
 .dangling.by-tag { padding: 3px 10px 3px 3px; border-radius: 20px; background: var(--raised); opacity: 0.85; translate: -19px -50% }
-/* Grips take all of a row's presses, and the one in its handle is on top. */
+/* Unseen covers take all of a row's presses, and the one in its handle is on top. */
 .tags .sortable-row, .tags .sortable-handle { position: relative; isolation: isolate }
 .tags .sortable-handle { pointer-events: none }
-.grip { display: contents; pointer-events: auto }
-.grip::before { content: ""; position: absolute; z-index: -1; inset: 0 }
+.cover { display: contents; pointer-events: auto }
+.cover::before { content: ""; position: absolute; z-index: -1; inset: 0 }
 .sortable-row:has(.is-lifted) { opacity: 0.35 }
-.grip[data-gap]::after { content: ""; position: absolute; inset-block: -5px; width: 4px; border-radius: 2px; background: var(--brass) }
-.grip[data-gap="before"]::after { right: 100% }
-.grip[data-gap="after"]::after { left: 100% }
+.cover[data-gap]::after { content: ""; position: absolute; inset-block: -5px; width: 4px; border-radius: 2px; background: var(--brass) }
+.cover[data-gap="before"]::after { right: 100% }
+.cover[data-gap="after"]::after { left: 100% }
 
 /* Charts */
 

@@ -5,10 +5,11 @@ import ./bench { Bench }
 import ./briefing { Briefing, Goal, NightTabs }
 import ./clock
 import ./controls { Controls }
+import ./dangling { Dangling }
 import ./editor
 import ./game
-import ./grabbing
 import ./help { Help }
+import ./holding
 import ./keys
 import ./links { BrokenLink }
 import ./own_nights
@@ -40,7 +41,7 @@ claim never uses Shelf.save except [Shelf.save_edit, keep_on, own_nights.replace
 claim before own_nights.replace_kept(_, _) { dialog.confirm returned true }
 
 view Page() {
-  <div class="bathhouse dark" on.keydown={keys.press(event)} on.keydown.escape={grabbing.let_go()}>
+  <div class="bathhouse dark" on.keydown={keys.press(event)} on.keydown.escape={holding.end_drag()}>
     <header class="masthead">
       <h1>"The Bathhouse " <em>"Bucket Line"</em></h1>
       <NightTabs/>
@@ -67,7 +68,7 @@ view Page() {
     <div class="question" on.keyup={if event.key == "Escape" { game.keep_playing() }}>
       <dialog.ConfirmDialog/>
     </div>
-    <grabbing.Dangling/>
+    <Dangling/>
     <tooltips.Tooltips/>
   </div>
 }

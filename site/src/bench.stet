@@ -1,13 +1,15 @@
 // The panel beside the rooms, with whoever isn't in a line.
 import ./game
-import ./grabbing
+import ./holding
 import ./lineup
 import ./name_tag { Tag }
 
 pub view Bench() {
   <section
     class="bench"
-    class.aimed-at={grabbing.planned is some(move) and move.to == :bench}
+    class.aimed-at={
+      holding.hold == :dragged and holding.landing is some(move) and move.to == :bench
+    }
     aria-label="The bench"
   >
     <h2>"The bench"</h2>

@@ -1,18 +1,13 @@
 // Runs the night in step with the screen's frames.
 import ./game
-import ./grabbing
 import ./help
-import ./lineup
+import ./holding
 
 // A hidden tab gets no frames, so a long gap counts as a short one.
 const longest_frame_ms = 250.0
 
-// Time stands still while the player is holding someone, so that nobody has to aim at a moving
-// line.
-live is_holding = lineup.is_holding or grabbing.is_holding
-
 pub live is_ticking =
-  game.phase == :running and not @is_holding and not help.is_open and not game.is_asking
+  game.phase == :running and not holding.hold.stops_time and not help.is_open and not game.is_asking
 
 task keep_time {
   run while @is_ticking

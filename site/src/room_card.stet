@@ -1,9 +1,10 @@
 // One room: its picture, and a strip that says how it's doing.
 import browser
 import ./game
-import ./grabbing
+import ./holding
 import ./lineup
 import ./paint/scene
+import ./pointing
 import ./rules/shift { three_star_mark, two_star_mark, whole_surge }
 import ./wording
 
@@ -21,9 +22,9 @@ pub view RoomCard(room: Size) {
   >
     <canvas
       class.can-grab={@can_grab}
-      on.pointerdown={grabbing.press_picture(event, room)}
-      on.pointermove={@can_grab = grabbing.bather_under(event, room) is not none}
-      on.touchmove={if grabbing.held is not none { event.prevent_default() }}
+      on.pointerdown={holding.press_picture(event, room)}
+      on.pointermove={@can_grab = pointing.bather_under(event, room) is not none}
+      on.touchmove={if holding.dragged is not none { event.prevent_default() }}
       role="img"
       aria-label="The {@title}"
       on.mount={await animate(element, room)}
@@ -53,12 +54,11 @@ fn animate(canvas: HTMLCanvasElement, room: Size) {
   loop {
     now = await Window.next_frame()
     time = if is_still { 0.0 } else { now / 1000.0 }
-    planned = if grabbing.held is none { lineup.planned } else { grabbing.planned }
     frame = scene.Frame {
       tick_fraction: game.tick_fraction,
       time,
-      lifted: grabbing.held_body,
-      planned,
+      lifted: holding.dragged_by(:body),
+      landing: holding.landing,
     }
 
     scene.paint_room(pen, game.shift, room, frame)

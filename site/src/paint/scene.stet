@@ -18,7 +18,7 @@ pub data Frame {
   time: F64,
   // Who the player has picked up, and where they'd land.
   lifted: Bather?,
-  planned: Move?,
+  landing: Move?,
 }
 
 pub fn paint_room(pen: Pen, shift: Shift, room: Size, frame: Frame) {
@@ -31,7 +31,7 @@ pub fn paint_room(pen: Pen, shift: Shift, room: Size, frame: Frame) {
   // Each room is at its own moment, or all the ducks would swim in formation.
   paint_setting(pen, stage, shift, room, frame.time + F64(room) * 17.0)
   traces.paint_handover_marks(pen, stage, shift.logs[room], now)
-  if frame.planned is some(move) and move.to == :room(room) { paint_gap(pen, stage, line, move) }
+  if frame.landing is some(move) and move.to == :room(room) { paint_gap(pen, stage, line, move) }
   acting.paint_walkers(pen, stage, line, frame.lifted, frame.tick_fraction, frame.time)
   traces.paint_mishaps(pen, stage, shift.logs[room], now)
 }
