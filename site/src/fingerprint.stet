@@ -3,6 +3,7 @@
 import ./rules/line { Line }
 import ./rules/logbook { Logbook }
 import ./rules/shift { Shift }
+import ./rules/verdict { mood_of, verdict_on }
 
 pub fn fingerprint(shift: Shift) -> Int {
   var mixed = 0
@@ -29,7 +30,7 @@ fn mix_log(edit mixed: Int, log: Logbook) {
 
   for handover in log.handovers { mix(edit mixed, [handover.tick, handover.pair, handover.at]) }
   for mishap in log.bumps + log.slips { mix(edit mixed, [mishap.tick, mishap.at]) }
-  mix(edit mixed, log.changes + [log.peak, Int(log.verdict())])
+  mix(edit mixed, log.changes + [log.peak, Int(mood_of(verdict_on(log)))])
 }
 
 fn mix(edit mixed: Int, numbers: [Int]) {

@@ -1,16 +1,17 @@
 // What the bath attendant has to say about the lines.
 import ./rules/bathers { Bather }
-import ./rules/logbook { Logbook, Mood }
+import ./rules/logbook { Logbook }
 import ./rules/shift { Shift }
+import ./rules/verdict { Verdict, verdict_on }
 import ./wording
 
-pub table headline(verdict: Mood) -> Str {
-  :rhythm   => "Settled into rhythm"
-  :chaos    => "Fell into chaos"
-  :settling => "Still settling"
-  :dry      => "Ended dry"
-  :solo     => "A lone carrier"
-  :empty    => "Left unattended"
+pub table headline(verdict: Verdict) -> Str {
+  :rhythm(_)                => "Settled into rhythm"
+  :chaos(_)                 => "Fell into chaos"
+  :settling(_)              => "Still settling"
+  :dry                      => "Ended dry"
+  :lone_carrier             => "A lone carrier"
+  :deserted or :nobody_came => "Left unattended"
 }
 
 pub fn on_room(shift: Shift, room: Size) -> Text {
@@ -19,23 +20,22 @@ pub fn on_room(shift: Shift, room: Size) -> Text {
   was_short_handed = shift.ending is some(:overflowed(flooded))
     and flooded == room
     and shift.house.lines[room].walkers.size < helpers
-    and log.verdict() != :chaos
+    and verdict_on(log) is not :chaos(_)
   if was_short_handed { "{on_line(log)} The room needed more hands." } else { on_line(log) }
 }
 
 fn on_line(log: Logbook) -> Text {
-  sample = log.last_word() else return "Nobody came."
-  order = sample.footprints.map(footprint => footprint.bather)
-  match sample.mood {
-    :rhythm => {
-      points = wording.list(log.meeting_points(sample).map(at => wording.meters(at)))
+  match verdict_on(log) {
+    :rhythm(meeting_points) => {
+      points = wording.list(meeting_points.map(at => wording.meters(at)))
       "Nobody told them where to stand, and they came to hand over at about {points} from the flood."
     }
-    :chaos | :settling => on_order(order)
+    :chaos(order) | :settling(order) => on_order(order)
       else "They were in order, but hadn't steadied. That takes longer on a wet floor, or with people who are close in strength."
     :dry => "They had time to stand and wait for the next bucketful."
-    :solo => "It takes two to make a line."
-    :empty => "Everyone had gone by the time that the water rose."
+    :lone_carrier => "It takes two to make a line."
+    :deserted => "Everyone had gone by the time that the water rose."
+    :nobody_came => "Nobody came."
   }
 }
 

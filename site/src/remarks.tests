@@ -49,7 +49,7 @@ test "a room that overflowed after its people left isn't reported as dry" {
 
   expect shift.ending is some(:overflowed(1))
   expect on_line(shift.logs[1]) == "Everyone had gone by the time that the water rose."
-  expect headline(shift.logs[1].verdict()) == "Left unattended"
+  expect headline(verdict_on(shift.logs[1])) == "Left unattended"
 }
 
 type Second = Int where 0 <= it < 60
@@ -73,7 +73,7 @@ test "a room is reported as dry only if it ended so, whenever its people were ta
   }
 
   for i, log in shift.logs {
-    if log.verdict() == :dry { expect shift.house.lines[i].flood < 20_000 }
+    if verdict_on(log) == :dry { expect shift.house.lines[i].flood < 20_000 }
   }
 }
 
@@ -84,7 +84,7 @@ test "a line that was put right, and then bailed its room dry, isn't blamed for 
   run_to_end(edit shift)
 
   expect on_line(shift.logs[0]) == "They had time to stand and wait for the next bucketful."
-  expect headline(shift.logs[0].verdict()) == "Ended dry"
+  expect headline(verdict_on(shift.logs[0])) == "Ended dry"
 }
 
 test "a line that's put in order, and then gets some work done, is never told to change it" (
@@ -124,8 +124,9 @@ test "more hands are asked for just when the room overflowed and there were some
   run_to_end(edit shift)
 
   // A line that's in chaos is told about its order instead.
-  could_have_helped =
-    shift.stars() == 0 and not shift.resting().is_empty() and shift.logs[0].verdict() != :chaos
+  could_have_helped = shift.stars() == 0
+    and not shift.resting().is_empty()
+    and verdict_on(shift.logs[0]) is not :chaos(_)
   expect on_room(shift, 0).contains("more hands") == could_have_helped
 }
 
@@ -138,7 +139,7 @@ fn leave_bruno(line: List<Bather>, flow: Int, until: Int, closing: Int, second: 
 }
 
 fn verdict_and_peak(shift: Shift) -> Text {
-  "{headline(shift.logs[0].verdict())}, {wording.liters(shift.peak())}"
+  "{headline(verdict_on(shift.logs[0]))}, {wording.liters(shift.peak())}"
 }
 
 test "three buckets tipped alone forgive the chaos before them, and one doesn't" {
@@ -147,8 +148,8 @@ test "three buckets tipped alone forgive the chaos before them, and one doesn't"
   expect verdict_and_peak(long) == "A lone carrier, 37 L"
   expect on_room(long, 0) == "It takes two to make a line."
   expect wording.liters(long.house.lines[0].bailed) == "245 L"
-  expect leave_bruno(line, 1400, 30, 30, second: 10).logs[0].verdict() == :solo
-  expect leave_bruno(line, 1400, 30, 30, second: 20).logs[0].verdict() == :chaos
+  expect verdict_on(leave_bruno(line, 1400, 30, 30, second: 10).logs[0]) == :lone_carrier
+  expect verdict_on(leave_bruno(line, 1400, 30, 30, second: 20).logs[0]) is :chaos(_)
   expect verdict_and_peak(leave_bruno(line, 800, 180, 180, second: 20)) == "Ended dry, 27 L"
 }
 

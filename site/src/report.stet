@@ -8,6 +8,7 @@ import ./remarks
 import ./rhythm_chart { ChartKey, RhythmChart }
 import ./rules/pace { ticks_per_second }
 import ./rules/shift { Shift, brim, three_star_mark, two_star_mark }
+import ./rules/verdict { mood_of, verdict_on }
 import ./wording
 
 pub view Report() {
@@ -68,11 +69,12 @@ view Choices(is_saved: Bool) {
 
 view LineReport(room: Size) {
   live log = game.shift.logs[room]
+  live verdict = verdict_on(@log)
 
   <section class="line-report">
     <header>
       <h3>{game.shift.plans[room].room.title}</h3>
-      <span class="mood mood-{@log.verdict().name}">{remarks.headline(@log.verdict())}</span>
+      <span class="mood mood-{mood_of(@verdict).name}">{remarks.headline(@verdict)}</span>
       <dl class="figures">
         <Figure label="Bailed" value={wording.liters(game.shift.house.lines[room].bailed)}/>
         <Figure label="Peak" value={wording.liters(@log.peak)}/>

@@ -14,9 +14,6 @@ const trouble_memory = 15 * ticks_per_second
 const chaotic_bunching = 3 * ticks_per_second
 const wait_memory = 5 * ticks_per_second
 
-// Someone who has tipped this many buckets in one spell alone is judged as a lone carrier.
-const lone_buckets = 3
-
 pub table Mood | label: Str {
   empty        | "Nobody here"
   solo         | "Going it alone"
@@ -39,14 +36,12 @@ pub type Logbook {
   pub readonly peak: Int = 0,
   // The ticks at which someone joined or left.
   pub readonly changes: List<Int> = [],
+  // The ticks at which someone who was alone in the room tipped a bucket.
+  pub readonly lone_tips: List<Int> = [],
   // When the line last stood waiting for water.
   last_wait: Int? = none,
-  is_shallow: Bool = true,
-  // How many buckets someone has tipped alone since the last change, and the latest tick at which
-  // a tip made that three or more.
-  lone_tips: Int = 0,
-  last_lone_work: Int? = none,
-  latest_tick: Int = 0,
+  pub readonly is_shallow: Bool = true,
+  pub readonly latest_tick: Int = 0,
 }
 
 pub fn Logbook.new() -> Logbook { Logbook {} }
@@ -54,7 +49,6 @@ pub fn Logbook.new() -> Logbook { Logbook {} }
 // Whoever left may have dropped their water, so the flood is read again.
 pub fn Logbook.note_change(edit self, tick: Int, line: Line) {
   @changes.push(tick)
-  @lone_tips = 0
   @note_flood(line.flood)
 }
 
@@ -63,11 +57,6 @@ fn Logbook.note_flood(edit self, flood: Int) {
 
   @peak = max(@peak, flood)
   @is_shallow = flood < 2 * bucket_size
-}
-
-fn Logbook.note_lone_tip(edit self, tick: Int) {
-  @lone_tips += 1
-  if @lone_tips >= lone_buckets { @last_lone_work = tick }
 }
 
 pub fn Logbook.record(edit self, tick: Int, line: Line, events: [Event]) {
@@ -83,7 +72,7 @@ pub fn Logbook.record(edit self, tick: Int, line: Line, events: [Event]) {
       :handover(pair, at) => @handovers.push(Handover { tick, pair, at })
       :bump(at) => @bumps.push(Mishap { tick, at })
       :slip(at) => @slips.push(Mishap { tick, at })
-      :tip => if line.walkers.size == 1 { @note_lone_tip(tick) }
+      :tip => if line.walkers.size == 1 { @lone_tips.push(tick) }
       :dip => {}
     }
   }
@@ -109,7 +98,7 @@ fn footprints_of(line: Line) -> List<Footprint> {
 // A line is judged only by what it has done since it last changed or had to wait.
 pub fn Logbook.judge(self, tick: Int, people: Size) -> Mood {
   if people == 0 { return :empty }
-  if @is_shallow and @last_wait is some(waited) and tick - waited < wait_memory { return :dry }
+  if @is_dry(tick) { return :dry }
   if people == 1 { return :solo }
 
   since = max(@changes.last() else 0, @last_wait else 0)
@@ -123,6 +112,10 @@ pub fn Logbook.judge(self, tick: Int, people: Size) -> Mood {
   if bunched_samples * ticks_per_sample >= chaotic_bunching { return :chaos }
   if recent_bumps >= 2 or pairs.any(is_wild) { return :chaos }
   if recent_bumps == 0 and pairs.all(is_steady) { :rhythm } else { :settling }
+}
+
+pub fn Logbook.is_dry(self, tick: Int) -> Bool {
+  @is_shallow and @last_wait is some(waited) and tick - waited < wait_memory
 }
 
 // The chart marks bunching in 30 tenths of the last 15 seconds, since the line changed or waited.
@@ -154,48 +147,6 @@ fn is_wild(points: [Int]) -> Bool {
 }
 
 fn swing(points: [Int]) -> Int { (points.max() else 0) - (points.min() else 0) }
-
-// The moment that says how the line ended up. People often leave a room once it's dry, so this
-// looks back to the last time that the line had work to be judged by.
-pub fn Logbook.last_word(self) -> Sample? {
-  final = try @samples.last()
-
-  // This goes by the badge, since a night can end between two samples.
-  if @lone_tips >= lone_buckets and @judge(@latest_tick, 1) == :solo {
-    return Sample { ..final, mood: :solo }
-  }
-
-  if final.mood == :settling { return final }
-  if @samples.last_where(sample => sample.mood is :rhythm | :chaos) is some(judged)
-      and not (judged.mood == :chaos and @has_moved_on(judged.tick)) {
-    return judged
-  }
-
-  // People who left a dry room get no credit for it if the water rose after they'd gone.
-  attended = try @samples.last_where(sample => sample.mood != :empty)
-  if attended.mood == :dry and not @is_shallow { final } else { attended }
-}
-
-// Whether the line was changed after this tick, and then passed on three buckets, or left a lone
-// carrier. One that's only being disbanded doesn't last that long.
-fn Logbook.has_moved_on(self, tick: Int) -> Bool {
-  if @last_lone_work is some(worked) and worked > tick { return true }
-  @changes.first_where(change => change >= tick) is some(change) and @points(0, change).size >= 3
-}
-
-pub fn Logbook.verdict(self) -> Mood { @last_word()?.mood else :empty }
-
-// Where each pair in the line had last met at that moment, from the flood to the drain.
-pub fn Logbook.meeting_points(self, sample: Sample) -> List<Int> {
-  var points = List<Int>()
-  for pair in 0..sample.footprints.size - 1 {
-    latest =
-      @handovers.last_where(handover => handover.pair == pair and handover.tick <= sample.tick)
-    if latest is some(handover) { points.push(handover.at) }
-  }
-
-  points
-}
 
 pub fn Logbook.seconds_in(self, mood: Mood) -> Int {
   @samples.count(sample => sample.mood == mood) * ticks_per_sample / ticks_per_second

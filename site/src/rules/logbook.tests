@@ -1,6 +1,6 @@
 import ./line { line_of }
 
-fn log_of(bathers: [Bather], seconds: Int) -> Logbook {
+pub fn log_of(bathers: [Bather], seconds: Int) -> Logbook {
   var line = line_of(bathers), log = Logbook()
   for tick in 1..=seconds * ticks_per_second {
     events = line.tick()
@@ -19,17 +19,6 @@ fn meetings(points: [Int]) -> Logbook {
       at: points[i],
     }),
   }
-}
-
-test "slowest first settles into rhythm, and fastest first falls into chaos" {
-  expect log_of([:nana, :yusuf, :bruno], 40).verdict() == :rhythm
-  expect log_of([:bruno, :yusuf, :nana], 40).verdict() == :chaos
-  expect log_of([:bruno, :nana, :yusuf], 40).verdict() == :chaos
-}
-
-test "the verdict on a room with one bather or none is neither rhythm nor chaos" {
-  expect log_of([], 5).verdict() == :empty and log_of([:bruno], 5).verdict() == :solo
-  expect Logbook().verdict() == :empty
 }
 
 test "rhythm takes three handovers within a meter, from every pair" {
@@ -80,22 +69,6 @@ test "a line that has just changed is judged afresh" {
   var log = log_of([:bruno, :yusuf, :nana], 40)
   log.note_change(2000, line_of([:nana, :yusuf, :bruno]))
   expect log.judge(2001, 3) == :settling
-}
-
-test "a line that's disbanded keeps the verdict that it earned" {
-  var log = log_of([:nana, :yusuf, :bruno], 40)
-  log.record(2005, Line(), [])
-  expect log.samples.last()?.mood == some(:empty) and log.verdict() == :rhythm
-}
-
-test "chaos is forgiven once a changed line has passed on three buckets" {
-  var log = log_of([:bruno, :yusuf, :nana], 40), line = line_of([:nana, :yusuf, :bruno])
-  log.note_change(2000, line)
-  for (tick, verdict) in [(2100, Mood.chaos), (2200, :chaos), (2300, :settling)] {
-    log.record(tick, line, [:handover(pair: 0, at: 1000)])
-    log.record(tick + 5, Line(), [])
-    expect log.verdict() == verdict
-  }
 }
 
 test "a line that had to wait is bailed dry, but only until the water comes back" {

@@ -1,6 +1,7 @@
 import ./design { full_house, twin_taps }
 import ./nights { Classic }
 import ./playing { obey, order, play, run_to, run_to_end, winning_orders }
+import ./verdict { verdict_on }
 
 test "every night can be won with three stars" {
   night = each(Classic.first_drip, :room_after_room, :wet_floor, :three_pipes, :great_thaw)
@@ -103,7 +104,7 @@ test "Greta behind Pip is settling at 6.0 s and in chaos from 6.2 s, on the badg
     if shift.tick % 5 == 0 { expect shift.logs[0].samples.last()?.mood == shift.mood(0) }
   }
 
-  expect shift.seconds() == 30 and shift.logs[0].verdict() == :chaos
+  expect shift.seconds() == 30 and verdict_on(shift.logs[0]) is :chaos(_)
 }
 
 test "a player's own night starts with everyone on the bench, and drips on the middles of tiles" {

@@ -1,11 +1,39 @@
-// Watches drawn nights from outside the logbook, and says what the report may make of the first
-// room.
 import random
-import ./bathers { Bather }
 import ./design { Course, Design, Plumbing, burst, one_pipe }
-import ./logbook { Mood }
+import ./line { Line, line_of }
+import ./logbook { log_of }
 import ./shift { Shift }
 
+test "slowest first settles into rhythm, and fastest first falls into chaos" {
+  expect verdict_on(log_of([:nana, :yusuf, :bruno], 40)) is :rhythm(_)
+  expect verdict_on(log_of([:bruno, :yusuf, :nana], 40)) is :chaos(_)
+  expect verdict_on(log_of([:bruno, :nana, :yusuf], 40)) is :chaos(_)
+}
+
+test "the verdict on a room with one bather or none is neither rhythm nor chaos" {
+  expect verdict_on(log_of([], 5)) == :nobody_came
+  expect verdict_on(log_of([:bruno], 5)) == :lone_carrier
+  expect verdict_on(Logbook()) == :nobody_came
+}
+
+test "a line that's disbanded keeps the verdict that it earned" {
+  var log = log_of([:nana, :yusuf, :bruno], 40)
+  log.record(2005, Line(), [])
+  expect log.samples.last()?.mood == some(:empty) and verdict_on(log) is :rhythm(_)
+}
+
+test "chaos is forgiven once a changed line has passed on three buckets" {
+  var log = log_of([:bruno, :yusuf, :nana], 40), line = line_of([:nana, :yusuf, :bruno])
+  log.note_change(2000, line)
+  for (tick, verdict) in [(2100, Mood.chaos), (2200, :chaos), (2300, :settling)] {
+    log.record(tick, line, [:handover(pair: 0, at: 1000)])
+    log.record(tick + 5, Line(), [])
+    expect mood_of(verdict_on(log)) == verdict
+  }
+}
+
+// This watches a drawn night from outside the logbook, to say what the report may make of the first
+// room.
 data Watch {
   // The last rhythm or chaos that the chart shows, and what has happened since.
   judged: Mood? = none,
@@ -64,7 +92,7 @@ fn watch_night(seed: Int) -> (Shift, Watch) {
 // Returns which rule gave the verdict.
 fn expect_a_fair_verdict(seed: Int) -> Text {
   (shift, watch) = watch_night(seed)
-  verdict = shift.logs[0].verdict()
+  verdict = mood_of(verdict_on(shift.logs[0]))
   if watch.lone_tips >= 3 and shift.mood(0) == :solo {
     expect verdict == :solo
     return "alone after {watch.judged?.name else "nothing"}"
