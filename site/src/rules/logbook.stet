@@ -1,18 +1,10 @@
-// What has happened in one room, and what that says about its line's rhythm.
+// What has happened in one room, and then the badge that says how its line is doing now. How it
+// ended up is in verdict.stet.
 import ./bathers { Bather }
 import ./line { Event, Line }
 import ./pace { bucket_size, ticks_per_second }
 
 pub const ticks_per_sample = 5
-
-// A pair's swing is how far apart some of its handover points lie, in millimeters.
-const widest_steady_swing = 1000
-const narrowest_wild_swing = 1500
-
-// Bumps and bunching count against a line for this long.
-const trouble_memory = 15 * ticks_per_second
-const chaotic_bunching = 3 * ticks_per_second
-const wait_memory = 5 * ticks_per_second
 
 pub table Mood | label: Str {
   empty        | "Nobody here"
@@ -45,6 +37,8 @@ pub type Logbook {
 }
 
 pub fn Logbook.new() -> Logbook { Logbook {} }
+
+// Recording
 
 // Whoever left may have dropped their water, so the flood is read again.
 pub fn Logbook.note_change(edit self, tick: Int, line: Line) {
@@ -81,9 +75,9 @@ pub fn Logbook.record(edit self, tick: Int, line: Line, events: [Event]) {
   @note_flood(line.flood)
   if line.is_waiting_for_water() { @last_wait = tick }
   if tick % ticks_per_sample == 0 {
-    // A sample's own bunching counts toward its mood, so it goes in before it's judged.
-    @samples.push(Sample { tick, flood: line.flood, mood: :empty, footprints: footprints_of(line) })
-    @samples[@samples.size - 1].mood = @judge(tick, line.walkers.size)
+    footprints = footprints_of(line)
+    mood = @judge(tick, line.walkers.size, uncharted: footprints)
+    @samples.push(Sample { tick, flood: line.flood, mood, footprints })
   }
 }
 
@@ -95,8 +89,24 @@ fn footprints_of(line: Line) -> List<Footprint> {
   })
 }
 
-// A line is judged only by what it has done since it last changed or had to wait.
-pub fn Logbook.judge(self, tick: Int, people: Size) -> Mood {
+pub fn Logbook.seconds_in(self, mood: Mood) -> Int {
+  @samples.count(sample => sample.mood == mood) * ticks_per_sample / ticks_per_second
+}
+
+// The badge
+
+// A pair's swing is how far apart some of its handover points lie, in millimeters.
+const widest_steady_swing = 1000
+const narrowest_wild_swing = 1500
+
+// Bumps and bunching count against a line for this long.
+const trouble_memory = 15 * ticks_per_second
+const chaotic_bunching = 3 * ticks_per_second
+const wait_memory = 5 * ticks_per_second
+
+// A line is judged only by what it has done since it last changed or had to wait. A sample's own
+// bunching counts toward its mood, so one that's being taken passes its footprints as `uncharted`.
+pub fn Logbook.judge(self, tick: Int, people: Size, uncharted: [Footprint] = []) -> Mood {
   if people == 0 { return :empty }
   if @is_dry(tick) { return :dry }
   if people == 1 { return :solo }
@@ -104,9 +114,8 @@ pub fn Logbook.judge(self, tick: Int, people: Size) -> Mood {
   since = max(@changes.last() else 0, @last_wait else 0)
   forgotten = max(since, tick - trouble_memory)
   recent_bumps = @bumps.count(bump => bump.tick > forgotten)
-  bunched_samples = @samples.count(
-    sample => sample.tick > forgotten and sample.footprints.any(step => step.is_jostling)
-  )
+  var bunched_samples = @samples.count(it => it.tick > forgotten and is_bunched(it.footprints))
+  if tick > forgotten and is_bunched(uncharted) { bunched_samples += 1 }
   pairs = List.filled_by(people - 1, pair => @points(pair, since))
 
   if bunched_samples * ticks_per_sample >= chaotic_bunching { return :chaos }
@@ -117,6 +126,8 @@ pub fn Logbook.judge(self, tick: Int, people: Size) -> Mood {
 pub fn Logbook.is_dry(self, tick: Int) -> Bool {
   @is_shallow and @last_wait is some(waited) and tick - waited < wait_memory
 }
+
+fn is_bunched(footprints: [Footprint]) -> Bool { footprints.any(step => step.is_jostling) }
 
 // The chart marks bunching in 30 tenths of the last 15 seconds, since the line changed or waited.
 pub spec fn Logbook.is_steadily_bunched(self, tick: Int) -> Bool {
@@ -147,7 +158,3 @@ fn is_wild(points: [Int]) -> Bool {
 }
 
 fn swing(points: [Int]) -> Int { (points.max() else 0) - (points.min() else 0) }
-
-pub fn Logbook.seconds_in(self, mood: Mood) -> Int {
-  @samples.count(sample => sample.mood == mood) * ticks_per_sample / ticks_per_second
-}
