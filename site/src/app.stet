@@ -37,8 +37,8 @@ claim never uses Shelf.remove except [own_nights.remove]
 claim before own_nights.remove(_) { dialog.confirm returned true }
 
 // And one that has changed since it was opened is saved over only after a yes.
-claim never uses Shelf.save except [Shelf.save_edit, keep_on, own_nights.replace_kept]
-claim before own_nights.replace_kept(_, _) { dialog.confirm returned true }
+claim never uses Shelf.overwrite except [Shelf.save_if_unchanged, keep_on, own_nights.overwrite]
+claim before own_nights.overwrite(_, _) { dialog.confirm returned true }
 
 view Page() {
   <div class="bathhouse dark" on.keydown={keys.press(event)} on.keydown.escape={holding.end_drag()}>

@@ -39,8 +39,10 @@ action save() {
     return
   }
 
-  match own_nights.save(id, @opened, design) {
+  match own_nights.save_if_unchanged(id, @opened, design) {
     :saved => close()
+    // The editor stays open with what was typed, and its footer already says that the shelf is
+    // full.
     :full => {}
     :changed_meanwhile => {
       may_replace = await dialog.confirm(
@@ -49,7 +51,7 @@ action save() {
         decline: "Keep editing",
         is_destructive: true,
       )
-      if may_replace and own_nights.replace_kept(id, design) { close() }
+      if may_replace and own_nights.overwrite(id, design) { close() }
     }
   }
 }

@@ -190,7 +190,7 @@ pub fn go_to_shelf(tab: BrowserTab) {
 pub fn open_shelf(nights: [(Design, Peak?)]) -> BrowserTab {
   var shelf = Shelf()
   for i, (design, best) in nights {
-    expect shelf.save("night-{i}", design)
+    expect shelf.overwrite("night-{i}", design)
     if best is some(peak) { shelf.enter("night-{i}", design.course, peak) }
   }
 

@@ -10,13 +10,13 @@ live saved = storage.slot("shelf", Shelf(), from_text: read_shelf, shows_notice:
 pub live shelf = @saved.value
 
 // This goes by the newest saved shelf, even if this tab hasn't heard of it yet.
-pub fn save(id: Str, opened: Design?, design: Design) -> Saving {
-  @saved.change(it => it.save_edit(id, opened, design))
+pub fn save_if_unchanged(id: Str, opened: Design?, design: Design) -> Saving {
+  @saved.change(it => it.save_if_unchanged(id, opened, design))
 }
 
 // Saves over whatever has been kept under this id meanwhile. Returns false if that's nothing, and
 // the shelf is full.
-pub fn replace_kept(id: Str, design: Design) -> Bool { @saved.change(it => it.save(id, design)) }
+pub fn overwrite(id: Str, design: Design) -> Bool { @saved.change(it => it.overwrite(id, design)) }
 
 // Returns the night's id, or none if the shelf is full.
 pub fn keep(design: Design, best: Peak?) -> Text? {

@@ -76,8 +76,9 @@ pub fn Shelf.best(self, id: Str, course: Course) -> Peak? {
   if @holds(id, course) { @nights.get(id)?.best } else { none }
 }
 
-// Changes the night that has this id, or else adds one. Returns false if there's no room for it.
-pub fn Shelf.save(edit self, id: Str, design: Design) -> Bool {
+// Puts a night under this id, without looking at what it replaces. Returns false if the id is new
+// and there's no room.
+pub fn Shelf.overwrite(edit self, id: Str, design: Design) -> Bool {
   claim result == (old @nights.has(id) or old @nights.size < 20)
   claim if result {
     @nights.get(id) == Kept { design, best: old @best(id, design.course) }
@@ -95,7 +96,7 @@ pub fn Shelf.save(edit self, id: Str, design: Design) -> Bool {
 pub type Saving = saved | full | changed_meanwhile
 
 // Saves for an editor, which opened this design under this id, or none if it began a new night.
-pub fn Shelf.save_edit(edit self, id: Str, opened: Design?, design: Design) -> Saving {
+pub fn Shelf.save_if_unchanged(edit self, id: Str, opened: Design?, design: Design) -> Saving {
   // Nothing that the editor hasn't seen is lost.
   claim every other, was in old @nights {
     if other != id or was.design != opened { @nights.get(other) == was }
@@ -113,7 +114,7 @@ pub fn Shelf.save_edit(edit self, id: Str, opened: Design?, design: Design) -> S
   }
 
   if @nights.get(id) is some(kept) and kept.design != opened { return :changed_meanwhile }
-  if @save(id, design) { :saved } else { :full }
+  if @overwrite(id, design) { :saved } else { :full }
 }
 
 // Notes that this course was saved with this peak.
@@ -139,6 +140,9 @@ pub fn Shelf.remove(edit self, id: Str) {
 
 // Keeps a night that came by link, with any best that it has earned, and returns its id. A night
 // that's there already isn't added again.
+//
+// This isn't a method, since it can set a best, and the shelf claims that no method but `enter`
+// does.
 pub fn keep_on(edit shelf: Shelf, new_id: Str, design: Design, best: Peak?) -> Text? {
   claim (result is none)
     == (old shelf.find(design) is none and not old shelf.nights.has(new_id) and old shelf.is_full())
@@ -150,7 +154,7 @@ pub fn keep_on(edit shelf: Shelf, new_id: Str, design: Design, best: Peak?) -> T
   claim if old shelf.find(design) is some(id) { result == id }
 
   id = shelf.find(design) else Text(new_id)
-  if not shelf.save(id, design) { return none }
+  if not shelf.overwrite(id, design) { return none }
   if best is some(peak) { shelf.enter(id, design.course, peak) }
   id
 }

@@ -4,23 +4,23 @@ fn bests(shelf: Shelf) -> List<(Text, Peak?)> { shelf.nights.map((id, kept) => (
 
 test "a best outlasts a worse result and a new name, and no other change" {
   var shelf = Shelf()
-  expect shelf.save("a", twin_taps()) and shelf.save("b", twin_taps())
+  expect shelf.overwrite("a", twin_taps()) and shelf.overwrite("b", twin_taps())
   for peak in [60_000, 52_000, 70_000] { shelf.enter("a", twin_taps().course, peak) }
-  expect shelf.save("a", Design { ..twin_taps(), name: "Renamed" })
+  expect shelf.overwrite("a", Design { ..twin_taps(), name: "Renamed" })
   expect bests(shelf) == [("a", 52_000), ("b", none)] and shelf.find(twin_taps()) == "b"
 
   // The old course may still be being played in another tab.
-  expect shelf.save("a", full_house(1000))
+  expect shelf.overwrite("a", full_house(1000))
   shelf.enter("a", twin_taps().course, 40_000)
   expect bests(shelf) == [("a", none), ("b", none)]
 }
 
 test "the shelf holds 20, oldest first, and a full one can still be edited" {
   var shelf = Shelf()
-  for n in 1..=21 { expect shelf.save("n{n}", twin_taps()) == (n <= 20) }
-  expect shelf.save("n2", full_house(1000))
+  for n in 1..=21 { expect shelf.overwrite("n{n}", twin_taps()) == (n <= 20) }
+  expect shelf.overwrite("n2", full_house(1000))
   shelf.remove("n1")
-  expect shelf.save("n0", twin_taps())
+  expect shelf.overwrite("n0", twin_taps())
   expect shelf.nights.keys() == List.filled_by(19, n => "n{n + 2}") + ["n0"]
   expect read_shelf(json.encode(shelf)) is some(again)
     and bests(again) == bests(shelf)
