@@ -81,6 +81,11 @@ pub view Briefing() {
 }
 
 pub view Goal() {
+  live best: Int? = match game.shift.night {
+    :classic(night) => records.lowest_peak(night)
+    :own(_) => keeping.best
+  }
+
   <section class="goal">
     <h2>"Keep the water down"</h2>
     <ul>
@@ -91,7 +96,7 @@ pub view Goal() {
     <p class="rule-of-thumb">
       "Each bather bails from about 0.5 to 1.5 L/s, by strength. In rhythm, that adds up."
     </p>
-    if game.best is some(peak) {
+    if @best is some(peak) {
       <p class="best">"Your best: {wording.liters(peak)}"</p>
     }
   </section>

@@ -41,8 +41,7 @@ action save() {
 
   match own_nights.save_if_unchanged(id, @opened, design) {
     :saved => close()
-    // The editor stays open with what was typed, and its footer already says that the shelf is
-    // full.
+    // The editor stays open as it is, and its footer already says that the shelf is full.
     :full => {}
     :changed_meanwhile => {
       may_replace = await dialog.confirm(

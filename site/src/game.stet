@@ -1,6 +1,6 @@
-// The night that's being played.
+// The night that's being played, and its phases. Where an own night came from is in keeping.stet.
 import widgets/dialog
-import ./own_nights
+import ./keeping
 import ./records
 import ./rules/design { Design }
 import ./rules/shelf { Peak }
@@ -30,25 +30,6 @@ pub var tick_fraction = 0.0
 // How the player lined people up for this attempt, which is where the next one begins.
 var opening: List<List<Bather>> = []
 
-// Where a player's own night was taken from, and its best here, which counts if it isn't kept.
-var kept_as: Text? = none
-var best_here: Peak? = none
-
-pub live is_kept = @shift.night is :own(design)
-  and @kept_as is some(id)
-  and own_nights.shelf.holds(id, design.course)
-
-pub live is_from_link = @shift.night is :own(_) and @kept_as is none
-
-pub live best: Int? = match @shift.night {
-  :classic(night) => records.lowest_peak(night)
-  :own(design) => if @is_kept and @kept_as is some(id) {
-    own_nights.shelf.best(id, design.course)
-  } else {
-    @best_here
-  }
-}
-
 pub fn is_showing(night: Night) -> Bool { not @is_at_shelf and @shift.night == night }
 
 pub fn choose(night: Classic) {
@@ -60,12 +41,7 @@ pub fn play(design: Design, id: Str) { leave_for(:floor(Shift(:own(design)), id)
 // This is for a link, which takes the place of any question that's being asked.
 pub fn open(night: Night) {
   keep_playing()
-  id = if night is :own(design) { own_nights.shelf.find(design) } else { none }
-  leave_for(:floor(Shift(night), id))
-}
-
-pub fn keep() {
-  if @shift.night is :own(design) { @kept_as = own_nights.keep(design, @best_here) }
+  leave_for(:floor(Shift(night), keeping.find_on_shelf(night)))
 }
 
 pub fn go_to_shelf() { leave_for(:shelf) }
@@ -74,7 +50,7 @@ pub fn start_over() {
   if @phase == :lining_up { return }
   var fresh = Shift(@shift.night)
   fresh.line_up(@opening)
-  leave_for(:floor(fresh, @kept_as))
+  leave_for(:floor(fresh, keeping.id_on_shelf))
 }
 
 action leave_for(destination: Destination) {
@@ -106,9 +82,8 @@ fn begin(take destination: Destination) {
   @shows_report = false
   @is_at_shelf = destination is :shelf
   :floor(fresh, id) = destination else return
-  if fresh.night != @shift.night or id != @kept_as { @best_here = none }
+  keeping.follow(fresh.night, id)
   @shift = fresh
-  @kept_as = id
   @phase = :lining_up
   @tick_fraction = 0.0
 }
@@ -157,10 +132,9 @@ fn close_if_over() {
 }
 
 fn enter(peak: Peak) {
-  @best_here = min(@best_here else peak, peak)
   match @shift.night {
     :classic(night) => records.enter(night, peak)
-    :own(design) => if @kept_as is some(id) { own_nights.enter(id, design.course, peak) }
+    :own(_) => keeping.enter(peak)
   }
 }
 

@@ -7,6 +7,7 @@ import ./editor
 import ./rules/design { Design }
 import ./rules/nights { Classic }
 import ./game
+import ./keeping
 import ./links
 import ./own_nights
 import ./rules/shelf { Kept, capacity }
@@ -37,10 +38,10 @@ pub view ShelfScreen() {
     <own_nights.Fullness/>
     <own_nights.SaveFailure/>
     // The player may have come here to make room for it.
-    if game.is_from_link and not own_nights.shelf.is_full() {
+    if keeping.is_unkept_link and not own_nights.shelf.is_full() {
       <p class="keeping">
         "The night that you opened from a link isn't kept yet."
-        <button on.click={game.keep()}>"Keep this night"</button>
+        <button on.click={keeping.keep()}>"Keep this night"</button>
       </p>
     }
     if own_nights.shelf.nights.is_empty() {
