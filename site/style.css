@@ -72,7 +72,7 @@ body { background: var(--night) }
 
 .room.in-danger { box-shadow: 0 0 0 2px var(--alarm), 0 0 22px var(--alarm) }
 .room > canvas { flex: 1 1 0; width: 100%; min-height: 0; border-radius: var(--radius) var(--radius) 0 0 }
-.strip { display: grid; grid-template-columns: 1fr auto; align-items: center; padding: 4px 0 }
+.strip { display: grid; grid-template-columns: 1fr auto; align-items: center; row-gap: 4px; padding: 4px 0 }
 /* There's always a line's space for the surge, so that nothing else moves when it's over. */
 .strip hgroup { display: grid; grid-area: 1 / 1; align-content: center; max-width: 10.5rem; min-height: 50px; gap: 0; margin-left: 12px }
 .strip h2 { margin: 0; font-size: 1.1rem; line-height: 1.15 }
@@ -94,21 +94,18 @@ body { background: var(--night) }
 .tags:not(:has(.sortable-row))::before { content: "Drop a bather here"; flex: 1; border: 1px dashed #4b7680; border-radius: 20px; color: var(--faint); font-size: 0.8rem; line-height: 36px; text-align: center }
 .tags .sortable-row { gap: 0; padding: 3px 10px 3px 2px; border: 0; border-radius: 20px; color: var(--cream); background: var(--raised); cursor: grab }
 .tags .sortable-handle { width: 24px; min-width: 0; margin-right: -3px; color: var(--faint) }
-.tag { position: relative; display: inline-flex; align-items: center; gap: 11px; font-size: 0.85rem; font-weight: 600; white-space: nowrap }
+.tag { --name-gap: 11px; position: relative; display: inline-flex; align-items: center; gap: var(--name-gap); font-size: 0.85rem; font-weight: 600; white-space: nowrap }
 .portrait { width: 32px; height: 32px }
 
 /* A room's list lies over its whole picture, so that a tap anywhere in the room puts a tag there.
    A height with a percentage in it counts as auto while the grid is sized, so the 0% makes the strip
    just tall enough for the tags, however they wrap. */
-.room .tags { position: relative; grid-area: 1 / 1 / auto / 3; align-self: end; align-content: end; justify-content: space-evenly; height: calc(0% + 100cqh - 4px); padding: 0 11.5rem; pointer-events: none }
+.room .tags { position: relative; grid-column: 1 / 3; align-self: end; align-content: end; justify-content: space-evenly; height: calc(0% + 100cqh - 4px); padding-block: 0; pointer-events: none }
 /* It lets presses through to the bathers, unless a tag is waiting to be put down. */
 .room .sortable-row, .room .tags.is-offered { pointer-events: auto }
 
 /* In a low window, a second row of tags mustn't squeeze the picture away. */
 .room:where(:has(.sortable-row:nth-of-type(4))) { min-height: 200px }
-
-/* A long line has room only for faces. */
-.room .tags:has(.sortable-row:nth-of-type(6)) .name { margin-left: -11px; font-size: 0 }
 
 .strength {
   position: absolute;
@@ -140,6 +137,35 @@ body { background: var(--night) }
 .rule-of-thumb { margin: 6px 0 0; color: var(--faint); font-size: 0.8rem }
 .best { margin: 6px 0 0; font-size: 0.85rem; font-weight: 600 }
 .bench.aimed-at { box-shadow: 0 0 0 2px var(--brass) }
+
+/* How the tags fit each screen */
+
+/* With an --own-row of 0, a room's tags go between its title and its figures, and with 1, under them.
+   A list that's longer than its --most-names shows only faces. */
+.tags { --own-row: 0; --most-names: 10 }
+.room .tags { --most-names: 5 }
+
+@media (width >= 1061px) { .four .room .tags { --own-row: 1; --most-names: 4 } }
+@media (1061px <= width < 1240px) { .four .room .tags { --most-names: 3 } }
+@media (width <= 1060px) { .room .tags { --own-row: 1 } }
+@media (560px <= width <= 1060px) and (height <= 500px) { .room .tags { --most-names: 4 } }
+@media (width <= 600px) { .room .tags { --most-names: 3 } .bench .tags { --most-names: 0 } }
+
+/* Between the title and the figures, the tags keep 11.5rem clear at each end. */
+.room .tags { grid-row: calc(1 + var(--own-row)); padding-inline: max(8px, 11.5rem * (1 - var(--own-row))) }
+
+/* Lengths are told apart only from four to six, which is enough for the limits above. */
+.tags { --length: 1 }
+.tags:has(.sortable-row:nth-of-type(4)) { --length: 4 }
+.tags:has(.sortable-row:nth-of-type(5)) { --length: 5 }
+.tags:has(.sortable-row:nth-of-type(6)) { --length: 6 }
+
+/* A hidden name has no size, and takes back the gap before it, but is still there for a screen reader. */
+.tags .name {
+  --hidden: clamp(0, var(--length) - var(--most-names), 1);
+  margin-left: calc(-1 * var(--hidden) * var(--name-gap));
+  font-size: calc((1 - var(--hidden)) * 1em);
+}
 
 /* Dragging someone, by their body or their tag */
 
@@ -263,7 +289,7 @@ dialog.report[open] { display: block }
   :root:has(.editor) { scroll-padding: 15rem 0 4rem }
 }
 
-/* The question before a night is left or deleted */
+/* The question before a night is left or deleted, or Save replaces another tab's change */
 
 .question { display: contents }
 .question dialog { color: var(--cream); background: var(--panel); overflow-wrap: anywhere }
@@ -275,20 +301,16 @@ dialog.help { width: min(40rem, 100vw - 24px); max-width: none; font-size: 0.92r
 .help em { color: var(--brass) }
 .help ul { display: grid; gap: 5px }
 
-/* Four rooms go two by two, with their tags on a row of their own. */
+/* Four rooms go two by two. */
 
 @media (min-width: 1061px) {
   .rooms.four { display: grid; grid-template: 1fr 1fr / 1fr 1fr }
   .rooms.four .room { min-height: 240px }
-  .four .strip { row-gap: 4px }
-  .four .room .tags { grid-row: 2; padding-inline: 8px }
-  .four .room .tags:has(.sortable-row:nth-of-type(5)) .name { margin-left: -11px; font-size: 0 }
 }
 
 @media (1061px <= width < 1240px) {
   .masthead { column-gap: 12px }
   .controls { gap: 2px }
-  .four .room .tags:has(.sortable-row:nth-of-type(4)) .name { margin-left: -11px; font-size: 0 }
 }
 
 /* A phone on its side shows one room at a time, with the bench beside it. */
@@ -307,9 +329,6 @@ dialog.help { width: min(40rem, 100vw - 24px); max-width: none; font-size: 0.92r
   .rooms:has(.is-offered) { scroll-snap-type: none }
   .rooms .room { flex: 0 0 90%; min-height: 240px; scroll-snap-align: start }
   .live-chart { scroll-snap-align: end }
-  .strip { row-gap: 4px }
-  .room .tags { grid-row: 2; padding-inline: 8px }
-  .room .tags:has(.sortable-row:nth-of-type(5)) .name { margin-left: -11px; font-size: 0 }
 
   .sidebar { position: relative; width: min(17rem, 31vw) }
   .sidebar > section { padding: 8px }
@@ -350,8 +369,8 @@ dialog.help { width: min(40rem, 100vw - 24px); max-width: none; font-size: 0.92r
 
   .room { --picture: 31vw; container-type: normal; flex: none; max-height: none }
   .room > canvas { flex: none; height: var(--picture) }
-  .strip { row-gap: 4px; padding: 6px 0 }
-  .room .tags { grid-row: 2; height: auto; margin-top: calc(-1 * var(--picture) - 60px); padding: calc(var(--picture) + 60px) 8px 0 }
+  .strip { padding: 6px 0 }
+  .room .tags { height: auto; margin-top: calc(-1 * var(--picture) - 60px); padding-top: calc(var(--picture) + 60px) }
 }
 
 /* On a phone, Start does without its icon, and the other buttons narrow if they have to. */
@@ -363,7 +382,6 @@ dialog.help { width: min(40rem, 100vw - 24px); max-width: none; font-size: 0.92r
 }
 
 @media (max-width: 600px) {
-  .room .tags:has(.sortable-row:nth-of-type(4)) .name, .bench .sortable-row .name { margin-left: -11px; font-size: 0 }
   .live-chart small { display: block; margin: 0 }
   dialog.report { padding: 0 10px 14px }
   .report > header { position: static }
