@@ -141,8 +141,8 @@ pub fn Shelf.remove(edit self, id: Str) {
 // Keeps a night that came by link, with any best that it has earned, and returns its id. A night
 // that's there already isn't added again.
 //
-// It can set a best, which the shelf's claims allow of no method but `enter`. So this isn't one,
-// and changes the shelf only through its methods.
+// This isn't a method because it can set a best, and the shelf claims that no method but `enter`
+// does. It changes the shelf only by calling `overwrite` and `enter`, which keep those claims.
 pub fn keep_on(edit shelf: Shelf, new_id: Str, design: Design, best: Peak?) -> Text? {
   claim (result is none)
     == (old shelf.find(design) is none and not old shelf.nights.has(new_id) and old shelf.is_full())
