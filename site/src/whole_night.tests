@@ -1,7 +1,33 @@
-import test_tabs { css }
-import ./helpers { choose_night, names_in, open_game, run, send }
+import test_tabs { css, wait }
+import ./helpers { choose_night, names_in, open_game, run, send, sort_first_night }
 
 with test_tabs
+
+test "Night 1 goes as the example in README.md says" {
+  set_time_limit(120s)
+  tab = open_game()
+  expect tab.texts(css(".room .tag")) == ["Bruno 10", "Yusuf 5", "Nana 2"]
+  tab.click("Start")
+  wait(20s)
+  expect tab.texts(css(".mood")) == ["Chaos"]
+  wait(16s)
+  expect tab.texts(css(".report :is(h2, .summary)"))
+    == ["The Plunge Pool overflowed", "You held out for 35 of 60 seconds."]
+  expect tab.has_text(css(".remark"), "Bruno can't get past Nana")
+
+  tab.click("Try again")
+  sort_first_night(tab)
+  expect names_in(tab, "Plunge Pool") == ["Nana", "Yusuf", "Bruno"]
+  tab.click("Start")
+  wait(30s)
+  expect tab.texts(css(".mood")) == ["In rhythm"]
+  wait(31s)
+  expect tab.texts(css(".report :is(.stars, h2, .mood)"))
+    == ["★★★", "The bathhouse is saved", "Settled into rhythm"]
+  expect tab.has_text(css(".summary"), "The water peaked at 47 L")
+  tab.click("Next night")
+  expect tab.texts(css(".briefing h2")) == ["Room after Room"]
+}
 
 test "the last night can be won by moving people from room to room as the pipes go" {
   set_time_limit(180s)
