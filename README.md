@@ -193,8 +193,8 @@ beside a field which one is broken.
 
 - A name has 1 to 30 characters, once trimmed. They're Unicode code points, so an emoji that's made
   of several counts as several. Closing time is from 30 to 180 whole seconds.
-- There are one to four rooms, each once. A room has drips over up to two different tiles, of its
-  16.
+- There are one to four rooms, each once. A room has 16 tiles, and drips over up to two different
+  ones.
 - A room has one to three bursts, of 0.5 to 12.0 L/s in tenths, and a rate may be typed with a
   comma, as in 3,5. Each burst lasts at least 5 seconds, ends by closing time, and is at least 5
   seconds clear of the room's others.
@@ -286,9 +286,9 @@ Each can be played, edited, deleted or sent as a link.
   rules/playing.tests plays a night without one.
 
 Stet 56 has two faults in its JavaScript that the code avoids, and the scripts in test/ watch for.
-It gets `x == some(:case)` wrong if another case of that variant holds a value, so write `x is
-some(:case)`. And it failed its own check on a swap of two walkers' buckets in place, which a build
-only warns of.
+It gets `x == some(:case)` wrong if another case of that variant holds a value, so write
+`x is some(:case)`. And it failed its own check on a swap of two walkers' buckets in place, which a
+build only warns of.
 
 The tags are extra/sortable, which moves them by taps and keys. Tags and bathers are both dragged
 with its `dragging`. The page also uses Stet's look, icons, dialog, menus, tabs, tooltips and
