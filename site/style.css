@@ -4,6 +4,7 @@
 
 :root {
   --radius: 10px;
+  --name-gap: 11px;
   --font-heading: "Iowan Old Style", "Palatino Linotype", Palatino, Georgia, "Liberation Serif", serif;
   --night: #0b2229;
   --panel: #13343d;
@@ -94,7 +95,8 @@ body { background: var(--night) }
 .tags:not(:has(.sortable-row))::before { content: "Drop a bather here"; flex: 1; border: 1px dashed #4b7680; border-radius: 20px; color: var(--faint); font-size: 0.8rem; line-height: 36px; text-align: center }
 .tags .sortable-row { gap: 0; padding: 3px 10px 3px 2px; border: 0; border-radius: 20px; color: var(--cream); background: var(--raised); cursor: grab }
 .tags .sortable-handle { width: 24px; min-width: 0; margin-right: -3px; color: var(--faint) }
-.tag { --name-gap: 11px; position: relative; display: inline-flex; align-items: center; gap: var(--name-gap); font-size: 0.85rem; font-weight: 600; white-space: nowrap }
+/* The gap before a name leaves room for the strength, which overhangs the face. */
+.tag { position: relative; display: inline-flex; align-items: center; gap: var(--name-gap); font-size: 0.85rem; font-weight: 600; white-space: nowrap }
 .portrait { width: 32px; height: 32px }
 
 /* A room's list lies over its whole picture, so that a tap anywhere in the room puts a tag there.
@@ -155,14 +157,13 @@ body { background: var(--night) }
 .room .tags { grid-row: calc(1 + var(--own-row)); padding-inline: max(8px, 11.5rem * (1 - var(--own-row))) }
 
 /* Lengths are told apart only from four to six, which is enough for the limits above. */
-.tags { --length: 1 }
-.tags:has(.sortable-row:nth-of-type(4)) { --length: 4 }
-.tags:has(.sortable-row:nth-of-type(5)) { --length: 5 }
-.tags:has(.sortable-row:nth-of-type(6)) { --length: 6 }
+.tags:has(.sortable-row:nth-of-type(4)) .name { --length: 4 }
+.tags:has(.sortable-row:nth-of-type(5)) .name { --length: 5 }
+.tags:has(.sortable-row:nth-of-type(6)) .name { --length: 6 }
 
 /* A hidden name has no size, and takes back the gap before it, but is still there for a screen reader. */
 .tags .name {
-  --hidden: clamp(0, var(--length) - var(--most-names), 1);
+  --hidden: clamp(0, var(--length, 1) - var(--most-names), 1);
   margin-left: calc(-1 * var(--hidden) * var(--name-gap));
   font-size: calc((1 - var(--hidden)) * 1em);
 }
